@@ -1,0 +1,87 @@
+// What riding costs. Speeds are in centimeters a second, and the ride moves a second at a time, so
+// a speed is also a distance, and a watt is also a joule.
+import ./air { Shelter, Wind }
+import ./club { Member }
+import ./course { Grade }
+
+// The tires hold a bike back as much as this grade would.
+const rolling_grade = 5
+
+// It takes this many spare joules to put one back in a reserve.
+const recovery_ratio = 4
+
+pub data Conditions { grade: Grade, wind: Wind, shelter: Shelter = 0 }
+
+pub fn from_kmh(kmh: Size) -> Size { kmh * 1000 / 36 }
+
+pub fn to_kmh(speed: Size) -> Size { (speed * 36 + 500) / 1000 }
+
+// Returns the power that it takes to hold a speed. Freewheeling and braking take none.
+pub fn watts(kilograms: Size, speed: Size, conditions: Conditions) -> Int {
+  claim result >= 0
+  claim if speed == 0 { result == 0 }
+
+  // Forces are in millinewtons.
+  felt = conditions.wind.felt_at(speed)
+  drag = felt.speed() * felt.head * 23 / 1000
+  saved = max(drag, 0) * conditions.shelter / 100
+  weight = kilograms * (conditions.grade + rolling_grade) * 981 / 100
+  max(drag - saved + weight, 0) * speed / 100_000
+}
+
+// Returns `wanted` if the budget pays for it, and otherwise the speed at which the budget runs out.
+pub fn speed_within(budget: Int, wanted: Size, kilograms: Size, conditions: Conditions) -> Size {
+  require budget >= 0
+  claim result <= wanted and watts(kilograms, result, conditions) <= budget
+  claim (result == wanted) == (watts(kilograms, wanted, conditions) <= budget)
+  claim result == wanted or watts(kilograms, result + 1, conditions) > budget
+
+  if watts(kilograms, wanted, conditions) <= budget { return wanted }
+
+  var affordable: Size = 0, too_fast = wanted
+  while too_fast - affordable > 1 {
+    invariant affordable < too_fast <= wanted
+    invariant watts(kilograms, affordable, conditions) <= budget
+    invariant watts(kilograms, too_fast, conditions) > budget
+
+    middle = (affordable + too_fast) / 2
+    if watts(kilograms, middle, conditions) <= budget {
+      affordable = middle
+    } else {
+      too_fast = middle
+    }
+  }
+
+  affordable
+}
+
+// Returns how fast a member goes when she'd like to go at `wanted`.
+pub fn affordable_speed(
+  member: Member,
+  reserve: Size,
+  wanted: Size,
+  conditions: Conditions,
+) -> Size {
+  spec budget = member.cruise_watts + reserve
+
+  // She drops back exactly when the pace would overdraw her reserve, and no more than she has to.
+  claim result <= wanted and watts(member.kilograms, result, conditions) <= budget
+  claim (result < wanted) == (watts(member.kilograms, wanted, conditions) > budget)
+  claim result == wanted or watts(member.kilograms, result + 1, conditions) > budget
+
+  speed_within(member.cruise_watts + reserve, wanted, member.kilograms, conditions)
+}
+
+// Returns what's in a member's reserve after a second at this power.
+pub fn reserve_after(member: Member, reserve: Size, power: Int) -> Size {
+  // Nobody spends strength that she doesn't have.
+  proved require power <= member.cruise_watts + reserve
+
+  // Hard riding is paid for in full, and rest never overfills a reserve.
+  claim if power >= member.cruise_watts { result + power == reserve + member.cruise_watts }
+  claim if reserve <= member.full_reserve { result <= member.full_reserve }
+
+  spare = member.cruise_watts - power
+  if spare <= 0 { return reserve + spare }
+  min(reserve + spare / recovery_ratio, member.full_reserve)
+}
