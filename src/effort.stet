@@ -22,11 +22,38 @@ pub fn watts(kilograms: Size, speed: Size, conditions: Conditions) -> Int {
   claim if speed == 0 { result == 0 }
 
   // Forces are in millinewtons.
-  felt = conditions.wind.felt_at(speed)
-  drag = felt.speed() * felt.head * 23 / 1000
-  saved = max(drag, 0) * conditions.shelter / 100
+  air_force = less_shelter(drag(conditions.wind.felt_at(speed)), conditions.shelter)
   weight = kilograms * (conditions.grade + rolling_grade) * 981 / 100
-  max(drag - saved + weight, 0) * speed / 100_000
+  max(air_force + weight, 0) * speed / 100_000
+}
+
+// This is negative if the air is pushing her along.
+fn drag(felt: Wind) -> Int { felt.speed() * felt.head * 23 / 1000 }
+
+fn less_shelter(force: Int, shelter: Shelter) -> Int { force - max(force, 0) * shelter / 100 }
+
+pub proof fn slower_is_no_harder(kilograms: Size, slow: Size, fast: Size, conditions: Conditions) {
+  require slow <= fast and conditions.wind.head + fast <= Int.max_value()
+  claim watts(kilograms, slow, conditions) <= watts(kilograms, fast, conditions) by {
+    spec gentle = conditions.wind.felt_at(slow)
+    spec stiff = conditions.wind.felt_at(fast)
+    drag_grows(gentle, stiff)
+    shelter_keeps_order(drag(gentle), drag(stiff), conditions.shelter)
+  }
+}
+
+proof fn drag_grows(gentle: Wind, stiff: Wind) {
+  require gentle.head <= stiff.head and gentle.left == stiff.left
+  claim drag(gentle) <= drag(stiff)
+
+  prove if gentle.head >= 0 { gentle.speed() <= stiff.speed() }
+  prove if stiff.head <= 0 { gentle.speed() >= stiff.speed() }
+  prove gentle.speed() * gentle.head <= stiff.speed() * stiff.head
+}
+
+proof fn shelter_keeps_order(weak: Int, strong: Int, shelter: Shelter) {
+  require weak <= strong
+  claim less_shelter(weak, shelter) <= less_shelter(strong, shelter)
 }
 
 // Returns `wanted` if the budget pays for it, and otherwise the speed at which the budget runs out.

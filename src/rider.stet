@@ -1,0 +1,64 @@
+// One rider's legs. Tactics only say how fast she'd like to go, and `pedal` decides what she gets.
+import ./air { Shelter }
+import ./club { Member }
+import ./effort { Conditions }
+import ./road { Road, Spot }
+
+// In centimeters a second, each second.
+const max_acceleration = 90
+
+pub type Rider {
+  pub readonly member: Member,
+  pub readonly reserve: Size,
+  // The rest describe her last second.
+  pub readonly speed: Size = 0,
+  pub readonly shelter: Shelter = 0,
+  // She couldn't pay for the speed that she tried for.
+  pub readonly is_spent: Bool = false,
+}
+  claim @reserve <= @member.full_reserve
+
+pub fn Rider.new(member: Member) -> Rider { Rider { member, reserve: member.full_reserve } }
+
+pub fn Rider.percent_left(self) -> Int { 100 * @reserve / @member.full_reserve }
+
+// Rides for a second. `spots` has everybody's place at the start of that second, since some have
+// already moved on the road. `open_road` is what she'd meet with no shelter.
+pub fn Rider.pedal(edit self, edit on: Road, spots: [Spot], open_road: Conditions, wanted: Size) {
+  spec here = spots[Int(old @member)]
+  spec met = Conditions {
+    ..open_road,
+    shelter: air.shelter(spots, here, open_road.wind.felt_at(old @speed)),
+  }
+
+  spec tried_for = min(wanted, old @speed + max_acceleration)
+  spec budget = (old @member).cruise_watts + old @reserve
+
+  // Her shelter comes from somebody upwind.
+  claim @shelter == met.shelter
+  claim if @shelter > 0 {
+    any other in spots {
+      air.is_upwind(other, here, open_road.wind.felt_at(old @speed))
+    }
+  }
+
+  // She falls short of the pace when it would overdraw her reserve.
+  claim @is_spent == (effort.watts(@member.kilograms, tried_for, met) > budget)
+  claim @speed <= wanted and if @is_spent { @speed < tried_for }
+
+  // She pays for all the ground that she covers.
+  claim on.spots[Int(@member)].along == (old on).spots[Int(@member)].along + @speed
+  claim @reserve + effort.watts(@member.kilograms, @speed, met) <= budget
+
+  @shelter = air.shelter(spots, spots[Int(@member)], open_road.wind.felt_at(@speed))
+  conditions = Conditions { ..open_road, shelter: @shelter }
+  attempt = min(wanted, @speed + max_acceleration)
+  affordable = effort.affordable_speed(@member, @reserve, attempt, conditions)
+  @is_spent = affordable < attempt
+  @speed = on.advance(Int(@member), affordable)
+
+  // She pays for her own pace even if a wheel holds her up, and the brakes take the difference.
+  power = effort.watts(@member.kilograms, affordable, conditions)
+  proof effort.slower_is_no_harder(@member.kilograms, @speed, affordable, conditions)
+  @reserve = effort.reserve_after(@member, @reserve, power)
+}
