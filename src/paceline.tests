@@ -1,0 +1,22 @@
+const from_ahead = Wind { head: 800, left: 0 }
+const from_left = Wind { head: 800, left: 500 }
+const from_right = Wind { head: 800, left: -500 }
+const middle = Spot { along: 0, lane: 2 }
+const right_edge = Spot { along: 0, lane: 5 }
+
+test "the sheltered spot shifts with the wind" {
+  expect sheltered_spot(middle, from_ahead) == Spot { along: -250, lane: 2 }
+  expect sheltered_spot(middle, from_left) == Spot { along: -100, lane: 3 }
+  expect sheltered_spot(middle, from_right) == Spot { along: -100, lane: 1 }
+}
+
+test "when the road runs out, a real crosswind starts a second fan" {
+  expect sheltered_spot(right_edge, from_left).lane == 1
+  expect sheltered_spot(right_edge, Wind { head: 800, left: 100 }).lane == 5
+}
+
+test "a follower closes a gap gently, and never rides backward" {
+  expect following_speed(Spot { along: -250, lane: 2 }, middle, 800, from_ahead) == 800
+  expect following_speed(Spot { along: -1200, lane: 2 }, middle, 800, from_ahead) == 900
+  expect following_speed(Spot { along: -50, lane: 3 }, middle, 0, from_ahead) == 0
+}

@@ -1,0 +1,70 @@
+// One Sunday's ride, a second at a time.
+import ./club { Member }
+import ./course
+import ./groups { Group }
+import ./habits { Habits }
+import ./rider { Rider }
+import ./road { Road }
+import ./tactics { Plan }
+import ./weather { Weather }
+
+// Each list has an item for each member.
+pub type Ride {
+  pub readonly weather: Weather,
+  pub readonly seconds: Size = 0,
+  pub readonly road: Road,
+  pub readonly riders: List<Rider>,
+  pub readonly home_at: List<Size?>,
+}
+  // Nobody ever leaves the road, even when she's home.
+  claim @road.spots.size == club.size and @riders.size == club.size
+
+pub fn Ride.new(today: Weather) -> Ride {
+  Ride {
+    weather: today,
+    road: Road.new(club.size),
+    riders: Member.all.map(member => Rider.new(member)),
+    home_at: List.filled(club.size, none),
+  }
+}
+
+pub fn Ride.groups(self) -> List<Group> {
+  // Each of the twelve belongs to exactly one group.
+  claim every index in 0..12 { result.flat_map(group => group).count_of(index) == 1 }
+
+  groups.split(@road.spots)
+}
+
+pub fn Ride.is_over(self) -> Bool { @home_at.all(time => time is not none) }
+
+pub fn Ride.step(edit self, agreed: Habits) {
+  on_road = @groups()
+  plans = on_road.map(group => Plan.new(group, @road.spots, @weather, agreed))
+
+  // Riders move from first to last, so that each can react to the one in front.
+  for place, group in on_road {
+    for index in group { @steer(index, plans[place]) }
+  }
+
+  spots = @road.spots
+  for place, group in on_road {
+    for index in group {
+      wanted = plans[place].speed_for(index, spots, @riders)
+      @riders[index].pedal(edit @road, spots, @weather.conditions_at(spots[index].along), wanted)
+    }
+  }
+
+  @seconds += 1
+  @time_arrivals()
+}
+
+fn Ride.steer(edit self, index: Size, plan: Plan) {
+  lane = @road.spots[index].lane
+  @road.steer(index, lane + (plan.lane_for(index, @road.spots) - lane).sign())
+}
+
+fn Ride.time_arrivals(edit self) {
+  for index, spot in @road.spots {
+    if @home_at[index] is none and spot.along >= course.length { @home_at[index] = @seconds }
+  }
+}
