@@ -5,7 +5,17 @@ import ./effort { Conditions }
 // In km/h, on the flat in still air.
 pub type Pace = Int where 20 <= it <= 40
 
-pub data Habits { pace: Pace = 28 }
+// How long a rider stays at the front.
+pub table Turn    | seconds: Size | title: Str {
+  fifteen_seconds | 15            | "15 s"
+  half_minute     | 30            | "30 s"
+  one_minute      | 60            | "1 min"
+  two_minutes     | 120           | "2 min"
+  five_minutes    | 300           | "5 min"
+  ten_minutes     | 600           | "10 min"
+}
+
+pub data Habits { pace: Pace = 28, turn: Turn = :two_minutes }
 
 const typical_kilograms = 72
 const flat_and_still = Conditions { grade: 0, wind: Wind { head: 0, left: 0 } }

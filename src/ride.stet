@@ -5,7 +5,7 @@ import ./groups { Group }
 import ./habits { Habits }
 import ./rider { Rider }
 import ./road { Road }
-import ./tactics { Plan }
+import ./tactics { Plan, Role }
 import ./weather { Weather }
 
 // Each list has an item for each member.
@@ -14,6 +14,7 @@ pub type Ride {
   pub readonly seconds: Size = 0,
   pub readonly road: Road,
   pub readonly riders: List<Rider>,
+  pub readonly roles: List<Role>,
   pub readonly home_at: List<Size?>,
 }
   // Nobody ever leaves the road, even when she's home.
@@ -24,6 +25,7 @@ pub fn Ride.new(today: Weather) -> Ride {
     weather: today,
     road: Road.new(club.size),
     riders: Member.all.map(member => Rider.new(member)),
+    roles: List.filled(club.size, Role.following),
     home_at: List.filled(club.size, none),
   }
 }
@@ -39,7 +41,8 @@ pub fn Ride.is_over(self) -> Bool { @home_at.all(time => time is not none) }
 
 pub fn Ride.step(edit self, agreed: Habits) {
   on_road = @groups()
-  plans = on_road.map(group => Plan.new(group, @road.spots, @weather, agreed))
+  for group in on_road { tactics.rotate(edit @roles, group, @riders, agreed.turn) }
+  plans = on_road.map(group => Plan.new(group, @roles, @road.spots, @weather, agreed))
 
   // Riders move from first to last, so that each can react to the one in front.
   for place, group in on_road {
@@ -49,7 +52,7 @@ pub fn Ride.step(edit self, agreed: Habits) {
   spots = @road.spots
   for place, group in on_road {
     for index in group {
-      wanted = plans[place].speed_for(index, spots, @riders)
+      wanted = plans[place].speed_for(index, @roles[index], spots, @riders)
       @riders[index].pedal(edit @road, spots, @weather.conditions_at(spots[index].along), wanted)
     }
   }
@@ -60,7 +63,7 @@ pub fn Ride.step(edit self, agreed: Habits) {
 
 fn Ride.steer(edit self, index: Size, plan: Plan) {
   lane = @road.spots[index].lane
-  @road.steer(index, lane + (plan.lane_for(index, @road.spots) - lane).sign())
+  @road.steer(index, lane + (plan.lane_for(index, @roles[index], @road.spots) - lane).sign())
 }
 
 fn Ride.time_arrivals(edit self) {

@@ -36,3 +36,30 @@ test "in a crosswind, the club fans out across the road" {
 test "at a gentle pace, the club comes home as one group" {
   expect ridden_home(westerly, Habits { pace: 22 }).groups().size == 1
 }
+
+test "the lead passes down the line as each turn ends" {
+  (turn, expected) = each((habits.Turn.half_minute, 6), (:one_minute, 3), (:five_minutes, 1))
+  var ride = Ride.new(westerly), leaders = List<Int>()
+  for _ in 0..180 {
+    ride.step(Habits { turn })
+    expect ride.roles.count(role => role is :leading(_)) == 1
+    leaders.push_unique(ride.roles.find_where(role => role is :leading(_)) else panic("no leader"))
+  }
+
+  expect leaders == List.filled_by(expected, index => index)
+}
+
+test "a tired leader hands over before her turn is up" {
+  var ride = Ride.new(westerly)
+  for _ in 0..200 { ride.step(Habits { pace: 38, turn: :ten_minutes }) }
+  expect ride.roles[0] is not :leading(_)
+  expect ride.riders[0].percent_left() >= 35
+}
+
+test "at a hard pace, the club reaches the first hill together and splits on it" {
+  expect ridden_to(5 * kilometer, Habits { pace: 34 }).groups().size == 1
+
+  ride = ridden_to(course.hilltops[0], Habits { pace: 34 })
+  expect ride.groups()[0].has(Int(Member.ada))
+  expect not ride.groups()[0].has(Int(Member.dot))
+}
