@@ -15,7 +15,14 @@ pub table Turn    | seconds: Size | title: Str {
   ten_minutes     | 600           | "10 min"
 }
 
-pub data Habits { pace: Pace = 28, turn: Turn = :two_minutes }
+// When those in front wait for those who've been dropped.
+pub table Waiting | title: Str {
+  for_nobody      | "for nobody"
+  at_hilltops     | "at hilltops"
+  at_once         | "at once"
+}
+
+pub data Habits { pace: Pace = 28, turn: Turn = :two_minutes, waiting: Waiting = :for_nobody }
 
 const typical_kilograms = 72
 const flat_and_still = Conditions { grade: 0, wind: Wind { head: 0, left: 0 } }

@@ -6,6 +6,7 @@ import ./habits { Habits }
 import ./rider { Rider }
 import ./road { Road }
 import ./tactics { Plan, Role }
+import ./waiting
 import ./weather { Weather }
 
 // Each list has an item for each member.
@@ -37,12 +38,16 @@ pub fn Ride.groups(self) -> List<Group> {
   groups.split(@road.spots)
 }
 
+pub fn Ride.last_rider(self) -> Size {
+  @road.spots.find_min_by(spot => spot.along) else panic("the road is never empty")
+}
+
 pub fn Ride.is_over(self) -> Bool { @home_at.all(time => time is not none) }
 
 pub fn Ride.step(edit self, agreed: Habits) {
   on_road = @groups()
   for group in on_road { tactics.rotate(edit @roles, group, @riders, agreed.turn) }
-  plans = on_road.map(group => Plan.new(group, @roles, @road.spots, @weather, agreed))
+  plans = on_road.map(group => @plan(group, agreed))
 
   // Riders move from first to last, so that each can react to the one in front.
   for place, group in on_road {
@@ -59,6 +64,16 @@ pub fn Ride.step(edit self, agreed: Habits) {
 
   @seconds += 1
   @time_arrivals()
+}
+
+fn Ride.plan(self, group: Group, agreed: Habits) -> Plan {
+  front = @road.spots[group[0]].along
+  open_road = @weather.conditions_at(front)
+  pace = habits.speed_for(agreed.pace, open_road)
+  last = @last_rider()
+  straggler_speed: Size? = if group.has(last) { none } else { @riders[last].speed }
+  speed = waiting.group_speed(pace, front, straggler_speed, agreed.waiting)
+  Plan.new(group, @roles, speed, open_road.wind.felt_at(pace))
 }
 
 fn Ride.steer(edit self, index: Size, plan: Plan) {

@@ -63,3 +63,9 @@ test "at a hard pace, the club reaches the first hill together and splits on it"
   expect ride.groups()[0].has(Int(Member.ada))
   expect not ride.groups()[0].has(Int(Member.dot))
 }
+
+test "a club that waits is back together after the hill, and one that doesn't isn't" {
+  habit = each(habits.Waiting.all)
+  ride = ridden_to(course.hilltops[0] + kilometer / 2, Habits { pace: 33, waiting: habit })
+  expect (ride.groups().size == 1) == (habit is not :for_nobody)
+}

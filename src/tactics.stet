@@ -1,16 +1,11 @@
 // What the riders of one group try to do. These are only wishes: the road and each rider's legs
 // decide what happens, so nothing here can break their rules.
 import ./air { Wind }
-import ./course { meter }
 import ./groups { Group }
-import ./habits { Habits, Turn }
+import ./habits { Turn }
 import ./paceline
 import ./rider { Rider }
 import ./road { Lane, Spot }
-import ./weather { Weather }
-
-// A group pulls up this far past a landmark, so that its last rider is past it too.
-const parking_length = 50 * meter
 
 // A leader with less than this percentage of her reserve hands over to a fresher rider.
 const tired_percent = 40
@@ -73,24 +68,9 @@ pub type Plan {
   felt: Wind,
 }
 
-pub fn Plan.new(
-  group: Group,
-  roles: [Role],
-  spots: [Spot],
-  today: Weather,
-  agreed: Habits,
-) -> Plan {
-  front = spots[group[0]].along
-  open_road = today.conditions_at(front)
-  pace = habits.speed_for(agreed.pace, open_road)
-  Plan {
-    line: line_of(group, roles),
-    speed: min(pace, stopping_speed(course.length + parking_length - front)),
-    felt: open_road.wind.felt_at(pace),
-  }
+pub fn Plan.new(group: Group, roles: [Role], speed: Size, felt: Wind) -> Plan {
+  Plan { line: line_of(group, roles), speed, felt }
 }
-
-fn stopping_speed(distance_left: Int) -> Size { max(distance_left, 0).ceil_div(4) }
 
 fn Plan.wheel_of(self, follower: Size) -> Size {
   place = @line.find(follower) else panic("a follower is in her group's line")
