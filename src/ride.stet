@@ -3,19 +3,23 @@ import ./club { Member }
 import ./course
 import ./groups { Group }
 import ./habits { Habits }
+import ./horse { Horse, Pasture }
 import ./rider { Rider }
-import ./road { Road }
+import ./road { Road, Spot }
 import ./tactics { Plan, Role }
 import ./waiting
 import ./weather { Weather }
 
-// Each list has an item for each member.
 pub type Ride {
   pub readonly weather: Weather,
   pub readonly seconds: Size = 0,
   pub readonly road: Road,
+  pub readonly horses: List<Horse>,
+  // The rest have an item for each member.
   pub readonly riders: List<Rider>,
   pub readonly roles: List<Role>,
+  // The joules that chasing horses has taken from her reserve.
+  pub readonly chase_costs: List<Int>,
   pub readonly home_at: List<Size?>,
 }
   // Nobody ever leaves the road, even when she's home.
@@ -25,8 +29,10 @@ pub fn Ride.new(today: Weather) -> Ride {
   Ride {
     weather: today,
     road: Road.new(club.size),
+    horses: Pasture.all.map(pasture => Horse.new(pasture)),
     riders: Member.all.map(member => Rider.new(member)),
     roles: List.filled(club.size, Role.following),
+    chase_costs: List.filled(club.size, 0),
     home_at: List.filled(club.size, none),
   }
 }
@@ -38,6 +44,10 @@ pub fn Ride.groups(self) -> List<Group> {
   groups.split(@road.spots)
 }
 
+pub fn Ride.first_rider(self) -> Size {
+  @road.spots.find_max_by(spot => spot.along) else panic("the road is never empty")
+}
+
 pub fn Ride.last_rider(self) -> Size {
   @road.spots.find_min_by(spot => spot.along) else panic("the road is never empty")
 }
@@ -46,7 +56,7 @@ pub fn Ride.is_over(self) -> Bool { @home_at.all(time => time is not none) }
 
 pub fn Ride.step(edit self, agreed: Habits) {
   on_road = @groups()
-  for group in on_road { tactics.rotate(edit @roles, group, @riders, agreed.turn) }
+  for group in on_road { @choose_roles(group, agreed) }
   plans = on_road.map(group => @plan(group, agreed))
 
   // Riders move from first to last, so that each can react to the one in front.
@@ -56,14 +66,23 @@ pub fn Ride.step(edit self, agreed: Habits) {
 
   spots = @road.spots
   for place, group in on_road {
-    for index in group {
-      wanted = plans[place].speed_for(index, @roles[index], spots, @riders)
-      @riders[index].pedal(edit @road, spots, @weather.conditions_at(spots[index].along), wanted)
-    }
+    for index in group { @pedal(index, plans[place], spots) }
   }
 
+  front = @road.spots[@first_rider()].along
+  for edit each in @horses { each.race(front) }
   @seconds += 1
   @time_arrivals()
+}
+
+fn Ride.choose_roles(edit self, group: Group, agreed: Habits) {
+  has_line = group.any(index => @roles[index].is_in_line())
+  for index in group {
+    is_tempted = @horses.any(each => each.tempts(@road.spots[index].along))
+    @roles[index] = tactics.consider_horse(@roles[index], @riders[index], is_tempted, has_line)
+  }
+
+  tactics.rotate(edit @roles, group, @riders, agreed.turn)
 }
 
 fn Ride.plan(self, group: Group, agreed: Habits) -> Plan {
@@ -73,12 +92,19 @@ fn Ride.plan(self, group: Group, agreed: Habits) -> Plan {
   last = @last_rider()
   straggler_speed: Size? = if group.has(last) { none } else { @riders[last].speed }
   speed = waiting.group_speed(pace, front, straggler_speed, agreed.waiting)
-  Plan.new(group, @roles, speed, open_road.wind.felt_at(pace))
+  Plan.new(group, @roles, pace, speed, open_road.wind)
 }
 
 fn Ride.steer(edit self, index: Size, plan: Plan) {
   lane = @road.spots[index].lane
   @road.steer(index, lane + (plan.lane_for(index, @roles[index], @road.spots) - lane).sign())
+}
+
+fn Ride.pedal(edit self, index: Size, plan: Plan, spots: [Spot]) {
+  wanted = plan.speed_for(index, @roles[index], spots, @riders)
+  had = @riders[index].reserve
+  @riders[index].pedal(edit @road, spots, @weather.conditions_at(spots[index].along), wanted)
+  if @roles[index] is :chasing_horse { @chase_costs[index] += max(had - @riders[index].reserve, 0) }
 }
 
 fn Ride.time_arrivals(edit self) {

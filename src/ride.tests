@@ -69,3 +69,15 @@ test "a club that waits is back together after the hill, and one that doesn't is
   ride = ridden_to(course.hilltops[0] + kilometer / 2, Habits { pace: 33, waiting: habit })
   expect (ride.groups().size == 1) == (habit is not :for_nobody)
 }
+
+test "only the excitable riders chase the horse, and they reach the hill the worse for it" {
+  ride = ridden_to(Pasture.mill_meadow.end, Habits {})
+  chasers = ride.groups()[0].sorted()
+  expect chasers.map(index => Member.all[index].name) == ["bea", "hana", "june", "kit"]
+  for index, cost in ride.chase_costs { expect (cost > 0) == chasers.has(index) }
+  expect ride.riders[Int(Member.kit)].percent_left() < 60
+}
+
+test "the chasers sit up afterward, even in a club that waits for nobody" {
+  expect ridden_to(5200 * course.meter, Habits { pace: 24 }).groups().size == 1
+}

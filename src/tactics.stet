@@ -20,9 +20,31 @@ const lull_percent = 90
 // How much slower than the leader a rider goes on her way to the back.
 const drift_speed = 110
 
-pub type Role = following | leading(seconds: Size) | drifting_back
+// A chase, and the sheepish wait for the others that follows it, as percentages of the pace.
+const chase_percent = 145
+const sit_up_percent = 60
+const max_sit_up_seconds = 180
 
-fn Role.is_in_line(self) -> Bool { self is :following | :leading(_) }
+pub type Role =
+  | following
+  | leading(seconds: Size)
+  | drifting_back
+  | chasing_horse
+  | sitting_up(seconds: Size)
+
+pub fn Role.is_in_line(self) -> Bool { self is :following | :leading(_) }
+
+// Returns a rider's role once she has decided what to do about a horse.
+pub fn consider_horse(role: Role, her: Rider, is_tempted: Bool, has_line: Bool) -> Role {
+  to_spare = her.percent_left() - her.member.temper.gives_up_at
+  match role {
+    :chasing_horse => if is_tempted and to_spare > 0 { role } else { :sitting_up(0) }
+    _ if is_tempted and to_spare >= fresher_margin => :chasing_horse
+    :sitting_up(seconds) if has_line or seconds >= max_sit_up_seconds => :drifting_back
+    :sitting_up(seconds) => :sitting_up(seconds + 1)
+    :following | :leading(_) | :drifting_back => role
+  }
+}
 
 // Sends to the back any rider whose turn is over or who can't hold the wheel, lets those who have
 // got there rejoin the line, and times the leader's turn.
@@ -51,7 +73,7 @@ fn swings_off(her: Rider, role: Role, behind: [Rider], turn: Turn) -> Bool {
     :leading(seconds) =>
       seconds >= turn.seconds or (her.percent_left() < tired_percent and has_relief)
     :following => her.is_spent and has_relief
-    :drifting_back => false
+    :drifting_back | :chasing_horse | :sitting_up(_) => false
   }
 }
 
@@ -63,13 +85,14 @@ fn line_of(group: Group, roles: [Role]) -> List<Size> {
 pub type Plan {
   // The leader, and then those who follow her.
   line: List<Size>,
-  // The speed that the group has agreed on, and the air at its usual pace.
+  // `speed` is less than `pace` while the group is waiting.
+  pace: Size,
   speed: Size,
   felt: Wind,
 }
 
-pub fn Plan.new(group: Group, roles: [Role], speed: Size, felt: Wind) -> Plan {
-  Plan { line: line_of(group, roles), speed, felt }
+pub fn Plan.new(group: Group, roles: [Role], pace: Size, speed: Size, wind: Wind) -> Plan {
+  Plan { line: line_of(group, roles), pace, speed, felt: wind.felt_at(pace) }
 }
 
 fn Plan.wheel_of(self, follower: Size) -> Size {
@@ -81,8 +104,17 @@ pub fn Plan.lane_for(self, index: Size, role: Role, spots: [Spot]) -> Lane {
   match role {
     :leading(_) => paceline.lead_lane(@felt)
     :following => paceline.sheltered_spot(spots[@wheel_of(index)], @felt).lane
-    :drifting_back => paceline.return_lane(@felt)
+    :drifting_back | :sitting_up(_) => paceline.return_lane(@felt)
+    :chasing_horse => clearest_lane(spots[index], spots)
   }
+}
+
+// Returns the nearest of the lanes that have the fewest riders just ahead.
+fn clearest_lane(here: Spot, spots: [Spot]) -> Lane {
+  in_the_way = spots.filter(spot => 0 < spot.along - here.along <= groups.max_gap)
+  lanes: List<Lane> = List.filled_by(road.lane_count, lane => lane)
+  lanes.min_by(lane => (in_the_way.count(spot => spot.lane == lane), (lane - here.lane).abs()))
+    else panic("the road has lanes")
 }
 
 pub fn Plan.speed_for(self, index: Size, role: Role, spots: [Spot], riders: [Rider]) -> Size {
@@ -96,5 +128,7 @@ pub fn Plan.speed_for(self, index: Size, role: Role, spots: [Spot], riders: [Rid
     :drifting_back if spots[index].lane != paceline.return_lane(@felt) =>
       @speed * lull_percent / 100
     :drifting_back => max(riders[@line[0]].speed - drift_speed, 0)
+    :chasing_horse => @pace * chase_percent / 100
+    :sitting_up(_) => min(@pace * sit_up_percent / 100, @speed)
   }
 }
