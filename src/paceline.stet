@@ -4,7 +4,7 @@ import ./air { Wind }
 import ./road { Lane, Spot }
 
 // From one front wheel to the next, in centimeters.
-const wheel_gap = road.bike_length + 50
+pub const wheel_gap = road.bike_length + 50
 const hip_gaps = [100, 150, 200]
 
 // With less shelter than this at the edge of the road, a rider starts a second fan.
@@ -21,12 +21,12 @@ pub fn return_lane(felt: Wind) -> Lane {
 }
 
 // In a crosswind, the leader leaves as much road as she can for the others to fan out on.
-pub fn lead_lane(felt: Wind) -> Lane {
+fn lead_lane(felt: Wind) -> Lane {
   if felt.left == 0 { road.lane_count / 2 - 1 } else { return_lane(felt) + leeward(felt) }
 }
 
 // Returns the best place from which to follow the rider at `wheel`.
-pub fn sheltered_spot(wheel: Spot, felt: Wind) -> Spot {
+fn sheltered_spot(wheel: Spot, felt: Wind) -> Spot {
   behind = Spot { along: wheel.along - wheel_gap, lane: wheel.lane }
   lee = Lane.of(wheel.lane + leeward(felt)) else {
     is_worthwhile = air.shelter([wheel], behind, felt) >= worthwhile_shelter
@@ -42,11 +42,19 @@ pub fn sheltered_spot(wheel: Spot, felt: Wind) -> Spot {
   best
 }
 
-// Returns the speed that brings a follower to her place, gently. She stays a whole bike back until
-// she's in the right lane, since she may have to cross behind the wheel.
-pub fn following_speed(here: Spot, wheel: Spot, wheel_speed: Size, felt: Wind) -> Size {
-  target = sheltered_spot(wheel, felt)
-  along = if here.lane == target.lane { target.along } else { wheel.along - wheel_gap }
-  correction = ((along - here.along) / 2).clamp(-100, 100)
-  max(wheel_speed + correction, 0)
+// Returns a place for each rider in a line, measured from its leader. Riders aim for these lanes,
+// and not for the lee of wherever their wheel happens to be, which could box that rider in.
+pub fn formation(rider_count: Size, felt: Wind) -> List<Spot> {
+  var places = List<Spot>(), next = Spot { along: 0, lane: lead_lane(felt) }
+  for _ in 0..rider_count {
+    places.push(next)
+    next = sheltered_spot(next, felt)
+  }
+
+  places
+}
+
+// Returns the speed that gently takes up the slack between a follower and her place.
+pub fn following_speed(wheel_speed: Size, slack: Int) -> Size {
+  max(wheel_speed + (slack / 2).clamp(-100, 100), 0)
 }

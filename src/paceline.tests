@@ -16,7 +16,9 @@ test "when the road runs out, a real crosswind starts a second fan" {
 }
 
 test "a follower closes a gap gently, and never rides backward" {
-  expect following_speed(Spot { along: -250, lane: 2 }, middle, 800, from_ahead) == 800
-  expect following_speed(Spot { along: -1200, lane: 2 }, middle, 800, from_ahead) == 900
-  expect following_speed(Spot { along: -50, lane: 3 }, middle, 0, from_ahead) == 0
+  expect following_speed(800, 0) == 800
+  expect following_speed(800, 950) == 900
+  expect following_speed(0, -200) == 0
 }
+
+expect formation(7, from_right).map(place => place.lane) == [4, 3, 2, 1, 0, 4, 3]

@@ -86,7 +86,8 @@ fn Ride.choose_roles(edit self, group: Group, agreed: Habits) {
 }
 
 fn Ride.plan(self, group: Group, agreed: Habits) -> Plan {
-  front = @road.spots[group[0]].along
+  leader = group.first_where(index => @roles[index].is_in_line()) else group[0]
+  front = @road.spots[leader].along
   open_road = @weather.conditions_at(front)
   pace = habits.speed_for(agreed.pace, open_road)
   last = @last_rider()

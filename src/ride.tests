@@ -81,3 +81,12 @@ test "only the excitable riders chase the horse, and they reach the hill the wor
 test "the chasers sit up afterward, even in a club that waits for nobody" {
   expect ridden_to(5200 * course.meter, Habits { pace: 24 }).groups().size == 1
 }
+
+test "a leader who is caught behind a drifting rider gets going again" {
+  expect ridden_home(weather.on(1), Habits { pace: 34, turn: :fifteen_seconds }).is_over()
+  expect ridden_home(weather.on(3), Habits { pace: 24, turn: :one_minute }).is_over()
+}
+
+test "riders who drift over the finish line don't stop their leader short of it" {
+  expect ridden_home(weather.on(1), Habits { pace: 36, turn: :two_minutes }).is_over()
+}

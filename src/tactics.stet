@@ -85,6 +85,7 @@ fn line_of(group: Group, roles: [Role]) -> List<Size> {
 pub type Plan {
   // The leader, and then those who follow her.
   line: List<Size>,
+  formation: List<Spot>,
   // `speed` is less than `pace` while the group is waiting.
   pace: Size,
   speed: Size,
@@ -92,18 +93,18 @@ pub type Plan {
 }
 
 pub fn Plan.new(group: Group, roles: [Role], pace: Size, speed: Size, wind: Wind) -> Plan {
-  Plan { line: line_of(group, roles), pace, speed, felt: wind.felt_at(pace) }
+  line = line_of(group, roles)
+  felt = wind.felt_at(pace)
+  Plan { line, formation: paceline.formation(line.size, felt), pace, speed, felt }
 }
 
-fn Plan.wheel_of(self, follower: Size) -> Size {
-  place = @line.find(follower) else panic("a follower is in her group's line")
-  @line[place - 1]
+fn Plan.place_of(self, index: Size) -> Size {
+  @line.find(index) else panic("she's in her group's line")
 }
 
 pub fn Plan.lane_for(self, index: Size, role: Role, spots: [Spot]) -> Lane {
   match role {
-    :leading(_) => paceline.lead_lane(@felt)
-    :following => paceline.sheltered_spot(spots[@wheel_of(index)], @felt).lane
+    :leading(_) | :following => @formation[@place_of(index)].lane
     :drifting_back | :sitting_up(_) => paceline.return_lane(@felt)
     :chasing_horse => clearest_lane(spots[index], spots)
   }
@@ -120,15 +121,23 @@ fn clearest_lane(here: Spot, spots: [Spot]) -> Lane {
 pub fn Plan.speed_for(self, index: Size, role: Role, spots: [Spot], riders: [Rider]) -> Size {
   match role {
     :leading(seconds) => if seconds < lull_seconds { @speed * lull_percent / 100 } else { @speed }
-    :following => {
-      wheel = @wheel_of(index)
-      paceline.following_speed(spots[index], spots[wheel], riders[wheel].speed, @felt)
-    }
+    :following => @following_speed(@place_of(index), spots, riders)
     // She doesn't ease off until she's out of the way, or she'd slow the whole line.
     :drifting_back if spots[index].lane != paceline.return_lane(@felt) =>
       @speed * lull_percent / 100
-    :drifting_back => max(riders[@line[0]].speed - drift_speed, 0)
+    // She keeps rolling even if the leader doesn't, since she may be what's holding the leader up.
+    :drifting_back => max(riders[@line[0]].speed - drift_speed, @speed / 4)
     :chasing_horse => @pace * chase_percent / 100
     :sitting_up(_) => min(@pace * sit_up_percent / 100, @speed)
   }
+}
+
+fn Plan.following_speed(self, place: Size, spots: [Spot], riders: [Rider]) -> Size {
+  (here, wheel) = (spots[@line[place]], spots[@line[place - 1]])
+  (target, wheel_target) = (@formation[place], @formation[place - 1])
+
+  // She stays a whole bike back until both are in their lanes, since they may have to cross.
+  is_formed = here.lane == target.lane and wheel.lane == wheel_target.lane
+  gap = if is_formed { wheel_target.along - target.along } else { paceline.wheel_gap }
+  paceline.following_speed(riders[@line[place - 1]].speed, wheel.along - gap - here.along)
 }

@@ -13,7 +13,7 @@ const overshoot = 30 * meter
 const soft_pedal_percent = 60
 const walking_speed = 110
 
-// Returns the speed for a group whose first rider is at `front`. `straggler_speed` is the speed of
+// Returns the speed for a group whose leader is at `front`. `straggler_speed` is the speed of
 // the last rider on the road, or none if she's in this group.
 pub fn group_speed(pace: Size, front: Int, straggler_speed: Size?, habit: Waiting) -> Size {
   homeward = min(pace, stopping_speed(course.length + parking_length - front))
