@@ -49,11 +49,11 @@ test "the lead passes down the line as each turn ends" {
   expect leaders == List.filled_by(expected, index => index)
 }
 
-test "a tired leader hands over before her turn is up" {
+test "in a long turn, a leader hands over only when she's nearly empty" {
   var ride = Ride.new(westerly)
-  for _ in 0..200 { ride.step(Habits { pace: 38, turn: :ten_minutes }) }
-  expect ride.roles[0] is not :leading(_)
-  expect ride.riders[0].percent_left() >= 35
+  while ride.roles[0] is not :drifting_back { ride.step(Habits { pace: 38, turn: :ten_minutes }) }
+  expect ride.seconds < 600
+  expect ride.riders[0].percent_left() == 9
 }
 
 test "at a hard pace, the club reaches the first hill together and splits on it" {

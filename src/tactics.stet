@@ -7,8 +7,10 @@ import ./paceline
 import ./rider { Rider }
 import ./road { Lane, Spot }
 
-// A leader with less than this percentage of her reserve hands over to a fresher rider.
-const tired_percent = 40
+// With less than these percentages of her reserve, a rider leaves the front to somebody fresher.
+// She'll readily skip a turn, but once she has begun one, pride keeps her there.
+const skips_turn_below = 50
+const cuts_turn_below = 10
 
 // A rider is fresher than another if she has this many more percentage points left.
 const fresher_margin = 10
@@ -70,8 +72,10 @@ pub fn rotate(edit roles: [Role], group: Group, riders: [Rider], turn: Turn) {
 fn swings_off(her: Rider, role: Role, behind: [Rider], turn: Turn) -> Bool {
   has_relief = behind.any(other => other.percent_left() >= her.percent_left() + fresher_margin)
   match role {
-    :leading(seconds) =>
-      seconds >= turn.seconds or (her.percent_left() < tired_percent and has_relief)
+    :leading(seconds) => {
+      tired_below = if seconds == 0 { skips_turn_below } else { cuts_turn_below }
+      seconds >= turn.seconds or (her.percent_left() < tired_below and has_relief)
+    }
     :following => her.is_spent and has_relief
     :drifting_back | :chasing_horse | :sitting_up(_) => false
   }
