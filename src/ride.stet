@@ -4,6 +4,8 @@ import ./course
 import ./groups { Group }
 import ./habits { Habits }
 import ./horse { Horse, Pasture }
+import ./outcome { Outcome }
+import ./rain
 import ./rider { Rider }
 import ./road { Road, Spot }
 import ./tactics { Plan, Role }
@@ -12,6 +14,7 @@ import ./weather { Weather }
 
 pub type Ride {
   pub readonly weather: Weather,
+  pub readonly rain_at: Int,
   pub readonly seconds: Size = 0,
   pub readonly road: Road,
   pub readonly horses: List<Horse>,
@@ -28,6 +31,7 @@ pub type Ride {
 pub fn Ride.new(today: Weather) -> Ride {
   Ride {
     weather: today,
+    rain_at: rain.starts_at(today),
     road: Road.new(club.size),
     horses: Pasture.all.map(pasture => Horse.new(pasture)),
     riders: Member.all.map(member => Rider.new(member)),
@@ -53,6 +57,10 @@ pub fn Ride.last_rider(self) -> Size {
 }
 
 pub fn Ride.is_over(self) -> Bool { @home_at.all(time => time is not none) }
+
+pub fn Ride.is_raining(self) -> Bool { @seconds > @rain_at }
+
+pub fn Ride.outcome(self) -> Outcome? { outcome.judge(@home_at, @rain_at) }
 
 pub fn Ride.step(edit self, agreed: Habits) {
   on_road = @groups()

@@ -1,3 +1,4 @@
+import random
 import ./course { kilometer }
 
 const westerly = Weather { wind_from: :west, strength: :fresh }
@@ -89,4 +90,69 @@ test "a leader who is caught behind a drifting rider gets going again" {
 
 test "riders who drift over the finish line don't stop their leader short of it" {
   expect ridden_home(weather.on(1), Habits { pace: 36, turn: :two_minutes }).is_over()
+}
+
+fn outcome_of(today: Weather, agreed: Habits) -> Outcome {
+  ridden_home(today, agreed).outcome() else panic("a ride that's over has an outcome")
+}
+
+test "dawdling gets everybody wet, racing scatters them, and racing and waiting is slow too" {
+  expect outcome_of(westerly, Habits { pace: 26 }).soaked == 12
+  expect not outcome_of(westerly, Habits { pace: 36 }).is_together()
+  expect outcome_of(westerly, Habits { pace: 40, waiting: :at_hilltops }).soaked == 12
+}
+
+test "every Sunday can be won" {
+  today = weather.on(each(1..=weather.sunday_count))
+  paces: List<habits.Pace> = [30, 31, 32]
+  expect paces.any(pace => outcome_of(today, Habits { pace, waiting: :at_hilltops }).is_won())
+}
+
+// Checks the spec's rules from the outside, on one second of a ride.
+fn expect_lawful(before: Ride, after: Ride) {
+  expect after.groups().flat_map(group => group).sorted() == List.filled_by(12, index => index)
+  for index, here in after.road.spots {
+    her = after.riders[index]
+    expect here.along == before.road.spots[index].along + her.speed
+    expect after.road.spots.count(
+      spot => spot.lane == here.lane and (spot.along - here.along).abs() < 200
+    ) == 1
+    if her.is_spent { expect her.percent_left() == 0 }
+    if her.shelter > 0 { expect has_rider_upwind(before, after, index) }
+  }
+}
+
+// Riders change lanes before they pedal.
+fn has_rider_upwind(before: Ride, after: Ride, index: Size) -> Bool {
+  along = before.road.spots[index].along
+  wind = before.weather.conditions_at(along).wind
+  air_bearing = F64(wind.left).atan2(F64(wind.head + before.riders[index].speed))
+  for other, spot in before.road.spots {
+    to_left = 70 * (after.road.spots[index].lane - after.road.spots[other].lane)
+    bearing = F64(to_left).atan2(F64(spot.along - along))
+    is_near = other != index and (spot.along - along).abs() < 900
+    if is_near and (bearing - air_bearing).cos() > 0.0 { return true }
+  }
+
+  false
+}
+
+test "the rules hold, and everybody gets home, however often the habits change" {
+  set_time_limit(120s)
+  sunday = each(1..=weather.sunday_count)
+  var ride = Ride.new(weather.on(sunday)), rng = random.new(sunday), agreed = Habits {}
+  while not ride.is_over() {
+    expect ride.seconds < 4 * 3600
+    if rng.below(10 * sunday) == 0 {
+      agreed = Habits {
+        pace: 20 + rng.below(21),
+        turn: habits.Turn.all[rng.below(6)],
+        waiting: habits.Waiting.all[rng.below(3)],
+      }
+    }
+
+    before = ride
+    ride.step(agreed)
+    expect_lawful(before, ride)
+  }
 }
