@@ -1,0 +1,53 @@
+// Each rider's reserve, and what she's doing.
+import extra/tui { Color, Frame, Style }
+import ../ride { Ride }
+
+pub const rows = 4
+const columns = 3
+const gauge_cells = 6
+
+pub table Mood | color: Color {
+  fresh        | :green
+  tiring       | :yellow
+  empty        | :red
+  excited      | :magenta
+}
+
+pub fn mood(percent_left: Int, is_chasing: Bool) -> Mood {
+  if is_chasing { return :excited }
+  if percent_left >= 50 { :fresh } else if percent_left >= 15 { :tiring } else { :empty }
+}
+
+pub fn draw(edit frame: Frame, today: Ride) {
+  for index, her in today.riders {
+    (left, row) = (1 + index / rows * (frame.columns / columns), index % rows)
+    color = mood(her.percent_left(), today.roles[index] is :chasing_horse).color
+    frame.put(left, row, her.member.title, Style { color, bold: true })
+    frame.put(left + 5, row, "·".repeat(gauge_cells), Style { dim: true })
+    frame.put(left + 5, row, gauge(her.percent_left()), Style { color })
+    frame.put(left + 6 + gauge_cells, row, activity(today, index), Style {
+      bold: today.roles[index] is :leading(_),
+    })
+  }
+}
+
+fn gauge(percent: Int) -> Text {
+  halves = (percent * gauge_cells * 2).ceil_div(100)
+  "━".repeat(halves / 2) + "╸".repeat(halves % 2)
+}
+
+fn activity(today: Ride, index: Size) -> Text {
+  her = today.riders[index]
+  match today.roles[index] {
+    _ if today.home_at[index] is not none => "home"
+    _ if her.speed == 0 => "waiting"
+    :chasing_horse => "racing horse!"
+    _ if her.is_spent => "dropping back"
+    :sitting_up(_) => "sitting up"
+    :drifting_back => "swinging off"
+    :leading(_) => "on the front"
+    :following => if her.shelter == 0 { "in the wind" } else { "shelter {her.shelter}%" }
+  }
+}
+
+expect gauge(0) == "" and gauge(1) == "╸" and gauge(50) == "━━━" and gauge(100) == "━━━━━━"
