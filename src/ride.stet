@@ -97,11 +97,24 @@ fn Ride.plan(self, group: Group, agreed: Habits) -> Plan {
   leader = group.first_where(index => @roles[index].is_in_line()) else group[0]
   front = @road.spots[leader].along
   open_road = @weather.conditions_at(front)
-  pace = habits.speed_for(agreed.pace, open_road)
+  pace = tactics.group_pace(
+    habits.speed_for(agreed.pace, open_road),
+    @riders[leader],
+    @has_line_beyond(front),
+  )
   last = @last_rider()
   straggler_speed: Size? = if group.has(last) { none } else { @riders[last].speed }
   speed = waiting.group_speed(pace, front, straggler_speed, agreed.waiting)
   Plan.new(group, @roles, pace, speed, open_road.wind)
+}
+
+// Those who have gone after a horse don't count, since they'll come back by themselves.
+fn Ride.has_line_beyond(self, along: Int) -> Bool {
+  for index, spot in @road.spots {
+    if spot.along > along and @roles[index].is_in_line() { return true }
+  }
+
+  false
 }
 
 fn Ride.steer(edit self, index: Size, plan: Plan) {

@@ -156,3 +156,7 @@ test "the rules hold, and everybody gets home, however often the habits change" 
     expect_lawful(before, ride)
   }
 }
+
+test "fresh riders who lose the wheel over a crest ride back to it" {
+  expect ridden_to(9 * kilometer, Habits {}).groups().size == 1
+}

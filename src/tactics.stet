@@ -22,6 +22,9 @@ const lull_percent = 90
 // How much slower than the leader a rider goes on her way to the back.
 const drift_speed = 110
 
+// How fast a group rides to get back to the one in front, as a percentage of the pace.
+const pursuit_percent = 108
+
 // A chase, and the sheepish wait for the others that follows it, as percentages of the pace.
 const chase_percent = 145
 const sit_up_percent = 60
@@ -83,6 +86,12 @@ fn swings_off(her: Rider, role: Role, behind: [Rider], turn: Turn) -> Bool {
 
 fn line_of(group: Group, roles: [Role]) -> List<Size> {
   group.filter(index => roles[index].is_in_line())
+}
+
+// A group that has been left behind presses on, as long as its leader is fit to take a turn.
+pub fn group_pace(agreed_speed: Size, leader: Rider, is_behind: Bool) -> Size {
+  is_pursuing = is_behind and leader.percent_left() >= skips_turn_below
+  if is_pursuing { agreed_speed * pursuit_percent / 100 } else { agreed_speed }
 }
 
 // How one group is riding this second.
