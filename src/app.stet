@@ -15,6 +15,8 @@ pub type App {
   pub readonly habits: Habits,
   pub readonly is_paused: Bool = true,
   chosen_playback: Playback = :normal,
+  // Which group is on the screen, counting from the front.
+  pub readonly watched: Size = 0,
 }
 
 pub fn App.new(sunday: Sunday, agreed: Habits = Habits {}) -> App {
@@ -26,6 +28,9 @@ pub fn App.play(edit self) {
   for _ in 0..@playback().seconds_per_beat {
     if @is_moving() { @ride.step(@habits) }
   }
+
+  // Groups may have merged.
+  @watched = min(@watched, @ride.groups().size - 1)
 }
 
 pub fn App.is_moving(self) -> Bool { not @is_paused and not @ride.is_over() }
@@ -39,6 +44,8 @@ pub fn App.playback(self) -> Playback {
 pub fn App.cycle_playback(edit self) {
   @chosen_playback = Playback.all[(Int(@chosen_playback) + 1) % Playback.all.size]
 }
+
+pub fn App.watch_next_group(edit self) { @watched = (@watched + 1) % @ride.groups().size }
 
 pub fn App.toggle_pause(edit self) { @is_paused = not @is_paused }
 

@@ -56,6 +56,10 @@ pub fn Ride.last_rider(self) -> Size {
   @road.spots.find_min_by(spot => spot.along) else panic("the road is never empty")
 }
 
+pub fn Ride.speed_of(self, group: Group) -> Size {
+  group.sum(index => @riders[index].speed) / group.size
+}
+
 pub fn Ride.is_over(self) -> Bool { @home_at.all(time => time is not none) }
 
 pub fn Ride.is_raining(self) -> Bool { @seconds > @rain_at }

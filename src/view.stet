@@ -2,7 +2,12 @@
 import extra/term_ui as ui
 import extra/tui { Run, Style }
 import ./app { App }
+import ./course
+import ./effort
+import ./groups { Group }
+import ./ride { Ride }
 import ./screen/roster
+import ./screen/scene
 import ./words
 
 const min_columns = 80
@@ -42,6 +47,8 @@ fn handle_keys(edit state: App) {
     state.cycle_playback()
   }
 
+  if ui.is_pressed(:tab, help: "group") { state.watch_next_group() }
+
   // These throw the ride away, so a stray key doesn't reach them while it's moving.
   if not state.is_moving() {
     if ui.is_pressed(:char('r'), help: "restart") { state.ride_again() }
@@ -78,8 +85,52 @@ fn title_bar(state: App) {
 }
 
 fn road_page(state: App) {
-  ui.spacer()
+  group = state.ride.groups()[state.watched]
+  ui.row(() => {
+    ui.label(" {whereabouts(state.ride, group)}", width: :fill)
+    ui.label("{effort.to_kmh(state.ride.speed_of(group))} km/h ", style: Style { bold: true })
+  })
+
+  ui.canvas((edit frame) => scene.draw(edit frame, state.ride, group))
+  groups_bar(state)
   ui.canvas(height: :fixed(roster.rows), (edit frame) => roster.draw(edit frame, state.ride))
+}
+
+fn whereabouts(today: Ride, group: Group) -> Text {
+  along = today.road.spots[group[0]].along
+  if along >= course.length { return "The cafe" }
+
+  leg = course.leg_at(along)
+  slope = if leg.grade == 0 {
+    "flat"
+  } else {
+    "{leg.grade.abs() / 10}% {if leg.grade > 0 { "up" } else { "down" }}"
+  }
+
+  "km {words.kilometers(along)} · {leg.title} · {slope} · {words.wind(today.weather.wind(leg.heading))}"
+}
+
+// Shows each group by its riders' initials, with the gaps between them if there's room.
+fn groups_bar(state: App) {
+  (on_road, spots) = (state.ride.groups(), state.ride.road.spots)
+  var runs = List<Run>()
+  for place, group in reverse on_road {
+    initials = group.reversed().map(index => state.ride.riders[index].member.title[..1]).join("")
+    runs.push(Run {
+      text: "[{initials}]",
+      style: Style { bold: true, reverse: place == state.watched },
+    })
+
+    if on_road.get(place - 1) is some(ahead) {
+      gap = (spots[ahead[ahead.size - 1]].along - spots[group[0]].along) / course.meter
+      runs.push(Run {
+        text: if on_road.size <= 7 { " {gap} m " } else { " · " },
+        style: Style { color: :red },
+      })
+    }
+  }
+
+  ui.styled_text(runs, wraps: false, align: :center)
 }
 
 fn habits_bar(state: App) {

@@ -1,3 +1,4 @@
+import ./club
 import ./habits { Habits }
 
 const up = "\x1b[A"
@@ -81,4 +82,41 @@ test "the ride waits while the terminal is too small" {
   player.press(" ")
   player.watch(5)
   expect player.state.ride.seconds == 0 and player.screen().contains("at least 80 by 24")
+}
+
+fn Player.ride_to(edit self, meters: Int) {
+  if @state.is_paused { @press(" ") }
+  while @state.is_moving() and @state.ride.road.spots.all(spot => spot.along < meters * 100) {
+    @state.play()
+  }
+}
+
+test "all twelve are drawn whole, in a line and in a crosswind" {
+  (meters, wind) = each((1000, "tailwind"), (12_000, "crosswind from the left"))
+  var player = Player.new()
+  player.press("w")
+  player.ride_to(meters)
+  screen = player.screen()
+  expect screen.contains(wind) and screen.contains("░")
+  for member in club.Member.all { expect screen.contains("o{member.title[..2]}o") }
+}
+
+test "the playback slows down for the horse" {
+  var player = Player.new()
+  player.ride_to(4200)
+  expect player.state.playback() == :slow
+  expect player.screen().contains("▄█▙▄") and player.screen().count("racing horse!") == 4
+}
+
+test "Tab looks back down the road, until the groups merge" {
+  var player = Player.new()
+  player.press("w")
+  player.ride_to(4500)
+  expect player.screen().contains("oHao") and not player.screen().contains("oDoo")
+
+  player.press("\t")
+  expect player.screen().contains("oDoo") and not player.screen().contains("oHao")
+
+  player.ride_to(8000)
+  expect player.state.watched == 0
 }
