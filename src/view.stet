@@ -6,6 +6,7 @@ import ./course
 import ./effort
 import ./groups { Group }
 import ./ride { Ride }
+import ./screen/profile
 import ./screen/roster
 import ./screen/scene
 import ./words
@@ -23,7 +24,7 @@ pub fn show(edit state: App) {
 
     if state.is_moving() and ui.every("ride", state.playback().beat) { state.play() }
     title_bar(state)
-    road_page(state)
+    road_page(state, rows)
     habits_bar(state)
     ui.key_help()
   })
@@ -84,7 +85,11 @@ fn title_bar(state: App) {
   }, style: bar)
 }
 
-fn road_page(state: App) {
+fn road_page(state: App, rows: Size) {
+  ui.canvas(
+    height: :fixed(3 + (rows - min_rows) / 4),
+    (edit frame) => profile.draw(edit frame, state.ride),
+  )
   group = state.ride.groups()[state.watched]
   ui.row(() => {
     ui.label(" {whereabouts(state.ride, group)}", width: :fill)
