@@ -14,8 +14,6 @@ import ./words
 const min_columns = 80
 const min_rows = 24
 
-const bar = Style { reverse: true }
-
 pub fn show(edit state: App) {
   ui.with_size((columns, rows) => {
     if columns < min_columns or rows < min_rows {
@@ -75,14 +73,17 @@ fn title_bar(state: App) {
     state.playback().symbol
   }
 
-  ui.row(() => {
-    ui.label(
-      " The Sunday Bunch · Sunday {state.sunday}",
-      style: Style { ..bar, bold: true },
-      width: :fill,
-    )
-    ui.label("{playback} · {words.clock(today.seconds)} · {forecast} ", style: bar)
-  }, style: bar)
+  ui.row(
+    () => {
+      ui.label(
+        " The Sunday Bunch · Sunday {state.sunday}",
+        style: Style { bold: true },
+        width: :fill,
+      )
+      ui.label("{playback} · {words.clock(today.seconds)} · {forecast} ")
+    },
+    style: Style { reverse: true },
+  )
 }
 
 fn road_page(state: App, rows: Size) {

@@ -54,7 +54,7 @@ test "Space starts and pauses the ride, and f speeds it up" {
     expect player.state.ride.seconds == seconds
   }
 
-  expect player.screen().contains("on the front") and player.screen().contains("shelter 40%")
+  expect player.screen().contains("on the front") and player.screen().contains("saving")
 }
 
 test "a ride is only thrown away once it's paused, and the habits are kept" {
@@ -98,7 +98,7 @@ test "all twelve are drawn whole, in a line and in a crosswind" {
   player.ride_to(meters)
   screen = player.screen()
   expect screen.contains(wind) and screen.contains("░")
-  for member in club.Member.all { expect screen.contains("o{member.title[..2]}o") }
+  for member in club.Member.all { expect screen.contains("○{member.title[..2]}○") }
 }
 
 test "the playback slows down for the horse" {
@@ -112,11 +112,18 @@ test "Tab looks back down the road, until the groups merge" {
   var player = Player.new()
   player.press("w")
   player.ride_to(4500)
-  expect player.screen().contains("oHao") and not player.screen().contains("oDoo")
+  expect player.screen().contains("○Ha○") and not player.screen().contains("○Do○")
 
   player.press("\t")
-  expect player.screen().contains("oDoo") and not player.screen().contains("oHao")
+  expect player.screen().contains("○Do○") and not player.screen().contains("○Ha○")
 
   player.ride_to(8000)
   expect player.state.watched == 0
+}
+
+test "the roster shows that a wheel saves a lot on the flat, and little uphill" {
+  (meters, saving) = each((18_000, "saving 35%"), (21_000, "saving 8%"))
+  var player = Player.new()
+  player.ride_to(meters)
+  expect player.screen().contains(saving)
 }

@@ -1,6 +1,8 @@
 // Each rider's reserve, and what she's doing.
 import extra/tui { Color, Frame, Style }
+import ../effort { Conditions }
 import ../ride { Ride }
+import ../rider { Rider }
 
 pub const rows = 4
 const columns = 3
@@ -46,8 +48,19 @@ fn activity(today: Ride, index: Size) -> Text {
     :sitting_up(_) => "sitting up"
     :drifting_back => "swinging off"
     :leading(_) => "on the front"
-    :following => if her.shelter == 0 { "in the wind" } else { "shelter {her.shelter}%" }
+    :following => benefit(her, today.weather.conditions_at(today.road.spots[index].along))
   }
+}
+
+// Says how much of her effort a follower's shelter is saving her.
+fn benefit(her: Rider, open_road: Conditions) -> Text {
+  alone = effort.watts(her.member.kilograms, her.speed, open_road)
+  if alone == 0 { return "freewheeling" }
+  if her.shelter == 0 { return "in the wind" }
+
+  sheltered =
+    effort.watts(her.member.kilograms, her.speed, Conditions { ..open_road, shelter: her.shelter })
+  "saving {100 * (alone - sheltered) / alone}%"
 }
 
 expect gauge(0) == "" and gauge(1) == "╸" and gauge(50) == "━━━" and gauge(100) == "━━━━━━"

@@ -15,7 +15,7 @@ const scale = road.bike_length / 4
 const scenery_slowdown = 16
 
 // The road is shaded where a rider would save at least this percentage of the drag.
-const shaded_shelter = 29
+const shaded_shelter = 30
 
 const grass = Color.numbered(22)
 const tarmac = Color.numbered(236)
@@ -62,7 +62,7 @@ pub fn draw(edit frame: Frame, today: Ride, group: Group) {
   draw_countryside(edit frame, camera)
   draw_weather(edit frame, camera, today, wind)
   draw_shelter(edit frame, camera, today.road.spots, wind.felt_at(today.speed_of(group)))
-  draw_in_field(edit frame, camera, course.length + 48 * course.meter, cafe, 223)
+  draw_in_field(edit frame, camera, course.length + 34 * course.meter, cafe, 223)
   for horse in today.horses { draw_horse(edit frame, camera, horse, today.seconds) }
   draw_riders(edit frame, camera, today)
 }
@@ -155,7 +155,7 @@ fn draw_riders(edit frame: Frame, camera: Camera, today: Ride) {
     her = today.riders[index]
     (front, row) = (camera.column(spot.along), camera.road_row + spot.lane)
     mood = roster.mood(her.percent_left(), today.roles[index] is :chasing_horse)
-    frame.put(front - 4, row, "o  o", Style { ..camera.ink(row, 231), bold: true })
+    frame.put(front - 4, row, "○  ○", Style { ..camera.ink(row, 231), bold: true })
     frame.put(front - 3, row, her.member.title[..2], Style {
       color: :numbered(16),
       background: jersey(mood),
