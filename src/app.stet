@@ -1,5 +1,6 @@
 // The state of the interface, and what the player can do to it.
 import ./habits { Habits, Pace, Turn, Waiting }
+import ./logbook { Logbook }
 import ./ride { Ride }
 import ./weather { Sunday }
 
@@ -12,6 +13,7 @@ pub table Playback | beat: Duration | seconds_per_beat: Int | symbol: Str {
 pub type App {
   pub readonly sunday: Sunday,
   pub readonly ride: Ride,
+  pub readonly logbook: Logbook,
   pub readonly habits: Habits,
   pub readonly is_paused: Bool = true,
   chosen_playback: Playback = :normal,
@@ -20,17 +22,23 @@ pub type App {
 }
 
 pub fn App.new(sunday: Sunday, agreed: Habits = Habits {}) -> App {
-  App { sunday, ride: Ride.new(weather.on(sunday)), habits: agreed }
+  App { sunday, ride: Ride.new(weather.on(sunday)), logbook: Logbook.new(), habits: agreed }
 }
 
 // Moves the ride on by one beat.
 pub fn App.play(edit self) {
   for _ in 0..@playback().seconds_per_beat {
-    if @is_moving() { @ride.step(@habits) }
+    if @is_moving() { @ride_one_second() }
   }
 
   // Groups may have merged.
   @watched = min(@watched, @ride.groups().size - 1)
+}
+
+fn App.ride_one_second(edit self) {
+  before = @ride
+  @ride.step(@habits)
+  @logbook.record(before, @ride)
 }
 
 pub fn App.is_moving(self) -> Bool { not @is_paused and not @ride.is_over() }

@@ -3,7 +3,7 @@ import ./course { meter }
 import ./effort
 
 pub table Pasture | horse_name: Str | start: Int     | end: Int       | top_kmh: Size {
-  mill_meadow     | "Biscuit"       | 4100 * meter   | 4700 * meter   | 42
+  mill_meadow     | "Biscuit"       | 4100 * meter   | 4700 * meter   | 52
   stud_farm       | "Major"         | 19_100 * meter | 19_700 * meter | 60
   river_flats     | "Clover"        | 30_300 * meter | 30_750 * meter | 38
 }
@@ -11,7 +11,8 @@ pub table Pasture | horse_name: Str | start: Int     | end: Int       | top_kmh:
 // A horse teases: it stays this far ahead of the first rider, if it can.
 const teasing_lead = 5 * meter
 
-// Riders who are this close to a galloping horse can be tempted.
+// A galloping horse tempts riders who are at most this far behind it. One who gets ahead of it
+// races on to the end of its field.
 const tempting_distance = 50 * meter
 
 // `along` is where its nose is.
@@ -24,7 +25,7 @@ pub fn Horse.new(pasture: Pasture) -> Horse { Horse { pasture, along: pasture.st
 pub fn Horse.is_galloping(self) -> Bool { @pasture.start < @along < @pasture.end }
 
 pub fn Horse.tempts(self, rider_along: Int) -> Bool {
-  @is_galloping() and (@along - rider_along).abs() <= tempting_distance
+  @is_galloping() and @along - tempting_distance <= rider_along < @pasture.end
 }
 
 // Runs for a second.
@@ -41,6 +42,7 @@ test "a horse grazes until the riders come, races them, and stops at the end of 
   biscuit.race(4100 * meter)
   expect biscuit.along == 4105 * meter
   expect biscuit.tempts(4090 * meter) and not biscuit.tempts(4000 * meter)
+  expect biscuit.tempts(4699 * meter) and not biscuit.tempts(4700 * meter)
 
   for _ in 0..60 { biscuit.race(9000 * meter) }
   expect biscuit.along == 4700 * meter and not biscuit.is_galloping()

@@ -21,8 +21,6 @@ pub type Ride {
   // The rest have an item for each member.
   pub readonly riders: List<Rider>,
   pub readonly roles: List<Role>,
-  // The joules that chasing horses has taken from her reserve.
-  pub readonly chase_costs: List<Int>,
   pub readonly home_at: List<Size?>,
 }
   // Nobody ever leaves the road, even when she's home.
@@ -36,7 +34,6 @@ pub fn Ride.new(today: Weather) -> Ride {
     horses: Pasture.all.map(pasture => Horse.new(pasture)),
     riders: Member.all.map(member => Rider.new(member)),
     roles: List.filled(club.size, Role.following),
-    chase_costs: List.filled(club.size, 0),
     home_at: List.filled(club.size, none),
   }
 }
@@ -128,9 +125,7 @@ fn Ride.steer(edit self, index: Size, plan: Plan) {
 
 fn Ride.pedal(edit self, index: Size, plan: Plan, spots: [Spot]) {
   wanted = plan.speed_for(index, @roles[index], spots, @riders)
-  had = @riders[index].reserve
   @riders[index].pedal(edit @road, spots, @weather.conditions_at(spots[index].along), wanted)
-  if @roles[index] is :chasing_horse { @chase_costs[index] += max(had - @riders[index].reserve, 0) }
 }
 
 fn Ride.time_arrivals(edit self) {

@@ -72,11 +72,15 @@ test "a club that waits is back together after the hill, and one that doesn't is
 }
 
 test "only the excitable riders chase the horse, and they reach the hill the worse for it" {
-  ride = ridden_to(Pasture.mill_meadow.end, Habits {})
-  chasers = ride.groups()[0].sorted()
+  chasers = ridden_to(4500 * course.meter, Habits {}).groups()[0].sorted()
   expect chasers.map(index => Member.all[index].name) == ["bea", "hana", "june", "kit"]
-  for index, cost in ride.chase_costs { expect (cost > 0) == chasers.has(index) }
+
+  ride = ridden_to(Pasture.mill_meadow.end, Habits {})
   expect ride.riders[Int(Member.kit)].percent_left() < 60
+
+  // Bea is only keen, so she has given up while she still has something left.
+  expect ride.roles[Int(Member.bea)] is :sitting_up(_)
+  expect ride.riders[Int(Member.bea)].percent_left() == 35
 }
 
 test "the chasers sit up afterward, even in a club that waits for nobody" {
