@@ -10,11 +10,14 @@ pub table Playback | beat: Duration | seconds_per_beat: Int | symbol: Str {
   fast             | 50ms           | 5                     | "▸▸▸"
 }
 
+pub type Screen = road | chart
+
 pub type App {
   pub readonly sunday: Sunday,
   pub readonly ride: Ride,
   pub readonly logbook: Logbook,
   pub readonly habits: Habits,
+  pub readonly screen: Screen = :road,
   pub readonly is_paused: Bool = true,
   chosen_playback: Playback = :normal,
   // Which group is on the screen, counting from the front.
@@ -39,6 +42,7 @@ fn App.ride_one_second(edit self) {
   before = @ride
   @ride.step(@habits)
   @logbook.record(before, @ride)
+  if @ride.is_over() { @screen = :chart }
 }
 
 pub fn App.is_moving(self) -> Bool { not @is_paused and not @ride.is_over() }
@@ -54,6 +58,10 @@ pub fn App.cycle_playback(edit self) {
 }
 
 pub fn App.watch_next_group(edit self) { @watched = (@watched + 1) % @ride.groups().size }
+
+pub fn App.toggle_chart(edit self) {
+  @screen = if @screen is :chart { :road } else { :chart }
+}
 
 pub fn App.toggle_pause(edit self) { @is_paused = not @is_paused }
 

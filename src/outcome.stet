@@ -1,4 +1,5 @@
 // How a ride is judged.
+import ./words
 
 // The club is home together if its last rider is within this many seconds of its first.
 const together_seconds = 20
@@ -23,10 +24,30 @@ pub fn Outcome.is_together(self) -> Bool { @spread <= together_seconds }
 
 pub fn Outcome.is_won(self) -> Bool { @is_together() and @soaked == 0 }
 
+pub fn Outcome.verdict(self) -> Text {
+  (apart, margin) = (words.span(@spread), words.span(@margin.abs()))
+  match (@is_together(), @soaked == 0) {
+    (true, true) => "Home together, {margin} before the rain. Cake all around!"
+    (true, false) => "Home together, but the rain beat you by {margin}."
+    (false, true) => "Everybody's dry, but you came home {apart} apart."
+    (false, false) => "You came home {apart} apart, and {@soaked} of you got soaked."
+  }
+}
+
 expect judge([100, none], 500) is none
 expect judge([130, 100, 110], 120) == Outcome { spread: 30, margin: -10, soaked: 1 }
 
 test "it takes being both together and dry, to the second" {
   (last, rain_at, is_won) = each((120, 120, true), (121, 500, false), (120, 119, false))
   expect judge([100, last], rain_at).map(outcome => outcome.is_won()) == is_won
+}
+
+test "the verdict says what went right or wrong, and by how much" {
+  (last, rain_at, expected) = each(
+    (110, 200, "Home together, 1 min 30 s before the rain. Cake all around!"),
+    (110, 90, "Home together, but the rain beat you by 20 s."),
+    (150, 200, "Everybody's dry, but you came home 50 s apart."),
+    (150, 120, "You came home 50 s apart, and 1 of you got soaked."),
+  )
+  expect judge([100, last], rain_at).map(outcome => outcome.verdict()) == expected
 }

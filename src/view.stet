@@ -6,6 +6,7 @@ import ./course
 import ./effort
 import ./groups { Group }
 import ./ride { Ride }
+import ./screen/chart
 import ./screen/profile
 import ./screen/roster
 import ./screen/scene
@@ -22,7 +23,11 @@ pub fn show(edit state: App) {
 
     if state.is_moving() and ui.every("ride", state.playback().beat) { state.play() }
     title_bar(state)
-    road_page(state, rows)
+    match state.screen {
+      :road => road_page(state, rows)
+      :chart => chart_page(state)
+    }
+
     habits_bar(state)
     ui.key_help()
   })
@@ -46,7 +51,9 @@ fn handle_keys(edit state: App) {
     state.cycle_playback()
   }
 
-  if ui.is_pressed(:tab, help: "group") { state.watch_next_group() }
+  chart_help = if state.screen is :chart { "road" } else { "chart" }
+  if ui.is_pressed(:char('c'), help: chart_help) { state.toggle_chart() }
+  if state.screen is :road and ui.is_pressed(:tab, help: "group") { state.watch_next_group() }
 
   // These throw the ride away, so a stray key doesn't reach them while it's moving.
   if not state.is_moving() {
@@ -100,6 +107,22 @@ fn road_page(state: App, rows: Size) {
   ui.canvas((edit frame) => scene.draw(edit frame, state.ride, group))
   groups_bar(state)
   ui.canvas(height: :fixed(roster.rows), (edit frame) => roster.draw(edit frame, state.ride))
+}
+
+fn chart_page(state: App) {
+  ui.canvas(
+    height: :fixed(chart.rows),
+    (edit frame) => chart.draw(edit frame, state.ride, state.logbook),
+  )
+  ui.spacer()
+  if state.ride.outcome() is some(outcome) {
+    color: tui.Color = if outcome.is_won() { :green } else { :yellow }
+    ui.label(outcome.verdict(), style: Style { color, bold: true }, align: :center)
+  } else {
+    groups_bar(state)
+  }
+
+  ui.spacer()
 }
 
 fn whereabouts(today: Ride, group: Group) -> Text {

@@ -127,3 +127,30 @@ test "the roster shows that a wheel saves a lot on the flat, and little uphill" 
   player.ride_to(meters)
   expect player.screen().contains(saving)
 }
+
+// Returns the figures at the end of a rider's row in the chart.
+fn figures(screen: Str, name: Str) -> List<Text> {
+  row = screen.lines().first_where(line => line.starts_with(" {name} ")) else panic("no such row")
+  row.words().map(word => "{word}")[2..]
+}
+
+test "the chart shows what the horse cost, while the ride goes on" {
+  var player = Player.new()
+  player.ride_to(4600)
+  lost = 100 - player.state.ride.riders[Int(club.Member.kit)].percent_left()
+  player.press("c")
+  expect figures(player.screen(), "Kit") == ["{lost}%", "-", "-", "-"]
+  expect figures(player.screen(), "Ada") == ["-", "-", "-", "-"]
+  expect player.state.is_moving()
+
+  player.press("c")
+  expect player.screen().contains("Mill Meadow")
+}
+
+test "a ride ends on the chart, with its verdict" {
+  (keys, verdict) = each(("", "the rain beat you"), ("{up}{up}w", "Cake all around!"))
+  var player = Player.new()
+  player.press(keys)
+  player.ride_to(40_000)
+  expect player.screen().contains(verdict) and player.screen().contains("Reserve spent chasing")
+}

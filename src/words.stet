@@ -13,6 +13,8 @@ pub fn span(seconds: Size) -> Text {
   if seconds < 60 { "{seconds} s" } else { "{seconds / 60} min {seconds % 60} s" }
 }
 
+pub fn stopwatch(seconds: Size) -> Text { "{seconds / 60}:{(seconds % 60).zero_pad(2)}" }
+
 pub fn kilometers(distance: Size) -> Text {
   "{distance / kilometer}.{distance * 10 / kilometer % 10}"
 }
@@ -27,6 +29,7 @@ pub fn wind(air: Wind) -> Text {
 
 expect clock(0) == "9:00" and clock(3959) == "10:05"
 expect span(59) == "59 s" and span(125) == "2 min 5 s"
+expect stopwatch(125) == "2:05"
 expect kilometers(1_239_999) == "12.3"
 expect wind(Wind { head: 0, left: -5 }) == "crosswind from the right"
 expect wind(Wind { head: -5, left: 5 }) == "tailwind from the left"
