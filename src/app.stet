@@ -1,8 +1,10 @@
 // The state of the interface, and what the player can do to it.
+import ./commentary
 import ./habits { Habits, Pace, Turn, Waiting }
 import ./logbook { Logbook }
 import ./ride { Ride }
 import ./weather { Sunday }
+import ./words
 
 pub table Playback | beat: Duration | seconds_per_beat: Int | symbol: Str {
   slow             | 125ms          | 1                     | "▸"
@@ -17,6 +19,7 @@ pub type App {
   pub readonly ride: Ride,
   pub readonly logbook: Logbook,
   pub readonly habits: Habits,
+  pub readonly remark: Text = "",
   pub readonly screen: Screen = :road,
   pub readonly is_paused: Bool = true,
   chosen_playback: Playback = :normal,
@@ -42,6 +45,10 @@ fn App.ride_one_second(edit self) {
   before = @ride
   @ride.step(@habits)
   @logbook.record(before, @ride)
+  if commentary.remark(before, @ride) is some(line) {
+    @remark = "{words.clock(@ride.seconds)}  {line}"
+  }
+
   if @ride.is_over() { @screen = :chart }
 }
 

@@ -105,6 +105,7 @@ test "the playback slows down for the horse" {
   var player = Player.new()
   player.ride_to(4200)
   expect player.state.playback() == :slow
+  expect player.screen().contains("9:06  Bea, Hana, June and Kit can't resist racing Biscuit!")
   expect player.screen().contains("▄█▙▄") and player.screen().count("racing horse!") == 4
 }
 

@@ -1,0 +1,68 @@
+// A line about the most notable thing that happened in one second of a ride.
+import ./course
+import ./ride { Ride }
+
+pub fn remark(before: Ride, after: Ride) -> Text? {
+  if after.outcome() is some(outcome) { return outcome.verdict() }
+  if after.is_raining() and not before.is_raining() { return "Here comes the rain." }
+  about_horses(before, after) else about_legs(before, after) else about_road(before, after)
+}
+
+fn about_horses(before: Ride, after: Ride) -> Text? {
+  chasers = after.riders.filter(her => after.roles[Int(her.member)] is :chasing_horse)
+  first = after.first_rider()
+  for pasture, horse in after.horses {
+    name = horse.pasture.horse_name
+    match (before.horses[pasture].is_galloping(), horse.is_galloping()) {
+      (false, true) => return "{name} the horse looks up, and bolts along the fence!"
+      (true, true) if chasers.size > before.roles.count(role => role is :chasing_horse) => {
+        return "{listed(chasers.map(her => her.member.title))} can't resist racing {name}!"
+      }
+      (true, false) if after.road.spots[first].along - horse.along > after.riders[first].speed => {
+        return "{after.riders[first].member.title} beats {name} to the end of the field!"
+      }
+      (true, false) => return "{name} wins by a neck, and goes back to the grass."
+      else => {}
+    }
+  }
+
+  none
+}
+
+fn about_legs(before: Ride, after: Ride) -> Text? {
+  was = before.groups()
+  now = after.groups()
+  if was.size > 1 and now.size == 1 { return "All twelve are back together." }
+
+  // A spent rider at the head of a new group is the one who let the gap open.
+  for group in now[1..] {
+    her = after.riders[group[0]]
+    earlier = was.first_where(each => each.has(group[0])) else panic("everybody has a group")
+    is_new_gap = now.size > was.size and not group.has(earlier[0])
+    if is_new_gap and her.is_spent {
+      return "{her.member.title} has nothing left, and loses the wheel."
+    }
+  }
+
+  none
+}
+
+fn about_road(before: Ride, after: Ride) -> Text? {
+  along = after.road.spots[after.first_rider()].along
+  leg = course.leg_at(along)
+  if along >= course.length or before.road.spots[before.first_rider()].along >= leg.start() {
+    return none
+  }
+
+  if leg.is_hill() { return "Onto {leg.title}, where a wheel is little help." }
+  if after.weather.wind(leg.heading).head == 0 {
+    return "Onto {leg.title}, with the wind across the road."
+  }
+
+  "Onto {leg.title}."
+}
+
+fn listed(names: [Str]) -> Text {
+  if names.size <= 2 { return names.join(" and ") }
+  "{names[..names.size - 1].join(", ")} and {names[names.size - 1]}"
+}
