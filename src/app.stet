@@ -12,7 +12,7 @@ pub table Playback | beat: Duration | seconds_per_beat: Int | symbol: Str {
   fast             | 50ms           | 5                     | "▸▸▸"
 }
 
-pub type Screen = road | chart
+pub type Screen = briefing | road | chart
 
 pub type App {
   pub readonly sunday: Sunday,
@@ -20,7 +20,7 @@ pub type App {
   pub readonly logbook: Logbook,
   pub readonly habits: Habits,
   pub readonly remark: Text = "",
-  pub readonly screen: Screen = :road,
+  pub readonly screen: Screen = :briefing,
   pub readonly is_paused: Bool = true,
   chosen_playback: Playback = :normal,
   // Which group is on the screen, counting from the front.
@@ -70,7 +70,16 @@ pub fn App.toggle_chart(edit self) {
   @screen = if @screen is :chart { :road } else { :chart }
 }
 
-pub fn App.toggle_pause(edit self) { @is_paused = not @is_paused }
+// The ride waits while the player reads.
+pub fn App.toggle_briefing(edit self) {
+  @screen = if @screen is :briefing { :road } else { :briefing }
+  @is_paused = true
+}
+
+pub fn App.toggle_pause(edit self) {
+  @is_paused = not @is_paused
+  if @screen is :briefing { @screen = :road }
+}
 
 pub fn App.change_pace(edit self, step: Int) {
   if Pace.of(@habits.pace + step) is some(pace) { @habits.pace = pace }

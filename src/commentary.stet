@@ -1,6 +1,7 @@
 // A line about the most notable thing that happened in one second of a ride.
 import ./course
 import ./ride { Ride }
+import ./words
 
 pub fn remark(before: Ride, after: Ride) -> Text? {
   if after.outcome() is some(outcome) { return outcome.verdict() }
@@ -16,7 +17,7 @@ fn about_horses(before: Ride, after: Ride) -> Text? {
     match (before.horses[pasture].is_galloping(), horse.is_galloping()) {
       (false, true) => return "{name} the horse looks up, and bolts along the fence!"
       (true, true) if chasers.size > before.roles.count(role => role is :chasing_horse) => {
-        return "{listed(chasers.map(her => her.member.title))} can't resist racing {name}!"
+        return "{words.listed(chasers.map(her => her.member.title))} can't resist racing {name}!"
       }
       (true, false) if after.road.spots[first].along - horse.along > after.riders[first].speed => {
         return "{after.riders[first].member.title} beats {name} to the end of the field!"
@@ -60,9 +61,4 @@ fn about_road(before: Ride, after: Ride) -> Text? {
   }
 
   "Onto {leg.title}."
-}
-
-fn listed(names: [Str]) -> Text {
-  if names.size <= 2 { return names.join(" and ") }
-  "{names[..names.size - 1].join(", ")} and {names[names.size - 1]}"
 }

@@ -12,8 +12,6 @@ fn remarks_to(meters: Int, agreed: Habits) -> List<Text> {
   said
 }
 
-expect listed(["Ada"]) == "Ada" and listed(["Ada", "Bea", "Cleo"]) == "Ada, Bea and Cleo"
-
 test "at an easy pace, the horse wins and the club stays whole" {
   said = remarks_to(6400, Habits { pace: 22 })
   expect said[..2]

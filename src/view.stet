@@ -6,6 +6,7 @@ import ./course
 import ./effort
 import ./groups { Group }
 import ./ride { Ride }
+import ./screen/briefing
 import ./screen/chart
 import ./screen/profile
 import ./screen/roster
@@ -24,6 +25,7 @@ pub fn show(edit state: App) {
     if state.is_moving() and ui.every("ride", state.playback().beat) { state.play() }
     title_bar(state)
     match state.screen {
+      :briefing => briefing.show(state.ride)
       :road => road_page(state, rows)
       :chart => chart_page(state)
     }
@@ -54,6 +56,10 @@ fn handle_keys(edit state: App) {
   chart_help = if state.screen is :chart { "road" } else { "chart" }
   if ui.is_pressed(:char('c'), help: chart_help) { state.toggle_chart() }
   if state.screen is :road and ui.is_pressed(:tab, help: "group") { state.watch_next_group() }
+
+  if ui.is_pressed(:char('?'), help: if state.screen is :briefing { "road" } else { "route" }) {
+    state.toggle_briefing()
+  }
 
   // These throw the ride away, so a stray key doesn't reach them while it's moving.
   if not state.is_moving() {
@@ -131,13 +137,8 @@ fn whereabouts(today: Ride, group: Group) -> Text {
   if along >= course.length { return "The cafe" }
 
   leg = course.leg_at(along)
-  slope = if leg.grade == 0 {
-    "flat"
-  } else {
-    "{leg.grade.abs() / 10}% {if leg.grade > 0 { "up" } else { "down" }}"
-  }
-
-  "km {words.kilometers(along)} · {leg.title} · {slope} · {words.wind(today.weather.wind(leg.heading))}"
+  wind = words.wind(today.weather.wind(leg.heading))
+  "km {words.kilometers(along)} · {leg.title} · {words.slope(leg.grade)} · {wind}"
 }
 
 // Shows each group by its riders' initials, with the gaps between them if there's room.

@@ -155,3 +155,42 @@ test "a ride ends on the chart, with its verdict" {
   player.ride_to(40_000)
   expect player.screen().contains(verdict) and player.screen().contains("Reserve spent chasing")
 }
+
+test "a Sunday begins with its briefing, which ? brings back" {
+  var player = Player.new()
+  for _ in 0..2 {
+    screen = player.screen()
+    expect screen.contains("the rain comes at 10:23")
+      and screen.contains("fresh wind from the west")
+    expect screen.contains("will chase any horse.") and player.state.is_paused
+
+    player.press(" ")
+    expect player.screen().contains("○Ad○") and player.state.is_moving()
+    player.press("?")
+  }
+}
+
+test "any keys can be pressed, on a screen of any size" (columns: u8, rows: u8, choices: List<u8>) {
+  var player = Player.new()
+  player.session.resize((Int(columns), Int(rows) / 3))
+  _ = player.screen()
+  for choice in choices.first_items(20) {
+    events = player.session.active_events()
+    player.session.send_event(events[choice % events.size])
+    player.watch(1)
+    expect player.state.watched < player.state.ride.groups().size
+  }
+}
+
+test "nothing is cut off on the smallest screen, even when the club is scattered" {
+  var player = Player.new()
+  player.press("n".repeat(each(0, 2, 8)) + up.repeat(12))
+  for meters in 0..=35_000 by 250 {
+    expect not player.screen().contains("…")
+    player.ride_to(meters)
+    player.press("\t")
+  }
+
+  player.press("c")
+  expect player.state.ride.is_over() and not player.screen().contains("…")
+}
