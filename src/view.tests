@@ -194,3 +194,11 @@ test "nothing is cut off on the smallest screen, even when the club is scattered
   player.press("c")
   expect player.state.ride.is_over() and not player.screen().contains("…")
 }
+
+test "riders who are shuffling into place on a hilltop are shown as waiting" {
+  var player = Player.new()
+  player.press("w" + up.repeat(4))
+  player.ride_to(22_049)
+  player.watch(16)  // The last of the front group takes this long to roll up.
+  expect player.screen().count("waiting") == player.state.ride.groups()[0].size
+}

@@ -7,6 +7,7 @@ import ../rider { Rider }
 pub const rows = 4
 const columns = 3
 const gauge_cells = 6
+const walking_kmh = 5
 
 pub table Mood | color: Color {
   fresh        | :green
@@ -42,7 +43,7 @@ fn activity(today: Ride, index: Size) -> Text {
   her = today.riders[index]
   match today.roles[index] {
     _ if today.home_at[index] is not none => "home"
-    _ if her.speed == 0 => "waiting"
+    _ if effort.to_kmh(her.speed) <= walking_kmh => "waiting"
     :chasing_horse => "racing horse!"
     _ if her.is_spent => "dropping back"
     :sitting_up(_) => "sitting up"
