@@ -106,6 +106,11 @@ test "dawdling gets everybody wet, racing scatters them, and racing and waiting 
   expect outcome_of(westerly, Habits { pace: 40, waiting: :at_hilltops }).soaked == 12
 }
 
+test "very short turns cost the club minutes" {
+  fussy = outcome_of(westerly, Habits { turn: :fifteen_seconds })
+  expect fussy.margin < outcome_of(westerly, Habits {}).margin - 120
+}
+
 test "every Sunday can be won" {
   today = weather.on(each(1..=weather.sunday_count))
   paces: List<habits.Pace> = [30, 31, 32]

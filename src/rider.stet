@@ -46,6 +46,12 @@ pub fn Rider.pedal(edit self, edit on: Road, spots: [Spot], open_road: Condition
   claim @is_spent == (effort.watts(@member.kilograms, tried_for, met) > budget)
   claim @speed <= wanted and if @is_spent { @speed < tried_for }
 
+  // Otherwise she holds it, unless she comes up against a wheel.
+  claim @is_spent or @speed == tried_for or any other in (old on).spots {
+    other.lane == on.spots[Int(@member)].lane
+      and other.along == on.spots[Int(@member)].along + road.bike_length
+  }
+
   // She pays for all the ground that she covers.
   claim on.spots[Int(@member)].along == (old on).spots[Int(@member)].along + @speed
   claim @reserve + effort.watts(@member.kilograms, @speed, met) <= budget

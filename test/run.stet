@@ -1,6 +1,6 @@
 // Types into the built program, PROGRAM, on a terminal of its own, and checks what it draws.
 //
-// Keep this to starting, a key or two and quitting. Test whole screens with a ui.Session.
+// Keep this to starting, a few keys and quitting. Test whole screens with a ui.Session.
 import exec
 import net
 import settings
@@ -30,8 +30,13 @@ fn main() {
   terminal = Exec.stream(child, :input) else panic("it has no terminal")
   var screen = tui.Pane.new(80, 24, 0)
   wait_for(terminal, edit screen, "The Sunday Bunch")
-  terminal.add(" ".bytes)
+  terminal.add("\x1b[A".bytes)
+  wait_for(terminal, edit screen, "Pace 29 km/h")
+  terminal.add(" f".bytes)
   wait_for(terminal, edit screen, "on the front")
+  wait_for(terminal, edit screen, "Chapel Hill")
+  terminal.add("c".bytes)
+  wait_for(terminal, edit screen, "Reserve spent chasing")
   terminal.add("q".bytes)
 
   // Read to the end, since it can't end while the terminal's buffer is full.
