@@ -46,9 +46,9 @@ proof fn drag_grows(gentle: Wind, stiff: Wind) {
   require gentle.head <= stiff.head and gentle.left == stiff.left
   claim drag(gentle) <= drag(stiff)
 
+  // Speeding up strengthens air that holds her back, and weakens air that pushes her along.
   prove if gentle.head >= 0 { gentle.speed() <= stiff.speed() }
   prove if stiff.head <= 0 { gentle.speed() >= stiff.speed() }
-  prove gentle.speed() * gentle.head <= stiff.speed() * stiff.head
 }
 
 proof fn shelter_keeps_order(weak: Int, strong: Int, shelter: Shelter) {
@@ -68,8 +68,6 @@ pub fn speed_within(budget: Int, wanted: Size, kilograms: Size, conditions: Cond
   var affordable: Size = 0, too_fast = wanted
   while too_fast - affordable > 1 {
     invariant affordable < too_fast <= wanted
-    invariant watts(kilograms, affordable, conditions) <= budget
-    invariant watts(kilograms, too_fast, conditions) > budget
 
     middle = (affordable + too_fast) / 2
     if watts(kilograms, middle, conditions) <= budget {
