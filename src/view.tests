@@ -202,3 +202,11 @@ test "riders who are shuffling into place on a hilltop are shown as waiting" {
   player.watch(16)  // The last of the front group takes this long to roll up.
   expect player.screen().count("waiting") == player.state.ride.groups()[0].size
 }
+
+test "a spent rider who is first on the road isn't said to be dropping back" {
+  var player = Player.new()
+  player.press(up.repeat(12))
+  player.ride_to(21_000)
+  expect player.state.ride.first_rider() == Int(club.Member.ada)
+  expect player.screen().contains("Ada  ······ nothing left")
+}

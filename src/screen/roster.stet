@@ -45,6 +45,7 @@ fn activity(today: Ride, index: Size) -> Text {
     _ if today.home_at[index] is not none => "home"
     _ if effort.to_kmh(her.speed) <= walking_kmh => "waiting"
     :chasing_horse => "racing horse!"
+    :leading(_) if her.is_spent => "nothing left"
     _ if her.is_spent => "dropping back"
     :sitting_up(_) => "sitting up"
     :drifting_back => "swinging off"
