@@ -15,3 +15,25 @@
 4. No two riders occupy the same spot, and nobody rides through anybody.
 5. Whatever the habits, everybody gets home in the end.
 6. On every Sunday, some habits bring the club home together before the rain.
+
+## Other rules
+- Nothing is random or saved. The same Sunday with the same habits gives the same ride, and the
+  habits carry over to the next ride.
+- The road has six lanes, and a bike takes two meters of one. A gap of over 15 meters splits a group.
+- A pace is an effort, so the club slows for hills and headwinds.
+- A rider's shelter is the best that any one rider gives her. Wakes don't add up.
+- A reserve refills when a rider has power to spare, at a quarter of the rate that it drains.
+- A new leader loses a little speed for six seconds. If somebody behind is fresher, a rider skips her
+  turn with under half her reserve, and cuts it short with under a tenth.
+- A group that's behind rides 8% faster, while its leader has at least half her reserve.
+- "At hilltops" stops a group just over each of the three hills until the last rider has joined it.
+  "At once" slows every group that's ahead of the last rider to 60% of her speed.
+- Hana and Kit chase a horse down to 5% of their reserves, and Bea and June down to 35%. Afterward they
+  sit up for the others for up to three minutes, whatever the habit.
+- The chart's cost of a horse is what left her reserve during the chase, as a share of a full one.
+- The rain starts when a tireless rider at a pace of 29 km/h would finish, rounded down to a minute.
+  A rider who crosses the line on that second is dry. Rain slows nobody, and the ride goes on until
+  everybody is home.
+- Riders who are home pull up at the cafe just past the line, and still count as on the road.
+- The normal playback slows down while a horse gallops. The ride waits while the route is showing, or
+  the terminal is too small.
