@@ -59,6 +59,9 @@ pub fn shelter(spots: [Spot], here: Spot, felt: Wind) -> Shelter {
   // It's all from that one rider, so those who aren't upwind add nothing.
   claim result == 0 or any other in spots { result == wake(other, here, felt) }
 
+  // She doesn't miss a better wake.
+  claim every other in spots { result >= wake(other, here, felt) }
+
   var best: Shelter = 0
   for other in spots { best = max(best, wake(other, here, felt)) }
   best

@@ -42,6 +42,12 @@ pub proof fn slower_is_no_harder(kilograms: Size, slow: Size, fast: Size, condit
   }
 }
 
+// Sitting on a wheel never costs a rider more than riding in the open.
+pub proof fn shelter_is_no_harder(kilograms: Size, speed: Size, conditions: Conditions) {
+  claim watts(kilograms, speed, conditions)
+    <= watts(kilograms, speed, Conditions { ..conditions, shelter: 0 })
+}
+
 proof fn drag_grows(gentle: Wind, stiff: Wind) {
   require gentle.head <= stiff.head and gentle.left == stiff.left
   claim drag(gentle) <= drag(stiff)
@@ -105,6 +111,11 @@ pub fn reserve_after(member: Member, reserve: Size, power: Int) -> Size {
   // Hard riding is paid for in full, and rest never overfills a reserve.
   claim if power >= member.cruise_watts { result + power == reserve + member.cruise_watts }
   claim if reserve <= member.full_reserve { result <= member.full_reserve }
+
+  // A reserve refills at a quarter of the rate that it drains.
+  claim if power < member.cruise_watts {
+    result == min(reserve + (member.cruise_watts - power) / 4, member.full_reserve)
+  }
 
   spare = member.cruise_watts - power
   if spare <= 0 { return reserve + spare }
