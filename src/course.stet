@@ -41,6 +41,8 @@ pub fn Leg.covered(self, along: Int) -> Int { (along - @start()).clamp(0, @meter
 
 // The road is a loop, so it goes on before the start line and after the finish.
 pub fn leg_at(along: Int) -> Leg {
+  claim result.start() <= along.floor_mod(length) < result.end()
+
   place = along.floor_mod(length)
   Leg.all.first_where(leg => place < leg.end()) else panic("the legs cover the loop")
 }

@@ -9,8 +9,31 @@ pub data Outcome { spread: Int, margin: Int, soaked: Size }
 
 // Returns none until everybody is home.
 pub fn judge(home_at: [Size?], rain_at: Int) -> Outcome? {
+  claim (result is none) == (home_at.is_empty() or any arrival in home_at { arrival is none })
+
+  // A ride is won exactly if everybody beats the rain, and is within 20 seconds of everybody else.
+  claim if result is some(judged) {
+    judged.is_won() == every one in home_at {
+      every other in home_at {
+        one is some(time)
+          and other is some(other_time)
+          and time <= rain_at
+          and time - other_time <= 20
+      }
+    }
+  }
+
+  claim if result is some(judged) {
+    judged.soaked == home_at.count(arrival => arrival is some(time) and time > rain_at)
+  }
+
   var first = try try home_at.first(), last = 0, soaked: Size = 0
-  for arrival in home_at {
+  for at, arrival in home_at {
+    invariant every seen in home_at[..at] { seen is some(time) and first <= time <= last }
+    invariant home_at.has(first) and (at == 0 or home_at.has(last)) and (at > 0 or last == 0)
+    invariant soaked == home_at[..at].count(seen => seen is some(time) and time > rain_at)
+    invariant (soaked == 0) == (at == 0 or last <= rain_at)
+
     time = try arrival
     first = min(first, time)
     last = max(last, time)

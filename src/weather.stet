@@ -37,6 +37,10 @@ pub fn Weather.wind(self, heading: Compass) -> Wind {
 
 // Returns what a rider with no shelter meets at this place.
 pub fn Weather.conditions_at(self, along: Int) -> Conditions {
+  // It's the slope and the wind of the leg that she's on.
+  spec on_leg = course.leg_at(along)
+  claim result == Conditions { grade: on_leg.grade, wind: @wind(on_leg.heading), shelter: 0 }
+
   leg = course.leg_at(along)
   Conditions { grade: leg.grade, wind: @wind(leg.heading) }
 }
