@@ -103,6 +103,15 @@ pub fn affordable_speed(
   speed_within(member.cruise_watts + reserve, wanted, member.kilograms, conditions)
 }
 
+// What a second at this power should leave in a reserve. It's negative if she can't pay.
+pub spec fn balance_after(member: Member, reserve: Int, power: Int) -> Int {
+  if power >= member.cruise_watts {
+    reserve - (power - member.cruise_watts)
+  } else {
+    min(reserve + (member.cruise_watts - power) / 4, member.full_reserve)
+  }
+}
+
 // Returns what's in a member's reserve after a second at this power.
 pub fn reserve_after(member: Member, reserve: Size, power: Int) -> Size {
   // Nobody spends strength that she doesn't have.
@@ -113,9 +122,7 @@ pub fn reserve_after(member: Member, reserve: Size, power: Int) -> Size {
   claim if reserve <= member.full_reserve { result <= member.full_reserve }
 
   // A reserve refills at a quarter of the rate that it drains.
-  claim if power < member.cruise_watts {
-    result == min(reserve + (member.cruise_watts - power) / 4, member.full_reserve)
-  }
+  claim result == balance_after(member, reserve, power)
 
   spare = member.cruise_watts - power
   if spare <= 0 { return reserve + spare }

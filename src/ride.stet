@@ -1,4 +1,5 @@
 // One Sunday's ride, a second at a time.
+import ./air
 import ./club { Member }
 import ./course
 import ./groups { Group }
@@ -25,6 +26,9 @@ pub type Ride {
 }
   // Nobody ever leaves the road, even when she's home.
   claim @road.spots.size == club.size and @riders.size == club.size
+
+  // A rider's legs move her own bike.
+  claim every index, her in @riders { Int(her.member) == index }
 
 pub fn Ride.new(today: Weather) -> Ride {
   Ride {
@@ -63,20 +67,46 @@ pub fn Ride.is_raining(self) -> Bool { @seconds > @rain_at }
 
 pub fn Ride.outcome(self) -> Outcome? { outcome.judge(@home_at, @rain_at) }
 
+// Riders change lanes before they pedal, so this is where one meets the air.
+spec fn setting_off(before: Ride, after: Ride, index: Int) -> Spot {
+  Spot { along: before.road.spots[index].along, lane: after.road.spots[index].lane }
+}
+
+spec fn air_felt(today: Ride, index: Int) -> air.Wind {
+  today.weather.conditions_at(today.road.spots[index].along).wind.felt_at(today.riders[index].speed)
+}
+
+// Any shelter that she had came from somebody upwind, in the air that she felt on her own road.
+spec fn is_fairly_sheltered(before: Ride, after: Ride, index: Int) -> Bool {
+  (here, felt) = (setting_off(before, after, index), air_felt(before, index))
+  after.riders[index].shelter == 0
+    or any other in 0..club.size { air.is_upwind(setting_off(before, after, other), here, felt) }
+}
+
+// She paid for the ground that she covered, at the slope and in the wind where she set off.
+spec fn pays_her_way(before: Ride, after: Ride, index: Int) -> Bool {
+  (was, her) = (before.riders[index], after.riders[index])
+  along = before.road.spots[index].along
+  after.road.spots[index].along == along + her.speed
+    and her.has_paid(was, before.weather.conditions_at(along), after.road.is_at_a_wheel(index))
+}
+
 pub fn Ride.step(edit self, agreed: Habits) {
+  claim every index in 0..club.size { is_fairly_sheltered(old self, self, index) }
+  claim every index in 0..club.size { pays_her_way(old self, self, index) }
+  claim @weather == old @weather
+
+  // Nobody rides through anybody, sideways or from behind.
+  claim road.keep_their_sides((old self).road.spots, @road.spots)
+  claim road.keep_their_order((old self).road.spots, @road.spots)
+
   on_road = @groups()
   for group in on_road { @choose_roles(group, agreed) }
   plans = on_road.map(group => @plan(group, agreed))
 
   // Riders move from first to last, so that each can react to the one in front.
-  for place, group in on_road {
-    for index in group { @steer(index, plans[place]) }
-  }
-
-  spots = @road.spots
-  for place, group in on_road {
-    for index in group { @pedal(index, plans[place], spots) }
-  }
+  @steer_all(on_road, plans)
+  @pedal_all(on_road, plans)
 
   front = @road.spots[@first_rider()].along
   for edit each in @horses { each.race(front) }
@@ -118,14 +148,99 @@ fn Ride.has_line_beyond(self, along: Int) -> Bool {
   false
 }
 
+fn Ride.steer_all(edit self, on_road: [Group], plans: [Plan]) {
+  spec start = (old self).road.spots
+  claim every index in 0..club.size { @road.spots[index].along == start[index].along }
+  claim road.keep_their_sides(start, @road.spots)
+
+  for place, group in on_road {
+    invariant every other in 0..club.size { @road.spots[other].along == start[other].along }
+    invariant road.keep_their_sides(start, @road.spots)
+
+    for index in group {
+      invariant every other in 0..club.size { @road.spots[other].along == start[other].along }
+      invariant road.keep_their_sides(start, @road.spots)
+
+      @steer(index, plans[place])
+    }
+  }
+}
+
 fn Ride.steer(edit self, index: Size, plan: Plan) {
   lane = @road.spots[index].lane
   @road.steer(index, lane + (plan.lane_for(index, @roles[index], @road.spots) - lane).sign())
 }
 
+fn Ride.pedal_all(edit self, on_road: [Group], plans: [Plan]) {
+  spec start = (old self).road.spots
+  claim every index in 0..club.size { @road.spots[index].lane == start[index].lane }
+  claim every index in 0..club.size { is_fairly_sheltered(old self, self, index) }
+  claim every index in 0..club.size { pays_her_way(old self, self, index) }
+  claim road.keep_their_order(start, @road.spots)
+
+  // Shelter is worked out from where everybody set off, though some have moved by then.
+  claim every index in 0..club.size {
+    @riders[index].shelter == air.shelter(start, start[index], air_felt(old self, index))
+  }
+
+  spots = @road.spots
+  order = groups.road_order(spots)
+  for at, index in order {
+    invariant @weather == old @weather
+    invariant road.keep_their_order(spots, @road.spots)
+    invariant every other in 0..club.size {
+      if order[..at].has(other) {
+        @riders[other].shelter == air.shelter(spots, spots[other], air_felt(old self, other))
+      }
+    }
+
+    invariant every other in 0..club.size { @road.spots[other].lane == spots[other].lane }
+    invariant every other in 0..club.size {
+      if not order[..at].has(other) {
+        @road.spots[other] == spots[other] and @riders[other] == (old self).riders[other]
+      }
+    }
+
+    invariant every other in 0..club.size {
+      if order[..at].has(other) { pays_her_way(old self, self, other) }
+    }
+
+    place = on_road.find_where(group => group.has(index)) else panic("everybody has a group")
+    prove not order[..at].has(index)
+    prove every other in order[..at] { spots[other].along >= spots[index].along }
+    spec earlier = self
+    @pedal(index, plans[place], spots)
+    prove pays_her_way(old self, self, index)
+
+    // A wheel that held somebody up is ahead of her, so it has had its move, and stays where it is.
+    prove every other in 0..club.size {
+      if order[..at].has(other) and earlier.road.is_at_a_wheel(other) { @road.is_at_a_wheel(other) }
+    }
+  }
+
+  prove every index in 0..club.size { spots[index] == setting_off(old self, self, index) }
+}
+
 fn Ride.pedal(edit self, index: Size, plan: Plan, spots: [Spot]) {
+  proved require index < club.size and spots.get(index) == @road.spots[index]
+  claim @riders[index].shelter == air.shelter(spots, spots[index], air_felt(old self, index))
+  claim road.keep_their_order((old self).road.spots, @road.spots)
+  claim pays_her_way(old self, self, index)
+  claim @road.spots[index].lane == (old self).road.spots[index].lane
+  claim every other in 0..club.size {
+    other == index
+      or (@road.spots[other] == (old self).road.spots[other]
+        and @riders[other] == (old self).riders[other])
+  }
+
   wanted = plan.speed_for(index, @roles[index], spots, @riders)
   @riders[index].pedal(edit @road, spots, @weather.conditions_at(spots[index].along), wanted)
+  prove Int(@riders[index].member) == index
+  prove @riders[index].has_paid(
+    (old self).riders[index],
+    @weather.conditions_at(spots[index].along),
+    @road.is_at_a_wheel(index),
+  )
 }
 
 fn Ride.time_arrivals(edit self) {

@@ -22,6 +22,21 @@ pub fn Rider.new(member: Member) -> Rider { Rider { member, reserve: member.full
 
 pub fn Rider.percent_left(self) -> Int { 100 * @reserve / @member.full_reserve }
 
+// Whether her last second took what her speed costs on this road. Unless she had to brake, it took
+// no more than that, and if she's spent, she couldn't have paid for any more speed.
+pub spec fn Rider.has_paid(self, was: Rider, open_road: Conditions, is_held_up: Bool) -> Bool {
+  opaque
+  met = Conditions { ..open_road, shelter: @shelter }
+  balance = effort.balance_after(@member, was.reserve, effort.watts(@member.kilograms, @speed, met))
+  if is_held_up { return @reserve <= balance }
+
+  @reserve == balance
+    and if @is_spent {
+      Size.of(@speed + 1) is some(faster)
+        and effort.watts(@member.kilograms, faster, met) > @member.cruise_watts + was.reserve
+    }
+}
+
 // Rides for a second. `spots` has everybody's place at the start of that second, since some have
 // already moved on the road. `open_road` is what she'd meet with no shelter.
 pub fn Rider.pedal(edit self, edit on: Road, spots: [Spot], open_road: Conditions, wanted: Size) {
@@ -55,6 +70,7 @@ pub fn Rider.pedal(edit self, edit on: Road, spots: [Spot], open_road: Condition
   // She pays for all the ground that she covers.
   claim on.spots[Int(@member)].along == (old on).spots[Int(@member)].along + @speed
   claim @reserve + effort.watts(@member.kilograms, @speed, met) <= budget
+  claim @has_paid(old self, open_road, on.is_at_a_wheel(Int(@member)))
 
   @shelter = air.shelter(spots, spots[Int(@member)], open_road.wind.felt_at(@speed))
   conditions = Conditions { ..open_road, shelter: @shelter }

@@ -42,6 +42,35 @@ pub fn Road.is_free(self, rider: Size, lane: Lane) -> Bool {
   true
 }
 
+// Whether the rider is right up against a wheel in her lane.
+pub spec fn Road.is_at_a_wheel(self, rider: Int) -> Bool {
+  @spots.get(rider) is some(here) and any other in 0..@spots.size {
+    @spots[other].lane == here.lane and @spots[other].along == here.along + bike_length
+  }
+}
+
+// Whether riders who were alongside each other are still on the same sides of each other.
+pub spec fn keep_their_sides(before: [Spot], after: [Spot]) -> Bool {
+  before.size == after.size and every a in 0..before.size {
+    every b in 0..before.size {
+      if (before[a].along - before[b].along).abs() < 200 and before[a].lane < before[b].lane {
+        after[a].lane < after[b].lane
+      }
+    }
+  }
+}
+
+// Whether riders who now share a lane are in the order that they were.
+pub spec fn keep_their_order(before: [Spot], after: [Spot]) -> Bool {
+  before.size == after.size and every a in 0..before.size {
+    every b in 0..before.size {
+      if after[a].lane == after[b].lane and before[a].along < before[b].along {
+        after[a].along < after[b].along
+      }
+    }
+  }
+}
+
 // Moves the rider sideways, unless somebody is in the way.
 pub fn Road.steer(edit self, rider: Size, lane: Lane) {
   require rider < @spots.size
