@@ -7,22 +7,19 @@ const together_seconds = 20
 // `margin` is the seconds from the last rider's arrival to the rain, and is negative if she's late.
 pub data Outcome { spread: Int, margin: Int, soaked: Size }
 
+// Whether everybody beat the rain, and came within 20 seconds of everybody else.
+pub spec fn is_a_win(home_at: [Size?], rain_at: Int) -> Bool {
+  every one in home_at {
+    every other in home_at {
+      one is some(time) and other is some(other_time) and time <= min(rain_at, other_time + 20)
+    }
+  }
+}
+
 // Returns none until everybody is home.
 pub fn judge(home_at: [Size?], rain_at: Int) -> Outcome? {
   claim (result is none) == (home_at.is_empty() or any arrival in home_at { arrival is none })
-
-  // A ride is won exactly if everybody beats the rain, and is within 20 seconds of everybody else.
-  claim if result is some(judged) {
-    judged.is_won() == every one in home_at {
-      every other in home_at {
-        one is some(time)
-          and other is some(other_time)
-          and time <= rain_at
-          and time - other_time <= 20
-      }
-    }
-  }
-
+  claim if result is some(judged) { judged.is_won() == is_a_win(home_at, rain_at) }
   claim if result is some(judged) {
     judged.soaked == home_at.count(arrival => arrival is some(time) and time > rain_at)
   }

@@ -30,7 +30,14 @@ pub type Ride {
   // A rider's legs move her own bike.
   claim every index, her in @riders { Int(her.member) == index }
 
+  // Nobody counts as home while she's short of the line.
+  claim @home_at.size == club.size and every index in 0..club.size {
+    @home_at[index] is none or @road.spots[index].along >= course.length
+  }
+
 pub fn Ride.new(today: Weather) -> Ride {
+  claim result.seconds == 0 and every time in result.home_at { time is none }
+
   Ride {
     weather: today,
     rain_at: rain.starts_at(today),
@@ -65,7 +72,12 @@ pub fn Ride.is_over(self) -> Bool { @home_at.all(time => time is not none) }
 
 pub fn Ride.is_raining(self) -> Bool { @seconds > @rain_at }
 
-pub fn Ride.outcome(self) -> Outcome? { outcome.judge(@home_at, @rain_at) }
+pub fn Ride.outcome(self) -> Outcome? {
+  claim (result is not none) == @is_over()
+  claim if result is some(judged) { judged.is_won() == outcome.is_a_win(@home_at, @rain_at) }
+
+  outcome.judge(@home_at, @rain_at)
+}
 
 // Riders change lanes before they pedal, so this is where one meets the air.
 spec fn setting_off(before: Ride, after: Ride, index: Int) -> Spot {
@@ -91,10 +103,21 @@ spec fn pays_her_way(before: Ride, after: Ride, index: Int) -> Bool {
     and her.has_paid(was, before.weather.conditions_at(along), after.road.is_at_a_wheel(index))
 }
 
+// Her time is the first second that she ends on or past the line, and it never changes.
+spec fn is_fairly_timed(before: Ride, after: Ride, index: Int) -> Bool {
+  has_arrived = before.home_at[index] is none and after.road.spots[index].along >= course.length
+  if has_arrived {
+    after.home_at[index] == after.seconds
+  } else {
+    after.home_at[index] == before.home_at[index]
+  }
+}
+
 pub fn Ride.step(edit self, agreed: Habits) {
   claim every index in 0..club.size { is_fairly_sheltered(old self, self, index) }
   claim every index in 0..club.size { pays_her_way(old self, self, index) }
-  claim @weather == old @weather
+  claim every index in 0..club.size { is_fairly_timed(old self, self, index) }
+  claim @seconds == old @seconds + 1 and @weather == old @weather and @rain_at == old @rain_at
 
   // Nobody rides through anybody, sideways or from behind.
   claim road.keep_their_sides((old self).road.spots, @road.spots)
@@ -244,6 +267,8 @@ fn Ride.pedal(edit self, index: Size, plan: Plan, spots: [Spot]) {
 }
 
 fn Ride.time_arrivals(edit self) {
+  claim every index in 0..club.size { is_fairly_timed(old self, self, index) }
+
   for index, spot in @road.spots {
     if @home_at[index] is none and spot.along >= course.length { @home_at[index] = @seconds }
   }
