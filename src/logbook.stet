@@ -20,15 +20,46 @@ pub data Page {
 
 // It has a page for each member.
 pub type Logbook { pub readonly pages: List<Page> }
+  claim @pages.size == club.size
+  claim every page in @pages { page.chase_costs.size == Pasture.all.size }
 
 pub fn Logbook.new() -> Logbook {
   blank = Page { stretches: [], chase_costs: List.filled(Pasture.all.size, 0), seconds_spent: 0 }
   Logbook { pages: List.filled(club.size, blank) }
 }
 
+// What left a rider's reserve in one second, if she spent it chasing beside this pasture, or in the
+// 50 meters before it.
+spec fn lost_at(pasture: Pasture, before: Ride, after: Ride, index: Int) -> Int {
+  is_there = pasture.start - 50 * meter <= before.road.spots[index].along < pasture.end
+  is_out = 0 <= after.road.spots[index].along < course.length
+  if not (is_there and is_out and after.roles[index] is :chasing_horse) { return 0 }
+  max(before.riders[index].reserve - after.riders[index].reserve, 0)
+}
+
+spec fn Logbook.cost(self, index: Int, pasture: Pasture) -> Int {
+  @pages[index].chase_costs[Int(pasture)]
+}
+
 // Records one second of a ride.
 pub fn Logbook.record(edit self, before: Ride, after: Ride) {
+  // A horse is blamed for all that a chase at its own pasture takes, and for nothing else.
+  claim every index in 0..club.size {
+    every pasture: Pasture {
+      @cost(index, pasture)
+        == (old self).cost(index, pasture) + lost_at(pasture, before, after, index)
+    }
+  }
+
   for index, her in after.riders {
+    invariant every other in 0..club.size {
+      every field: Pasture {
+        @cost(other, field)
+          == (old self).cost(other, field)
+            + if other < index { lost_at(field, before, after, other) } else { 0 }
+      }
+    }
+
     along = after.road.spots[index].along
     if not (0 <= along < course.length) { continue }
 

@@ -25,10 +25,12 @@ pub type Ride {
   pub readonly home_at: List<Size?>,
 }
   // Nobody ever leaves the road, even when she's home.
-  claim @road.spots.size == club.size and @riders.size == club.size
+  claim @road.spots.size == club.size and @riders.size == club.size and @roles.size == club.size
 
-  // A rider's legs move her own bike.
+  // Riders and horses keep the order of their tables, so an index always means the same one.
   claim every index, her in @riders { Int(her.member) == index }
+  claim @horses.size == Pasture.all.size
+  claim every index, racer in @horses { Int(racer.pasture) == index }
 
   // Nobody counts as home while she's short of the line.
   claim @home_at.size == club.size and every index in 0..club.size {
