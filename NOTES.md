@@ -28,8 +28,9 @@
 - A group that's behind rides 8% faster, while its leader has at least half her reserve.
 - "At hilltops" stops a group just over each of the three hills until the last rider has joined it.
   "At once" slows every group that's ahead of the last rider to 60% of her speed.
-- Hana and Kit chase a horse down to 5% of their reserves, and Bea and June down to 35%. Afterward they
-  sit up for the others for up to three minutes, whatever the habit.
+- Hana and Kit chase a horse down to 5% of their reserves, and Bea and June down to 35%. They need ten
+  points more than that to start, and the last second's sprint can take them a few points lower.
+  Afterward they sit up for the others for up to three minutes, whatever the habit.
 - The chart's cost of a horse is what left her reserve during the chase, as a share of a full one.
 - The rain starts when a tireless rider at a pace of 29 km/h would finish, rounded down to a minute.
   A rider who crosses the line on that second is dry. Rain slows nobody, and the ride goes on until
