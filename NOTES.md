@@ -23,8 +23,8 @@
 - A pace is an effort, so the club slows for hills and headwinds.
 - A rider's shelter is the best that any one rider gives her. Wakes don't add up.
 - A reserve refills when a rider has power to spare, at a quarter of the rate that it drains.
-- A new leader loses a little speed for six seconds. If somebody behind is fresher, a rider skips her
-  turn with under half her reserve, and cuts it short with under a tenth.
+- A new leader loses a little speed for six seconds. If somebody behind is ten points fresher, a
+  rider skips her turn with under half her reserve, and cuts it short with under a tenth.
 - A group that's behind rides 8% faster, while its leader has at least half her reserve.
 - "At hilltops" stops a group just over each of the three hills until the last rider has joined it.
   "At once" slows every group that's ahead of the last rider to 60% of her speed.

@@ -108,11 +108,21 @@ pub fn rotate(edit roles: [Role], group: Group, riders: [Rider], turn: Turn) {
 }
 
 fn swings_off(her: Rider, role: Role, behind: [Rider], turn: Turn) -> Bool {
+  spec has_fresher = any other in behind { other.percent_left() >= her.percent_left() + 10 }
+
+  // A leader does her whole turn, unless she's tired and somebody behind is fresher.
+  claim if role is :leading(seconds) {
+    result
+      == (seconds + 1 >= turn.seconds
+        or (has_fresher and seconds == 0 and her.percent_left() < 50)
+        or (has_fresher and her.percent_left() < 10))
+  }
+
   has_relief = behind.any(other => other.percent_left() >= her.percent_left() + fresher_margin)
   match role {
     :leading(seconds) => {
       tired_below = if seconds == 0 { skips_turn_below } else { cuts_turn_below }
-      seconds >= turn.seconds or (her.percent_left() < tired_below and has_relief)
+      seconds + 1 >= turn.seconds or (her.percent_left() < tired_below and has_relief)
     }
     :following => her.is_spent and has_relief
     :drifting_back | :chasing_horse | :sitting_up(_) => false

@@ -43,3 +43,17 @@ test "a chaser who is far ahead sits up for three minutes, and no longer" {
 
   expect longest == 180
 }
+
+test "a turn at the front lasts as long as the habit says" {
+  (turn, seconds) = each(
+    (Turn.fifteen_seconds, 15),
+    (:half_minute, 30),
+    (:one_minute, 60),
+    (:two_minutes, 120),
+    (:five_minutes, 300),
+    (:ten_minutes, 600),
+  )
+  var today = Ride.new(weather.on(2))
+  while today.roles[0] is not :drifting_back { today.step(Habits { pace: 20, turn }) }
+  expect today.seconds - 1 == seconds
+}
