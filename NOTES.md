@@ -27,7 +27,8 @@
   rider skips her turn with under half her reserve, and cuts it short with under a tenth.
 - A group that's behind rides 8% faster, while its leader has at least half her reserve.
 - "At hilltops" stops a group just over each of the three hills until the last rider has joined it.
-  "At once" slows every group that's ahead of the last rider to 60% of her speed.
+  "At once" slows every group that's ahead of the last rider to 60% of her speed, though not
+  below a walking pace of 4 km/h.
 - Hana and Kit chase a horse down to 5% of their reserves, and Bea and June down to 35%. They need ten
   points more than that to start, and the last second's sprint can take them a few points lower.
   Afterward they sit up for the others for up to three minutes, whatever the habit.

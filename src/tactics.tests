@@ -1,4 +1,5 @@
 // These tests watch real rides for the figures in NOTES.md, so they name none of the code's own.
+import ./course
 import ./habits { Habits }
 import ./ride { Ride }
 import ./weather { Sunday }
@@ -56,4 +57,70 @@ test "a turn at the front lasts as long as the habit says" {
   var today = Ride.new(weather.on(2))
   while today.roles[0] is not :drifting_back { today.step(Habits { pace: 20, turn }) }
   expect today.seconds - 1 == seconds
+}
+
+// What NOTES.md says a leader rides at, away from the places where a group stops.
+fn leading_speed(before: Ride, after: Ride, index: Size, agreed: Habits, led_for: Int) -> Int {
+  spots = before.road.spots
+  along = spots[index].along
+  var speed = habits.speed_for(agreed.pace, before.weather.conditions_at(along))
+  in_line = Member.all
+    .map(member => Int(member))
+    .filter(other => after.roles[other] is :leading(_) | :following)
+  is_behind = in_line.any(other => spots[other].along > along)
+  her = before.riders[index]
+  if is_behind and 2 * her.reserve >= her.member.full_reserve { speed = speed * 108 / 100 }
+
+  last = spots.find_min_by(spot => spot.along) else panic("no riders")
+  is_with_last = before.groups().any(group => group.has(index) and group.has(last))
+  if agreed.waiting is :at_once and not is_with_last {
+    speed = min(speed, max(before.riders[last].speed * 60 / 100, 110))
+  }
+
+  if led_for < 6 { speed * 90 / 100 } else { speed }
+}
+
+fn is_near_a_stop(along: Int, habit: habits.Waiting) -> Bool {
+  is_at_a_top = [650_000, 2_200_000, 3_200_000].any(top => (along - top).abs() < 10_000)
+  along > 3_390_000 or (habit is :at_hilltops and is_at_a_top)
+}
+
+test "a leader finds the pace in six seconds, adds 8% when she's behind, and waits at 60%" {
+  (sunday, pace) = each((1, 33), (6, 38))
+  agreed = Habits { pace, turn: :one_minute, waiting: each(habits.Waiting.all) }
+  var led_for = List.filled(12, 0)
+  watch(sunday, agreed, (before, after) => {
+    for index, her in after.riders {
+      if after.roles[index] is not :leading(_) { continue }
+
+      had_speed = before.riders[index].speed
+      if had_speed > 0 { led_for[index] += 1 }
+      if before.roles[index] is not :leading(_) { led_for[index] = 0 }
+
+      here = after.road.spots[index]
+      is_held_up = after.road.spots.has(Spot { ..here, along: here.along + 200 })
+      if her.is_spent or is_held_up or is_near_a_stop(here.along, agreed.waiting) { continue }
+
+      wanted = leading_speed(before, after, index, agreed, led_for[index])
+      expect her.speed == min(wanted, had_speed + 90)
+    }
+  })
+}
+
+test "a club that waits at hilltops leaves none of the three until it's whole" {
+  (sunday, pace) = each((1, 33), (7, 34), (13, 40))
+  var whole_at = 0, tops_left = List<Int>()
+  watch(sunday, Habits { pace, turn: :half_minute, waiting: :at_hilltops }, (before, after) => {
+    leader = before.groups()[0].first_where(index => after.roles[index] is :leading(_)) else return
+    meters = after.road.spots[leader].along / course.meter
+    if after.groups().size == 1 { whole_at = meters }
+    for top in [6500, 22_000, 32_000] {
+      if meters > top + 80 and not tops_left.has(top) {
+        expect whole_at >= top
+        tops_left.push(top)
+      }
+    }
+  })
+
+  expect tops_left.size == 3
 }

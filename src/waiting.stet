@@ -16,6 +16,14 @@ const walking_speed = 110
 // Returns the speed for a group whose leader is at `front`. `straggler_speed` is the speed of
 // the last rider on the road, or none if she's in this group.
 pub fn group_speed(pace: Size, front: Int, straggler_speed: Size?, habit: Waiting) -> Size {
+  claim result <= pace
+
+  // Short of the line, the last group is never told to stop, since nobody would come to free it.
+  claim if straggler_speed is none and pace > 0 and front < course.length { result > 0 }
+
+  // Every group stops at the cafe.
+  claim if front >= course.length + 50 * meter { result == 0 }
+
   homeward = min(pace, stopping_speed(course.length + parking_length - front))
   slowest = straggler_speed else return homeward
   match habit {
