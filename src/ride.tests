@@ -128,6 +128,9 @@ fn expect_lawful(before: Ride, after: Ride) {
     ) == 1
     if her.is_spent { expect her.percent_left() == 0 }
     if her.shelter > 0 { expect has_rider_upwind(before, after, index) }
+
+    has_arrived = before.road.spots[index].along < 34 * kilometer <= here.along
+    expect after.home_at[index] == if has_arrived { after.seconds } else { before.home_at[index] }
   }
 }
 
@@ -168,4 +171,58 @@ test "the rules hold, and everybody gets home, however often the habits change" 
 
 test "fresh riders who lose the wheel over a crest ride back to it" {
   expect ridden_to(9 * kilometer, Habits {}).groups().size == 1
+}
+
+// The power that a bike takes, from the textbook, and from the course's table alone.
+fn textbook_watts(her: Rider, along: Int, today: Weather) -> F64 {
+  var leg = course.Leg.run_home, start = 0
+  for next in course.Leg.all {
+    if along % (34 * kilometer) >= start { leg = next }
+    start += next.meters * 100
+  }
+
+  speed = F64(her.speed) / 100.0
+  wind = F64(today.strength.kmh) / 3.6
+  angle = F64(45 * (Int(today.wind_from) - Int(leg.heading))).to_radians()
+  (head, side) = (speed + wind * angle.cos(), wind * angle.sin())
+  exposed = if head > 0.0 { 1.0 - F64(her.shelter) / 100.0 } else { 1.0 }
+  drag = 0.23 * (head * head + side * side).sqrt() * head * exposed
+  weight = F64(her.member.kilograms) * 9.81 * (F64(leg.grade) / 1000.0 + 0.005)
+  max(drag + weight, 0.0) * speed
+}
+
+test "all around the loop, a reserve changes by what the textbook says that road costs" {
+  sunday = each(1..=8)  // These have every direction and strength of wind.
+  var ride = Ride.new(weather.on(sunday))
+  while not ride.is_over() {
+    expect ride.seconds < 4 * 3600
+    before = ride
+    ride.step(Habits { pace: 27 + sunday })
+    for index, her in ride.riders {
+      here = ride.road.spots[index]
+      power = textbook_watts(her, before.road.spots[index].along, ride.weather)
+      spare = F64(her.member.cruise_watts) - power
+      gain = if spare > 0.0 { spare / 4.0 } else { spare }
+      expected = min(F64(before.riders[index].reserve) + gain, F64(her.member.full_reserve))
+
+      // The ride rounds watts, and the wind's speed, down to whole numbers.
+      rounding = 1.0 + power / 100.0
+      has_braked = ride.road.spots.has(Spot { ..here, along: here.along + 200 })
+      expect F64(her.reserve) <= expected + rounding
+      expect has_braked or F64(her.reserve) >= expected - rounding
+    }
+  }
+}
+
+test "it rains only after the forecast second, so a rider who is home by then is dry" {
+  var ride = Ride.new(westerly), dry = 0
+  while not ride.is_over() {
+    ride.step(Habits { pace: 34 })
+    expect ride.is_raining() == (ride.seconds > 83 * 60)
+    if not ride.is_raining() {
+      dry = ride.road.spots.count(spot => spot.along >= 34 * kilometer)
+    }
+  }
+
+  expect 0 < dry < 12 and ride.outcome()?.soaked == 12 - dry
 }
