@@ -26,6 +26,8 @@ pub type App {
   // Which group is on the screen, counting from the front.
   pub readonly watched: Size = 0,
 }
+  // The ride waits while the route is showing.
+  claim if @screen is :briefing { @is_paused }
 
 pub fn App.new(sunday: Sunday, agreed: Habits = Habits {}) -> App {
   App { sunday, ride: Ride.new(weather.on(sunday)), logbook: Logbook.new(), habits: agreed }

@@ -41,3 +41,11 @@ test "a Sunday outside the season is refused" {
   Env.arguments = ["--sunday", each("0", "25")]
   expect main() == 2
 }
+
+test "--sunday chooses the day and its forecast" {
+  run_as_written()
+  Env.arguments = ["--sunday", "9"]
+  Stdin.after(1s, "q")
+  expect main() == 0
+  expect Stdout.out.contains("Sunday 9") and Stdout.out.contains("rain in 89 min")
+}
