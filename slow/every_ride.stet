@@ -1,0 +1,60 @@
+// Rides every Sunday with every set of fixed habits, since a gridlock may show in only a few.
+// It takes a couple of minutes on four cores: stet run slow/every_ride.stet
+import cores
+import /src/course { meter }
+import /src/habits { Habits, Turn, Waiting }
+import /src/ride { Ride }
+import /src/weather { Sunday }
+
+data Entry { sunday: Sunday, agreed: Habits }
+
+fn every_entry() -> List<Entry> {
+  var entries = List<Entry>()
+  for sunday in 1..=weather.sunday_count {
+    for pace in 20..=40 {
+      for turn in Turn.all {
+        for waiting in Waiting.all {
+          entries.push(Entry { sunday, agreed: Habits { pace, turn, waiting } })
+        }
+      }
+    }
+  }
+
+  entries
+}
+
+// Returns what went wrong in this ride, if anything did.
+fn fault_in(entry: Entry) -> Text? {
+  var today = Ride.new(weather.on(entry.sunday)), whole_at = 0
+  while not today.is_over() {
+    if today.seconds > 4 * 3600 { return "they're still out after four hours" }
+    today.step(entry.agreed)
+
+    is_whole = today.groups().size == 1
+    for index, spot in today.road.spots {
+      if today.roles[index] is not :leading(_) { continue }
+      if is_whole { whole_at = spot.along }
+
+      has_left_early = course.hilltops.any(top => whole_at < top < spot.along - 80 * meter)
+      if has_left_early and entry.agreed.waiting is :at_hilltops {
+        return "a leader left a hilltop before the club was whole"
+      }
+
+      if spot.along > course.length + 80 * meter { return "a leader rode on past the cafe" }
+    }
+  }
+
+  none
+}
+
+fn main() -> u8 {
+  entries = every_entry()
+  faults = cores.map(entries, fault_in)
+  for at, fault in faults {
+    if fault is some(why) { Console.print("{entries[at]}: {why}") }
+  }
+
+  failed = faults.count(fault => fault is not none)
+  Console.print("{failed} of {entries.size} rides went wrong.")
+  if failed == 0 { 0 } else { 1 }
+}
