@@ -210,3 +210,73 @@ test "a spent rider who is first on the road isn't said to be dropping back" {
   expect player.state.ride.first_rider() == Int(club.Member.ada)
   expect player.screen().contains("Ada  ······ nothing left")
 }
+
+// Checks a rider's gauge on the roster, and that she's said to be dropping back only if she is.
+fn expect_on_roster(screen: Str, today: Ride, index: Size) {
+  her = today.riders[index]
+  lines = screen.lines()
+  entry = lines[18 + index % 4].cut_text(her.member.title).1 else panic("she isn't listed")
+  shown = entry.words().list()
+  halves = 2 * shown[0].count("━") + shown[0].count("╸")
+  expect halves == (100 * her.reserve / her.member.full_reserve * 12).ceil_div(100)
+
+  if shown[1] == "dropping" { expect her.is_spent }
+  if her.is_spent and today.roles[index] is :following | :drifting_back {
+    expect shown[1] == "dropping"
+  }
+}
+
+// The groups from last to first, with the meters of empty road between them.
+fn expected_groups(today: Ride) -> Text {
+  spots = today.road.spots
+  order = today.groups().flat_map(group => group).reversed()
+  var bar = "["
+  for at, index in order {
+    gap = spots[index].along - spots[order[max(at - 1, 0)]].along
+    if gap > 1500 {
+      bar.add(if today.groups().size > 7 { "] · [" } else { "] {gap / 100} m [" })
+    }
+
+    bar.add(club.Member.all[index].title[..1])
+  }
+
+  bar + "]"
+}
+
+test "the screen shows each rider in her one group, with her own reserve, as the club scatters" {
+  var player = Player.new()
+  player.press(up.repeat(each(5, 12)))
+  for meters in 100..34_000 by 200 {
+    player.ride_to(meters)
+    screen = player.screen()
+    expect screen.lines()[17].trim() == expected_groups(player.state.ride)
+    for index in 0..12 { expect_on_roster(screen, player.state.ride, index) }
+  }
+}
+
+test "the briefing gives each leg's own slope, wind and horse" {
+  var player = Player.new()
+  rows = player.screen().lines().map(line => line.words().list().join(" "))
+  expect rows.has(
+    each(
+      "km 2.0 Mill Meadow flat tailwind ♞ Biscuit",
+      "km 8.0 The Long Dike flat crosswind from the left",
+      "km 17.0 Stud Farm flat headwind ♞ Major",
+      "km 28.0 River Flats flat crosswind from the right ♞ Clover",
+      "km 31.0 The Sting 6% up tailwind from the right",
+    )
+  )
+}
+
+test "the heading changes with the leg, and the title counts down to the rain" {
+  var player = Player.new()
+  player.ride_to(4980)
+  expect player.screen().contains("km 4.9 · Mill Meadow · flat · tailwind  ")
+
+  player.ride_to(5000)
+  expect player.screen().contains("km 5.0 · Chapel Hill · 5% up · tailwind from the left")
+  expect player.screen().contains("rain in {83 - player.state.ride.seconds / 60} min")
+
+  player.ride_to(33_900)
+  expect player.screen().contains("RAINING")
+}
