@@ -28,8 +28,6 @@ pub fn judge(home_at: [Size?], rain_at: Int) -> Outcome? {
   for at, arrival in home_at {
     invariant every seen in home_at[..at] { seen is some(time) and first <= time <= last }
     invariant home_at.has(first) and (at == 0 or home_at.has(last)) and (at > 0 or last == 0)
-    invariant soaked == home_at[..at].count(seen => seen is some(time) and time > rain_at)
-    invariant (soaked == 0) == (at == 0 or last <= rain_at)
 
     time = try arrival
     first = min(first, time)

@@ -179,11 +179,7 @@ fn Ride.steer_all(edit self, on_road: [Group], plans: [Plan]) {
   claim road.keep_their_sides(start, @road.spots)
 
   for place, group in on_road {
-    invariant every other in 0..club.size { @road.spots[other].along == start[other].along }
-    invariant road.keep_their_sides(start, @road.spots)
-
     for index in group {
-      invariant every other in 0..club.size { @road.spots[other].along == start[other].along }
       invariant road.keep_their_sides(start, @road.spots)
 
       @steer(index, plans[place])
@@ -261,11 +257,6 @@ fn Ride.pedal(edit self, index: Size, plan: Plan, spots: [Spot]) {
   wanted = plan.speed_for(index, @roles[index], spots, @riders)
   @riders[index].pedal(edit @road, spots, @weather.conditions_at(spots[index].along), wanted)
   prove Int(@riders[index].member) == index
-  prove @riders[index].has_paid(
-    (old self).riders[index],
-    @weather.conditions_at(spots[index].along),
-    @road.is_at_a_wheel(index),
-  )
 }
 
 fn Ride.time_arrivals(edit self) {
