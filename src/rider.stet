@@ -20,7 +20,12 @@ pub type Rider {
 
 pub fn Rider.new(member: Member) -> Rider { Rider { member, reserve: member.full_reserve } }
 
-pub fn Rider.percent_left(self) -> Int { 100 * @reserve / @member.full_reserve }
+pub fn Rider.percent_left(self) -> Int {
+  // The claims about tactics rest on this.
+  claim result * @member.full_reserve <= 100 * @reserve < (result + 1) * @member.full_reserve
+
+  100 * @reserve / @member.full_reserve
+}
 
 // Whether her last second took what her speed costs on this road. Unless she had to brake, it took
 // no more than that, and if she's spent, she couldn't have paid for any more speed.
