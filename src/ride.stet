@@ -55,6 +55,9 @@ pub fn Ride.groups(self) -> List<Group> {
   // Each of the twelve belongs to exactly one group.
   claim every index in 0..12 { result.flat_map(group => group).count_of(index) == 1 }
 
+  // So what's proved of where groups divide is about the riders' real places.
+  claim result == groups.split(@road.spots)
+
   groups.split(@road.spots)
 }
 
