@@ -23,6 +23,11 @@ test "a crosswind moves the shelter to the lee side" {
   expect shelter_at(on_her_wheel, 0, left) == 0
 }
 
+test "a rider who is only alongside gives no shelter, even from half a wheel ahead" {
+  beside = Spot { along: each(-1, -35), lane: each(1, 3) }
+  expect shelter_at(beside, each(0, 444), 0) == 0
+}
+
 test "a tailwind that outruns the riders puts the shelter in front" {
   expect shelter_at(on_her_wheel, -900, 0) == 0
   expect shelter_at(Spot { along: 230, lane: 2 }, -900, 0) == 41
