@@ -19,16 +19,17 @@ pub fn Wind.speed(self) -> Int { (@head * @head + @left * @left).isqrt() }
 // Returns the air that's felt by someone who rides through this wind.
 pub fn Wind.felt_at(self, speed: Int) -> Wind { Wind { head: @head + speed, left: @left } }
 
-// Whether `other` is on the side of `here` that the air comes from.
+// Whether `other` is further from `here` into the wind than across it, and less than nine meters
+// away along the road.
 pub spec fn is_upwind(other: Spot, here: Spot, felt: Wind) -> Bool {
-  (other.along - here.along) * felt.head + (here.lane - other.lane) * lane_width * felt.left > 0
+  (ahead, to_left) = (other.along - here.along, (here.lane - other.lane) * 70)
+  ahead.abs() < 900
+    and ahead * felt.head + to_left * felt.left > (ahead * felt.left - to_left * felt.head).abs()
 }
 
 // Returns the shelter that a rider at `other` gives to one at `here`.
 fn wake(other: Spot, here: Spot, felt: Wind) -> Shelter {
-  claim if result > 0 {
-    is_upwind(other, here, felt) and (other.along - here.along).abs() < 900
-  }
+  claim if result > 0 { is_upwind(other, here, felt) }
 
   ahead = other.along - here.along
   to_left = (here.lane - other.lane) * lane_width
@@ -49,11 +50,9 @@ fn wake(other: Spot, here: Spot, felt: Wind) -> Shelter {
 // Returns the percentage of the air's drag that's saved at `here`, which is the best that any one
 // rider gives.
 pub fn shelter(spots: [Spot], here: Spot, felt: Wind) -> Shelter {
-  // Shelter only comes from a rider who is upwind, and less than nine meters away along the road.
+  // Shelter only comes from a rider who is upwind.
   claim if result > 0 {
-    any other in spots {
-      is_upwind(other, here, felt) and (other.along - here.along).abs() < 900
-    }
+    any other in spots { is_upwind(other, here, felt) }
   }
 
   // It's all from that one rider, so those who aren't upwind add nothing.

@@ -143,7 +143,7 @@ fn has_rider_upwind(before: Ride, after: Ride, index: Size) -> Bool {
     to_left = 70 * (after.road.spots[index].lane - after.road.spots[other].lane)
     bearing = F64(to_left).atan2(F64(spot.along - along))
     is_near = other != index and (spot.along - along).abs() < 900
-    if is_near and (bearing - air_bearing).cos() > 0.0 { return true }
+    if is_near and (bearing - air_bearing).cos() > 45.0.to_radians().cos() { return true }
   }
 
   false
