@@ -3,7 +3,8 @@
 ## Open questions
 - Upwind of what? The spec says "actually upwind". This is taken to mean in the air that the rider
   feels, which is the day's wind plus the wind of her own speed. So a wheel still helps in a light
-  tailwind.
+  tailwind. The other rider has to be within 45 degrees of where that air comes from, so one who is
+  only alongside gives nothing. The spec names no angle.
 - The spec doesn't say what "home together" is. Here the last rider has to cross the line within
   20 seconds of the first.
 

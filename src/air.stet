@@ -1,7 +1,8 @@
 // The air that a rider feels, and the shelter that other riders give her from it.
 import ./road { Spot, lane_width }
 
-// A rider's wake is a strip that trails downwind of her. These are in centimeters.
+// A rider's wake spreads at 45 degrees into a strip that trails downwind of her. These are in
+// centimeters.
 const wake_length = 900
 const wake_half_width = 100
 
@@ -40,11 +41,12 @@ fn wake(other: Spot, here: Spot, felt: Wind) -> Shelter {
 
   upwind = (ahead * felt.head + to_left * felt.left) / speed
   off_center = (ahead * felt.left - to_left * felt.head).abs() / speed
-  if not (0 < upwind < wake_length) or off_center >= wake_half_width { return 0 }
+  half_width = min(upwind, wake_half_width)
+  if upwind >= wake_length or off_center >= half_width { return 0 }
 
   // A wake fades evenly along its length, and sharply at its edges.
   at_center = max_shelter * (wake_length - upwind) / wake_length
-  at_center - at_center * off_center * off_center / (wake_half_width * wake_half_width)
+  at_center - at_center * off_center * off_center / (half_width * half_width)
 }
 
 // Returns the percentage of the air's drag that's saved at `here`, which is the best that any one
