@@ -59,6 +59,24 @@ test "a turn at the front lasts as long as the habit says" {
   expect today.seconds - 1 == seconds
 }
 
+// Returns how far a rider who is on her way to the back is behind her group's nearest rider in
+// line.
+fn drifted_off(today: Ride, index: Size) -> Int {
+  if today.roles[index] is not :drifting_back { return 0 }
+
+  group = today.groups().first_where(each => each.has(index)) else panic("she has no group")
+  gaps = group
+    .filter(other => today.roles[other] is :leading(_) | :following)
+    .map(other => today.road.spots[other].along - today.road.spots[index].along)
+  gaps.filter(gap => gap >= 0).min() else 0
+}
+
+test "in a club that waits for nobody, Ada doesn't drop back with a rider who is spent" {
+  watch(9, Habits { pace: 32, turn: :fifteen_seconds }, (_, after) => {
+    if after.riders[0].percent_left() >= 50 { expect drifted_off(after, 0) < 40 * course.meter }
+  })
+}
+
 // What NOTES.md says a leader rides at, away from the places where a group stops.
 fn leading_speed(before: Ride, after: Ride, index: Size, agreed: Habits, led_for: Int) -> Int {
   spots = before.road.spots
