@@ -77,6 +77,27 @@ test "in a club that waits for nobody, Ada doesn't drop back with a rider who is
   })
 }
 
+test "nobody with a tenth of her reserve keeps drifting once the line is 15 meters ahead" {
+  set_time_limit(120s)
+  sunday = each(1..=weather.sunday_count)
+  agreed = Habits {
+    pace: 29 + sunday / 3,
+    turn: Turn.all[sunday % 2],
+    waiting: each(habits.Waiting.all),
+  }
+
+  var adrift_for = List.filled(12, 0)
+  watch(sunday, agreed, (_, after) => {
+    for index, her in after.riders {
+      is_adrift = her.percent_left() >= 10 and drifted_off(after, index) > 15 * course.meter
+      adrift_for[index] = if is_adrift { adrift_for[index] + 1 } else { 0 }
+
+      // A gap can open within a second, and she reacts in the next.
+      expect adrift_for[index] <= 1
+    }
+  })
+}
+
 // What NOTES.md says a leader rides at, away from the places where a group stops.
 fn leading_speed(before: Ride, after: Ride, index: Size, agreed: Habits, led_for: Int) -> Int {
   spots = before.road.spots
