@@ -26,6 +26,8 @@
 - A reserve refills when a rider has power to spare, at a quarter of the rate that it drains.
 - A new leader loses a little speed for six seconds. If somebody behind is ten points fresher, a
   rider skips her turn with under half her reserve, and cuts it short with under a tenth.
+- A rider who has swung off drifts to the back of the line. If she has a tenth of her reserve, she
+  rejoins sooner once the line is nine meters ahead, so that she isn't dropped with its last rider.
 - A group that's behind rides 8% faster, while its leader has at least half her reserve.
 - "At hilltops" stops a group just over each of the three hills until the last rider has joined it.
   "At once" slows every group that's ahead of the last rider to 60% of her speed, though not

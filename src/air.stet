@@ -3,7 +3,7 @@ import ./road { Spot, lane_width }
 
 // A rider's wake spreads at 45 degrees into a strip that trails downwind of her. These are in
 // centimeters.
-const wake_length = 900
+pub const wake_length = 900
 const wake_half_width = 100
 
 // The percentage of the air's drag that a wake would save at its very start.

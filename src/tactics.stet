@@ -88,7 +88,7 @@ pub fn consider_horse(role: Role, her: Rider, is_tempted: Bool, has_line: Bool) 
 
 // Sends to the back any rider whose turn is over or who can't hold the wheel, lets those who have
 // got there rejoin the line, and times the leader's turn.
-pub fn rotate(edit roles: [Role], group: Group, riders: [Rider], turn: Turn) {
+pub fn rotate(edit roles: [Role], group: Group, spots: [Spot], riders: [Rider], turn: Turn) {
   for place, index in reverse group {
     behind = group[place + 1..].filter(other => roles[other].is_in_line())
     if behind.is_empty() {
@@ -98,12 +98,25 @@ pub fn rotate(edit roles: [Role], group: Group, riders: [Rider], turn: Turn) {
     }
   }
 
+  fill_gaps(edit roles, group, spots, riders)
   for place, index in line_of(group, roles) {
     roles[index] = match roles[index] {
       _ if place > 0 => :following
       :leading(seconds) => :leading(if riders[index].speed > 0 { seconds + 1 } else { seconds })
       else => :leading(0)
     }
+  }
+}
+
+// The back of the line may be getting dropped, so a rider who can still ride drifts no further
+// than the wake of those ahead reaches.
+fn fill_gaps(edit roles: [Role], group: Group, spots: [Spot], riders: [Rider]) {
+  for place, index in group {
+    if roles[index] is not :drifting_back { continue }
+
+    wheel = group[..place].last_where(other => roles[other].is_in_line()) else continue
+    is_adrift = spots[wheel].along - spots[index].along > air.wake_length
+    if is_adrift and riders[index].percent_left() >= cuts_turn_below { roles[index] = :following }
   }
 }
 
