@@ -163,3 +163,13 @@ test "a club that waits at hilltops leaves none of the three until it's whole" {
 
   expect tops_left.size == 3
 }
+
+test "Ada, who gets there first, stays at the hilltop or the cafe as the others come in" {
+  (waiting, stop) = each((habits.Waiting.at_hilltops, 6550), (:for_nobody, 34_050))
+  watch(14, Habits { pace: 38, turn: :half_minute, waiting }, (_, after) => {
+    meters = after.road.spots.map(spot => spot.along / course.meter)
+    if meters.any(along => along < stop - 50) and after.groups().size > 1 {
+      expect meters[0] <= stop
+    }
+  })
+}
