@@ -37,6 +37,9 @@ pub type Ride {
     @home_at[index] is none or @road.spots[index].along >= course.length
   }
 
+  // Nobody rides on past the cafe.
+  claim every spot in @road.spots { spot.along <= course.length + 50 * course.meter }
+
 pub fn Ride.new(today: Weather) -> Ride {
   claim result.seconds == 0 and every time in result.home_at { time is none }
 

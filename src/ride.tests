@@ -134,6 +134,18 @@ fn expect_lawful(before: Ride, after: Ride) {
   }
 }
 
+// Nobody passes the cafe, or a hilltop's stop while she should be waiting there for the last rider.
+fn expect_stops_kept(before: Ride, after: Ride, habit: habits.Waiting) {
+  for group in before.groups() {
+    must_wait = habit is :at_hilltops and not group.has(before.last_rider())
+    stops: List<Int> = if must_wait { [6550, 22_050, 32_050, 34_050] } else { [34_050] }
+    for index in group {
+      (from, to) = (before.road.spots[index].along, after.road.spots[index].along)
+      expect not stops.any(stop => from <= stop * course.meter < to)
+    }
+  }
+}
+
 // Riders change lanes before they pedal.
 fn has_rider_upwind(before: Ride, after: Ride, index: Size) -> Bool {
   along = before.road.spots[index].along
@@ -166,6 +178,7 @@ test "the rules hold, and everybody gets home, however often the habits change" 
     before = ride
     ride.step(agreed)
     expect_lawful(before, ride)
+    expect_stops_kept(before, ride, agreed.waiting)
   }
 }
 
