@@ -29,7 +29,7 @@
 - A rider who has swung off drifts to the back of the line. If she has a tenth of her reserve, she
   rejoins sooner once the line is nine meters ahead, so that she isn't dropped with its last rider.
 - A group that's behind rides 8% faster, while its leader has at least half her reserve.
-- "At hilltops" stops a group just over each of the three hills until the last rider has joined it.
+- "At hilltops" stops a group 50 meters over each of the three hills until the last rider has joined it.
   "At once" slows every group that's ahead of the last rider to 60% of her speed, though not
   below a walking pace of 4 km/h.
 - Hana and Kit chase a horse down to 5% of their reserves, and Bea and June down to 35%. They need ten
@@ -39,6 +39,6 @@
 - The rain starts when a tireless rider at a pace of 29 km/h would finish, rounded down to a minute.
   A rider who crosses the line on that second is dry. Rain slows nobody, and the ride goes on until
   everybody is home.
-- Riders who are home pull up at the cafe just past the line, and still count as on the road.
+- Riders who are home pull up at the cafe, within 50 meters of the line, and still count as on the road.
 - The normal playback slows down while a horse gallops. The ride waits while the route is showing, or
   the terminal is too small.

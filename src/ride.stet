@@ -167,7 +167,8 @@ fn Ride.plan(self, group: Group, agreed: Habits) -> Plan {
   last = @last_rider()
   straggler_speed: Size? = if group.has(last) { none } else { @riders[last].speed }
   speed = waiting.group_speed(pace, front, straggler_speed, agreed.waiting)
-  Plan.new(group, @roles, pace, speed, open_road.wind)
+  stop = waiting.next_stop(front, group.has(last), agreed.waiting)
+  Plan.new(group, @roles, pace, speed, stop, open_road.wind)
 }
 
 // Those who have gone after a horse don't count, since they'll come back by themselves.

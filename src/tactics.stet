@@ -7,6 +7,7 @@ import ./habits { Turn }
 import ./paceline
 import ./rider { Rider }
 import ./road { Lane, Spot }
+import ./waiting { Stop }
 
 // With less than these percentages of her reserve, a rider leaves the front to somebody fresher.
 // She'll readily skip a turn, but once she has begun one, pride keeps her there.
@@ -160,13 +161,21 @@ pub type Plan {
   // `speed` is less than `pace` while the group is waiting.
   pace: Size,
   speed: Size,
+  stop: Stop,
   felt: Wind,
 }
 
-pub fn Plan.new(group: Group, roles: [Role], pace: Size, speed: Size, wind: Wind) -> Plan {
+pub fn Plan.new(
+  group: Group,
+  roles: [Role],
+  pace: Size,
+  speed: Size,
+  stop: Stop,
+  wind: Wind,
+) -> Plan {
   line = line_of(group, roles)
   felt = wind.felt_at(pace)
-  Plan { line, formation: paceline.formation(line.size, felt), pace, speed, felt }
+  Plan { line, formation: paceline.formation(line.size, felt), pace, speed, stop, felt }
 }
 
 fn Plan.place_of(self, index: Size) -> Size {
@@ -189,7 +198,12 @@ fn clearest_lane(here: Spot, spots: [Spot]) -> Lane {
     else panic("the road has lanes")
 }
 
+// A group's speed only brings its leader to the stop, and there may be riders ahead of her.
 pub fn Plan.speed_for(self, index: Size, role: Role, spots: [Spot], riders: [Rider]) -> Size {
+  min(@speed_in_role(index, role, spots, riders), max(@stop - spots[index].along, 0))
+}
+
+fn Plan.speed_in_role(self, index: Size, role: Role, spots: [Spot], riders: [Rider]) -> Size {
   match role {
     :leading(seconds) => if seconds < lull_seconds { @speed * lull_percent / 100 } else { @speed }
     :following => @following_speed(@place_of(index), spots, riders)

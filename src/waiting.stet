@@ -5,13 +5,26 @@ import ./habits { Waiting }
 // A group pulls up this far past a landmark, so that its last rider is past it too.
 const parking_length = 50 * meter
 
-// It still waits if a rider rolls this far beyond that.
+// It still waits if its leader is this far beyond that when somebody is dropped.
 const overshoot = 30 * meter
 
 // A group that waits on the move rides at this percentage of the last rider's speed, but never so
 // slowly that it would topple over.
 const soft_pedal_percent = 60
 const walking_speed = 110
+
+// A place that no rider of a group may pass. The last one is the cafe.
+pub type Stop = Int where it <= course.length + parking_length
+
+// Returns the stop for a group whose leader is at `front`.
+pub fn next_stop(front: Int, is_last: Bool, habit: Waiting) -> Stop {
+  cafe = course.length + parking_length
+  if is_last or habit is not :at_hilltops { return cafe }
+
+  top = course.hilltops.first_where(each => front <= each + parking_length + overshoot)
+    else return cafe
+  top + parking_length
+}
 
 // Returns the speed for a group whose leader is at `front`. `straggler_speed` is the speed of
 // the last rider on the road, or none if she's in this group.
@@ -24,17 +37,13 @@ pub fn group_speed(pace: Size, front: Int, straggler_speed: Size?, habit: Waitin
   // Every group stops at the cafe.
   claim if front >= course.length + 50 * meter { result == 0 }
 
-  homeward = min(pace, stopping_speed(course.length + parking_length - front))
-  slowest = straggler_speed else return homeward
-  match habit {
-    :for_nobody => homeward
-    :at_hilltops => {
-      top = course.hilltops.first_where(each => front <= each + parking_length + overshoot)
-        else return homeward
-      min(homeward, stopping_speed(top + parking_length - front))
-    }
-    :at_once => min(homeward, max(slowest * soft_pedal_percent / 100, walking_speed))
+  stop = next_stop(front, straggler_speed is none, habit)
+  speed = min(pace, stopping_speed(stop - front))
+  if habit is :at_once and straggler_speed is some(slowest) {
+    return min(speed, max(slowest * soft_pedal_percent / 100, walking_speed))
   }
+
+  speed
 }
 
 fn stopping_speed(distance_left: Int) -> Size { max(distance_left, 0) / 4 }
