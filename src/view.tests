@@ -203,6 +203,13 @@ test "riders who are shuffling into place on a hilltop are shown as waiting" {
   expect player.screen().count("waiting") == player.state.ride.groups()[0].size
 }
 
+test "a club that crawls up a hill, waiting for nobody, isn't shown as waiting" {
+  var player = Player.new()
+  player.press(down.repeat(8))
+  player.ride_to(21_000)
+  expect player.screen().contains("on the front") and not player.screen().contains("waiting")
+}
+
 test "a spent rider who is first on the road isn't said to be dropping back" {
   var player = Player.new()
   player.press(up.repeat(12))
