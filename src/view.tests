@@ -210,6 +210,43 @@ test "a club that crawls up a hill, waiting for nobody, isn't shown as waiting" 
   expect player.screen().contains("on the front") and not player.screen().contains("waiting")
 }
 
+// Returns the words that follow a rider's name on the roster.
+fn roster_entry(screen: Str, index: Size) -> List<Str> {
+  line = screen.lines()[18 + index % 4]
+  entry = line.cut_text(club.Member.all[index].title).1 else panic("she isn't listed")
+  entry.words().list()
+}
+
+// Whether the club's habit gives a group a reason to hang back where it is.
+fn has_cause_to_wait(state: App, group: Group) -> Bool {
+  meters = state.ride.road.spots[group[0]].along / 100
+  if group.has(state.ride.last_rider()) { return false }
+
+  match state.habits.waiting {
+    :for_nobody => false
+    :at_hilltops => [6500, 22_000, 32_000].any(top => top <= meters <= top + 80)
+    :at_once => true
+  }
+}
+
+test "a rider is shown as waiting only if she's standing, or her group is waiting for somebody" {
+  set_time_limit(120s)
+  var player = Player.new()
+  player.press("n".repeat(each(0, 8, 11)) + each(down, up).repeat(8) + "w".repeat(each(0..3)))
+  for meters in 48..34_000 by 250 {  // These include the last meters before each stop.
+    player.ride_to(meters)
+    screen = player.screen()
+    today = player.state.ride
+    for group in today.groups() {
+      for index in group {
+        if roster_entry(screen, index)[1] == "waiting" {
+          expect today.riders[index].speed == 0 or has_cause_to_wait(player.state, group)
+        }
+      }
+    }
+  }
+}
+
 test "a spent rider who is first on the road isn't said to be dropping back" {
   var player = Player.new()
   player.press(up.repeat(12))
@@ -221,9 +258,7 @@ test "a spent rider who is first on the road isn't said to be dropping back" {
 // Checks a rider's gauge on the roster, and that she's said to be dropping back only if she is.
 fn expect_on_roster(screen: Str, today: Ride, index: Size) {
   her = today.riders[index]
-  lines = screen.lines()
-  entry = lines[18 + index % 4].cut_text(her.member.title).1 else panic("she isn't listed")
-  shown = entry.words().list()
+  shown = roster_entry(screen, index)
   halves = 2 * shown[0].count("━") + shown[0].count("╸")
   expect halves == (100 * her.reserve / her.member.full_reserve * 12).ceil_div(100)
 
