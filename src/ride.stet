@@ -76,6 +76,12 @@ pub fn Ride.speed_of(self, group: Group) -> Size {
   group.sum(index => @riders[index].speed) / group.size
 }
 
+// Whether a rider's group is holding back from its pace.
+pub fn Ride.is_waiting(self, index: Size, agreed: Habits) -> Bool {
+  group = @groups().first_where(each => each.has(index)) else panic("everybody has a group")
+  @plan(group, agreed).is_waiting()
+}
+
 pub fn Ride.is_over(self) -> Bool { @home_at.all(time => time is not none) }
 
 pub fn Ride.is_raining(self) -> Bool { @seconds > @rain_at }

@@ -178,6 +178,8 @@ pub fn Plan.new(
   Plan { line, formation: paceline.formation(line.size, felt), pace, speed, stop, felt }
 }
 
+pub fn Plan.is_waiting(self) -> Bool { @speed < @pace }
+
 fn Plan.place_of(self, index: Size) -> Size {
   @line.find(index) else panic("she's in her group's line")
 }

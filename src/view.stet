@@ -113,7 +113,10 @@ fn road_page(state: App, rows: Size) {
   ui.canvas((edit frame) => scene.draw(edit frame, state.ride, group))
   ui.label(state.remark, style: Style { italic: true }, align: :center)
   groups_bar(state)
-  ui.canvas(height: :fixed(roster.rows), (edit frame) => roster.draw(edit frame, state.ride))
+  ui.canvas(
+    height: :fixed(roster.rows),
+    (edit frame) => roster.draw(edit frame, state.ride, state.habits),
+  )
 }
 
 fn chart_page(state: App) {

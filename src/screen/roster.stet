@@ -1,6 +1,7 @@
 // Each rider's reserve, and what she's doing.
 import extra/tui { Color, Frame, Style }
 import ../effort { Conditions }
+import ../habits { Habits }
 import ../ride { Ride }
 import ../rider { Rider }
 
@@ -21,14 +22,14 @@ pub fn mood(percent_left: Int, is_chasing: Bool) -> Mood {
   if percent_left >= 50 { :fresh } else if percent_left >= 15 { :tiring } else { :empty }
 }
 
-pub fn draw(edit frame: Frame, today: Ride) {
+pub fn draw(edit frame: Frame, today: Ride, agreed: Habits) {
   for index, her in today.riders {
     (left, row) = (1 + index / rows * (frame.columns / columns), index % rows)
     color = mood(her.percent_left(), today.roles[index] is :chasing_horse).color
     frame.put(left, row, her.member.title, Style { color, bold: true })
     frame.put(left + 5, row, "·".repeat(gauge_cells), Style { dim: true })
     frame.put(left + 5, row, gauge(her.percent_left()), Style { color })
-    frame.put(left + 6 + gauge_cells, row, activity(today, index), Style {
+    frame.put(left + 6 + gauge_cells, row, activity(today, index, agreed), Style {
       bold: today.roles[index] is :leading(_),
     })
   }
@@ -39,11 +40,12 @@ fn gauge(percent: Int) -> Text {
   "━".repeat(halves / 2) + "╸".repeat(halves % 2)
 }
 
-fn activity(today: Ride, index: Size) -> Text {
+fn activity(today: Ride, index: Size, agreed: Habits) -> Text {
   her = today.riders[index]
+  is_crawling = effort.to_kmh(her.speed) <= walking_kmh
   match today.roles[index] {
     _ if today.home_at[index] is not none => "home"
-    _ if effort.to_kmh(her.speed) <= walking_kmh => "waiting"
+    _ if her.speed == 0 or (is_crawling and today.is_waiting(index, agreed)) => "waiting"
     :chasing_horse => "racing horse!"
     :leading(_) if her.is_spent => "nothing left"
     _ if her.is_spent => "dropping back"
