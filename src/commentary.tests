@@ -1,4 +1,5 @@
 import ./habits { Habits }
+import ./horse { Pasture }
 import ./weather
 
 fn remarks_to(meters: Int, agreed: Habits, sunday: weather.Sunday = 1) -> List<Text> {
@@ -34,4 +35,43 @@ test "a horse that's beaten by less than a second isn't said to have won" {
   said = remarks_to(19_900, Habits { pace: 27, turn: :one_minute }, 21)
   expect not said.has("Major wins by a neck, and goes back to the grass.")
   expect said.has("June beats Major to the end of the field!")
+}
+
+// Returns who reached the end of a field in this second, each after the moment that they did.
+fn arrivals(before: Ride, after: Ride, pasture: Pasture) -> List<(F64, Text)> {
+  var found = List<(F64, Text)>()
+  from = before.horses[Int(pasture)].along
+  if from < pasture.end <= after.horses[Int(pasture)].along {
+    needed = F64(pasture.end - from) / F64(pasture.top_kmh * 1000 / 36)
+    found.push((F64(before.seconds) + needed, pasture.horse_name))
+  }
+
+  for index, her in after.riders {
+    left = pasture.end - before.road.spots[index].along
+    if 0 < left <= her.speed {
+      found.push((F64(before.seconds) + F64(left) / F64(her.speed), her.member.title))
+    }
+  }
+
+  found
+}
+
+test "each race has one result, which names whoever reached the end of the field first" {
+  set_time_limit(120s)
+  sunday = each(1..=weather.sunday_count)
+  agreed = Habits { pace: each(23, 29, 35) + sunday % 6 }
+  var today = Ride.new(weather.on(sunday))
+  for pasture in Pasture.all {
+    var times = List<(F64, Text)>(), winners = List<Text>()
+    while today.horses[Int(pasture)].along < pasture.end {
+      before = today
+      today.step(agreed)
+      times += arrivals(before, today, pasture)
+      line = remark(before, today) else continue
+      if line.contains(" wins ") or line.contains(" beats ") { winners.push(line.cut(' ').0) }
+    }
+
+    first = times.min_by(((time, _)) => time) else panic("the horse got there")
+    expect winners == [first.1]
+  }
 }
