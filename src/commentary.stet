@@ -1,5 +1,7 @@
 // A line about the most notable thing that happened in one second of a ride.
 import ./course
+import ./effort
+import ./horse { Horse }
 import ./ride { Ride }
 import ./words
 
@@ -11,24 +13,43 @@ pub fn remark(before: Ride, after: Ride) -> Text? {
 
 fn about_horses(before: Ride, after: Ride) -> Text? {
   chasers = after.riders.filter(her => after.roles[Int(her.member)] is :chasing_horse)
-  first = after.first_rider()
-  for pasture, horse in after.horses {
-    name = horse.pasture.horse_name
-    match (before.horses[pasture].is_galloping(), horse.is_galloping()) {
+  for pasture, racer in before.horses {
+    if race_result(racer, before, after) is some(line) { return line }
+
+    name = racer.pasture.horse_name
+    match (racer.is_galloping(), after.horses[pasture].is_galloping()) {
       (false, true) => return "{name} the horse looks up, and bolts along the fence!"
       (true, true) if chasers.size > before.roles.count(role => role is :chasing_horse) => {
         return "{words.listed(chasers.map(her => her.member.title))} can't resist racing {name}!"
       }
-      (true, false) if after.road.spots[first].along - horse.along > after.riders[first].speed => {
-        return "{after.riders[first].member.title} beats {name} to the end of the field!"
-      }
-      (true, false) => return "{name} wins by a neck, and goes back to the grass."
       else => {}
     }
   }
 
   none
 }
+
+// A race is decided in the first second in which anybody reaches the end of the field.
+fn race_result(racer: Horse, before: Ride, after: Ride) -> Text? {
+  (name, end) = (racer.pasture.horse_name, racer.pasture.end)
+  if racer.along == end or before.road.spots.any(spot => spot.along >= end) { return none }
+
+  // A horse stops teasing for its last stride.
+  horse_time = time_to_cover(end - racer.along, effort.from_kmh(racer.pasture.top_kmh))
+  times = after.riders.map(
+    her => time_to_cover(end - before.road.spots[Int(her.member)].along, her.speed)
+  )
+  first = times.find_min_by(time => time) else panic("the road is never empty")
+  if after.road.spots[first].along >= end and times[first] < horse_time {
+    return "{after.riders[first].member.title} beats {name} to the end of the field!"
+  }
+
+  if after.horses[Int(racer.pasture)].along < end { return none }
+  "{name} wins by a neck, and goes back to the grass."
+}
+
+// In seconds. It's infinite for somebody who is standing still.
+fn time_to_cover(distance: Int, speed: Size) -> F64 { F64(distance) / F64(speed) }
 
 fn about_legs(before: Ride, after: Ride) -> Text? {
   was = before.groups()
