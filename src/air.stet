@@ -18,7 +18,12 @@ pub data Wind { head: Int, left: Int }
 pub fn Wind.speed(self) -> Int { (@head * @head + @left * @left).isqrt() }
 
 // Returns the air that's felt by someone who rides through this wind.
-pub fn Wind.felt_at(self, speed: Int) -> Wind { Wind { head: @head + speed, left: @left } }
+pub fn Wind.felt_at(self, speed: Int) -> Wind {
+  // The claims about shelter rest on this.
+  claim result.head - @head == speed and result.left == @left
+
+  Wind { head: @head + speed, left: @left }
+}
 
 // Whether `other` is further from `here` into the wind than across it, and less than nine meters
 // away along the road.

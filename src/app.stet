@@ -35,6 +35,8 @@ pub fn App.new(sunday: Sunday, agreed: Habits = Habits {}) -> App {
 
 // Moves the ride on by one beat.
 pub fn App.play(edit self) {
+  claim if old @is_paused { @ride == old @ride }
+
   for _ in 0..@playback().seconds_per_beat {
     if @is_moving() { @ride_one_second() }
   }

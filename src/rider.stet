@@ -51,7 +51,7 @@ pub fn Rider.pedal(edit self, edit on: Road, spots: [Spot], open_road: Condition
     shelter: air.shelter(spots, here, open_road.wind.felt_at(old @speed)),
   }
 
-  spec tried_for = min(wanted, old @speed + max_acceleration)
+  spec tried_for = min(wanted, old @speed + 90)
   spec budget = (old @member).cruise_watts + old @reserve
 
   // Her shelter comes from somebody upwind.

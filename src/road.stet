@@ -16,7 +16,7 @@ pub type Road { pub readonly spots: List<Spot> }
   claim every a in 0..@spots.size {
     every b in 0..@spots.size {
       if a != b and @spots[a].lane == @spots[b].lane {
-        (@spots[a].along - @spots[b].along).abs() >= bike_length
+        (@spots[a].along - @spots[b].along).abs() >= 200
       }
     }
   }

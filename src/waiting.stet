@@ -34,6 +34,9 @@ pub fn group_speed(pace: Size, front: Int, straggler_speed: Size?, habit: Waitin
   // Short of the line, the last group is never told to stop, since nobody would come to free it.
   claim if straggler_speed is none and pace > 0 and front < course.length { result > 0 }
 
+  // Nor is it slowed, though it brakes for the cafe from over 45 km/h.
+  claim if straggler_speed is none and front < course.length { result >= min(pace, 1250) }
+
   // Every group stops at the cafe.
   claim if front >= course.length + 50 * meter { result == 0 }
 
