@@ -98,6 +98,24 @@ test "nobody with a tenth of her reserve keeps drifting once the line is 15 mete
   })
 }
 
+// Returns the most seconds of riding that it took anybody to get to the back of her line.
+fn longest_drift(sunday: Sunday, agreed: Habits) -> Int {
+  var drifted_for = List.filled(12, 0), longest = 0
+  watch(sunday, agreed, (_, after) => {
+    for index, her in after.riders {
+      if her.speed > 0 { drifted_for[index] += 1 }
+      if after.roles[index] is not :drifting_back { drifted_for[index] = 0 }
+      longest = max(longest, drifted_for[index])
+    }
+  })
+
+  longest
+}
+
+test "two riders who want each other's lanes don't stay side by side" {
+  expect longest_drift(15, Habits { pace: 32 }) <= 180
+}
+
 // What NOTES.md says a leader rides at, away from the places where a group stops.
 fn leading_speed(before: Ride, after: Ride, index: Size, agreed: Habits, led_for: Int) -> Int {
   spots = before.road.spots
