@@ -116,6 +116,14 @@ test "two riders who want each other's lanes don't stay side by side" {
   expect longest_drift(15, Habits { pace: 32 }) <= 180
 }
 
+test "on every Sunday, a rider who swings off is back in line within three minutes" {
+  set_time_limit(120s)
+  sunday = each(1..=weather.sunday_count)
+  (pace, turn) = each((20, Turn.fifteen_seconds), (29, :two_minutes), (35, :half_minute))
+  agreed = Habits { pace: pace + sunday % 6, turn, waiting: habits.Waiting.all[sunday / 9] }
+  expect longest_drift(sunday, agreed) <= 180
+}
+
 // What NOTES.md says a leader rides at, away from the places where a group stops.
 fn leading_speed(before: Ride, after: Ride, index: Size, agreed: Habits, led_for: Int) -> Int {
   spots = before.road.spots
