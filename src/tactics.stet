@@ -209,14 +209,28 @@ fn Plan.speed_in_role(self, index: Size, role: Role, spots: [Spot], riders: [Rid
   match role {
     :leading(seconds) => if seconds < lull_seconds { @speed * lull_percent / 100 } else { @speed }
     :following => @following_speed(@place_of(index), spots, riders)
-    // She doesn't ease off until she's out of the way, or she'd slow the whole line.
     :drifting_back if spots[index].lane != paceline.return_lane(@felt) =>
-      @speed * lull_percent / 100
+      @crossing_speed(spots[index], spots, riders)
     // She keeps rolling even if the leader doesn't, since she may be what's holding the leader up.
     :drifting_back => max(riders[@line[0]].speed - drift_speed, @speed / 4)
     :chasing_horse => @pace * chase_percent / 100
     :sitting_up(_) => min(@pace * sit_up_percent / 100, @speed)
   }
+}
+
+// On her way across the road a rider hardly eases off, or she'd slow the whole line. If somebody
+// alongside blocks her, and none of the line is behind her, she lets that rider by.
+fn Plan.crossing_speed(self, here: Spot, spots: [Spot], riders: [Rider]) -> Size {
+  steady = @speed * lull_percent / 100
+  if @line.any(other => spots[other].lane == here.lane and spots[other].along < here.along) {
+    return steady
+  }
+
+  next_lane = here.lane + (paceline.return_lane(@felt) - here.lane).sign()
+  blocker = spots.find_where(
+    spot => spot.lane == next_lane and (spot.along - here.along).abs() < road.bike_length
+  ) else return steady
+  (riders[blocker].speed - drift_speed).clamp(0, steady)
 }
 
 fn Plan.following_speed(self, place: Size, spots: [Spot], riders: [Rider]) -> Size {
