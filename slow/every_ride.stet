@@ -25,13 +25,17 @@ fn every_entry() -> List<Entry> {
 
 // Returns what went wrong in this ride, if anything did.
 fn fault_in(entry: Entry) -> Text? {
-  var today = Ride.new(weather.on(entry.sunday)), whole_at = 0
+  var today = Ride.new(weather.on(entry.sunday)), whole_at = 0, drifted_for = List.filled(12, 0)
   while not today.is_over() {
     if today.seconds > 4 * 3600 { return "they're still out after four hours" }
     today.step(entry.agreed)
 
     is_whole = today.groups().size == 1
     for index, spot in today.road.spots {
+      if today.riders[index].speed > 0 { drifted_for[index] += 1 }
+      if today.roles[index] is not :drifting_back { drifted_for[index] = 0 }
+      if drifted_for[index] > 300 { return "a rider has been swinging off for five minutes" }
+
       if today.roles[index] is not :leading(_) { continue }
       if is_whole { whole_at = spot.along }
 
