@@ -7,6 +7,15 @@
   only alongside gives nothing. The spec names no angle.
 - The spec doesn't say what "home together" is. Here the last rider has to cross the line within
   20 seconds of the first.
+- Should the back of the line pay so much for a change of speed? Each follower closes a gap at up to
+  3.6 km/h over her wheel's speed, and that adds up down the line. On Sunday 9 at a pace of 31, the
+  start alone takes a third of Iris's reserve, and Lou passes 70 km/h. At the foot of a hill, the
+  back of a slow line stands still for some seconds. Leaders could change speed more gently instead.
+- Should the screen follow riders, or a place on the road? Tab picks the nth group, so a split
+  further ahead changes who is shown. A group that's longer than the screen loses its tail. The
+  screen could follow one rider instead.
+- Should a horse race every group? Each runs once, with the first rider, so an excitable rider who
+  has been dropped may never meet one.
 
 ## Rules that must always hold
 1. A rider gets shelter only from riders who are actually upwind of her.
@@ -19,19 +28,22 @@
 
 ## Other rules
 - Nothing is random or saved. The same Sunday with the same habits gives the same ride, and the
-  habits carry over to the next ride.
+  habits carry over to the next ride. The playback speed doesn't.
 - The road has six lanes, and a bike takes two meters of one. A gap of over 15 meters splits a group.
 - A pace is an effort, so the club slows for hills and headwinds.
-- A rider's shelter is the best that any one rider gives her. Wakes don't add up.
+- A rider gains at most 0.9 m/s each second, and can stop at once. Speeding up costs nothing extra.
+- A rider's shelter is the best that any one rider gives her. Wakes don't add up. It's worked out
+  from the speed and place at which she begins each second.
 - A reserve refills when a rider has power to spare, at a quarter of the rate that it drains.
 - A new leader loses a little speed for six seconds. If somebody behind is ten points fresher, a
   rider skips her turn with under half her reserve, and cuts it short with under a tenth.
 - A rider who has swung off drifts to the back of the line. If she has a tenth of her reserve, she
   rejoins sooner once the line is nine meters ahead, so that she isn't dropped with its last rider.
-- A group that's behind rides 8% faster, while its leader has at least half her reserve.
+- A group that's behind rides 8% faster, while its leader has at least half her reserve. It doesn't
+  go after riders who are only ahead because of a horse.
 - "At hilltops" stops a group 50 meters over each of the three hills until the last rider has joined it.
   "At once" slows every group that's ahead of the last rider to 60% of her speed, though not
-  below a walking pace of 4 km/h.
+  below a walking pace of 4 km/h. Nobody waits in the middle of a chase.
 - Hana and Kit chase a horse down to 5% of their reserves, and Bea and June down to 35%. They need ten
   points more than that to start, and the last second's sprint can take them a few points lower.
   Afterward they sit up for the others for up to three minutes, whatever the habit.
