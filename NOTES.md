@@ -1,21 +1,7 @@
 # Notes
 
 ## Open questions
-- Upwind of what? The spec says "actually upwind". This is taken to mean in the air that the rider
-  feels, which is the day's wind plus the wind of her own speed. So a wheel still helps in a light
-  tailwind. The other rider has to be within 45 degrees of where that air comes from, so one who is
-  only alongside gives nothing. The spec names no angle.
-- The spec doesn't say what "home together" is. Here the last rider has to cross the line within
-  20 seconds of the first.
-- Should the back of the line pay so much for a change of speed? Each follower closes a gap at up to
-  3.6 km/h over her wheel's speed, and that adds up down the line. On Sunday 9 at a pace of 31, the
-  start alone takes a third of Iris's reserve, and Lou passes 70 km/h. At the foot of a hill, the
-  back of a slow line stands still for some seconds. Leaders could change speed more gently instead.
-- Should the screen follow riders, or a place on the road? Tab picks the nth group, so a split
-  further ahead changes who is shown. A group that's longer than the screen loses its tail. The
-  screen could follow one rider instead.
-- Should a horse race every group? Each runs once, with the first rider, so an excitable rider who
-  has been dropped may never meet one.
+None.
 
 ## Rules that must always hold
 1. A rider gets shelter only from riders who are actually upwind of her.
@@ -25,13 +11,23 @@
 4. No two riders occupy the same spot, and nobody rides through anybody.
 5. Whatever the habits, everybody gets home in the end.
 6. On every Sunday, some habits bring the club home together before the rain.
+7. A change of speed at the front doesn't grow into a sprint or a standstill at the back.
+8. Watching a rider never changes the ride, and the road that's shown always has her on it.
 
 ## Other rules
+- Upwind is within 45 degrees of the air that a rider feels, which is the day's wind plus the wind of
+  her own speed. So a wheel still helps in a light tailwind, and a rider alongside gives nothing.
+- Home together is within 20 seconds, from the first rider over the line to the last.
+- Each horse runs once, with the first rider.
 - Nothing is random or saved. The same Sunday with the same habits gives the same ride, and the
   habits carry over to the next ride. The playback speed doesn't.
 - The road has six lanes, and a bike takes two meters of one. A gap of over 15 meters splits a group.
 - A pace is an effort, so the club slows for hills and headwinds.
 - A rider gains at most 0.9 m/s each second, and can stop at once. Speeding up costs nothing extra.
+- At a pace of 31 or less, nobody goes more than 8 km/h faster than the leader in the first minute, or
+  loses more than 10% of her reserve. Pulling away after a wait is as gentle.
+- A rider in the line keeps rolling while the wheel that she follows does, unless somebody else is in
+  her way or she has reached her group's stop.
 - A rider's shelter is the best that any one rider gives her. Wakes don't add up. It's worked out
   from the speed and place at which she begins each second.
 - A reserve refills when a rider has power to spare, at a quarter of the rate that it drains.
@@ -54,3 +50,10 @@
 - Riders who are home pull up at the cafe, within 50 meters of the line, and still count as on the road.
 - The normal playback slows down while a horse gallops. The ride waits while the route is showing, or
   the terminal is too small.
+- The commentary says that all twelve are back together once they have stayed in one group for 30
+  seconds after a split. Between two such reunions, it says at most once of each rider that she loses
+  the wheel.
+- A ride begins by showing the front group, whoever is in it. Tab goes to the next group down the road,
+  and follows whoever was last in it, through every split and reunion. Her name is marked in the
+  roster, and she stays on the screen even if her group is too long for it. Tab from the last group, a
+  restart and the next Sunday all go back to the front.
