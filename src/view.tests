@@ -322,3 +322,23 @@ test "the heading changes with the leg, and the title counts down to the rain" {
   player.ride_to(33_900)
   expect player.screen().contains("RAINING")
 }
+
+test "in a club that waits for nobody, no rider stands still or is shown as waiting" {
+  set_time_limit(120s)
+  (sunday, pace) = each((6, 30), (1, 28))
+  var player = Player { ..Player.new(), state: App.new(sunday, Habits { pace }) }
+  player.press(" ")
+  while player.state.is_moving() {
+    player.state.play()
+    today = player.state.ride
+    if today.seconds < 60 { continue }
+
+    still_out = today.riders.filter(her => today.home_at[Int(her.member)] is none)
+    expect still_out.filter(her => her.speed == 0).map(her => her.member) == []
+
+    // Drawing is slow, so the roster is only read while somebody is under 10 km/h.
+    if still_out.any(her => her.speed < 278) { expect not player.screen().contains("waiting") }
+  }
+
+  if sunday == 1 { expect player.screen().contains("the rain beat you") }
+}
