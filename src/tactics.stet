@@ -200,8 +200,27 @@ fn clearest_lane(here: Spot, spots: [Spot]) -> Lane {
     else panic("the road has lanes")
 }
 
+// The speed of whoever has this place in the line, or 0 if nobody does.
+spec fn Plan.speed_at(self, place: Int, riders: [Rider]) -> Int {
+  index = @line.get(place) else return 0
+  riders.get(index)?.speed else 0
+}
+
 // A group's speed only brings its leader to the stop, and there may be riders ahead of her.
 pub fn Plan.speed_for(self, index: Size, role: Role, spots: [Spot], riders: [Rider]) -> Size {
+  spec reaches_stop = spots[index].along + result >= @stop
+  spec leader_speed = @speed_at(0, riders)
+  spec wheel_speed = @speed_at((@line.find(index) else 0) - 1, riders)
+
+  // A follower keeps rolling while her wheel does. Braking doesn't add up down the line: she goes
+  // under half her leader's speed only as far as her wheel has.
+  claim if role is :following and not reaches_stop {
+    (result > 0 or wheel_speed == 0) and result >= min(wheel_speed, leader_speed / 2)
+  }
+
+  // A rider on her way to the back keeps rolling while her group does.
+  claim if role is :drifting_back and not reaches_stop { result >= min(@speed, leader_speed) / 5 }
+
   min(@speed_in_role(index, role, spots, riders), max(@stop - spots[index].along, 0))
 }
 

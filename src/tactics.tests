@@ -199,3 +199,37 @@ test "Ada, who gets there first, stays at the hilltop or the cafe as the others 
     }
   })
 }
+
+// Returns those of a group who rode this second in its line, starting with their leader.
+fn rode_in_line(group: Group, after: Ride) -> List<Size> {
+  group.filter(index => after.roles[index] is :leading(_) | :following)
+}
+
+// Whether a rider has reached a stop, or somebody other than her wheel is in her way.
+fn has_cause_to_stand(today: Ride, index: Size, wheel: Size) -> Bool {
+  here = today.road.spots[index]
+  [6550, 22_050, 32_050, 34_050].any(stop => 0 <= here.along - stop * course.meter <= 3000)
+    or (today.road.spots.find(Spot { ..here, along: here.along + 200 }) else wheel) != wheel
+}
+
+test "a rider keeps rolling while her wheel does, and nobody stands on the open road" {
+  set_time_limit(120s)
+  sunday = each(1..=weather.sunday_count)
+  waiting = each(habits.Waiting.all)
+  pace = 20 + (sunday + 7 * Int(waiting)) % 21
+  watch(sunday, Habits { pace, turn: Turn.all[sunday % 5], waiting }, (before, after) => {
+    for index, her in after.riders {
+      expect her.speed > 0 or is_near_a_stop(after.road.spots[index].along, waiting)
+    }
+
+    for group in before.groups() {
+      line = rode_in_line(group, after)
+      for place in 1..line.size {
+        (index, wheel) = (line[place], line[place - 1])
+        if after.riders[index].speed == 0 and after.riders[wheel].speed > 0 {
+          expect has_cause_to_stand(after, index, wheel)
+        }
+      }
+    }
+  })
+}
