@@ -54,7 +54,9 @@ pub fn formation(rider_count: Size, felt: Wind) -> List<Spot> {
   places
 }
 
-// Returns the speed that gently takes up the slack between a follower and her place.
-pub fn following_speed(wheel_speed: Size, slack: Int) -> Size {
-  max(wheel_speed + (slack / 2).clamp(-100, 100), 0)
+// Returns the speed that gently takes up the slack between a follower and her place. Each rider's
+// correction adds to her wheel's, so the leader's speed sets a limit for the whole line.
+pub fn following_speed(leader_speed: Size, wheel_speed: Size, slack: Int) -> Size {
+  slowest = min(max(leader_speed, wheel_speed).ceil_div(2), wheel_speed)
+  max(wheel_speed + (slack / 2).clamp(-100, 100), slowest)
 }

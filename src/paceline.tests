@@ -16,9 +16,15 @@ test "when the road runs out, a real crosswind starts a second fan" {
 }
 
 test "a follower closes a gap gently, and never rides backward" {
-  expect following_speed(800, 0) == 800
-  expect following_speed(800, 950) == 900
-  expect following_speed(0, -200) == 0
+  expect following_speed(800, 800, 0) == 800
+  expect following_speed(800, 800, 950) == 900
+  expect following_speed(0, 0, -200) == 0
+}
+
+test "a line that's all too close eases off to half its leader's speed, and no further" {
+  var speed = 470
+  for _ in 0..11 { speed = following_speed(470, speed, -150) }
+  expect speed == 235
 }
 
 expect formation(7, from_right).map(place => place.lane) == [4, 3, 2, 1, 0, 4, 3]

@@ -249,7 +249,7 @@ fn Plan.crossing_speed(self, here: Spot, spots: [Spot], riders: [Rider]) -> Size
   blocker = spots.find_where(
     spot => spot.lane == next_lane and (spot.along - here.along).abs() < road.bike_length
   ) else return steady
-  (riders[blocker].speed - drift_speed).clamp(0, steady)
+  (riders[blocker].speed - drift_speed).clamp(steady / 4, steady)
 }
 
 fn Plan.following_speed(self, place: Size, spots: [Spot], riders: [Rider]) -> Size {
@@ -259,5 +259,6 @@ fn Plan.following_speed(self, place: Size, spots: [Spot], riders: [Rider]) -> Si
   // She stays a whole bike back until both are in their lanes, since they may have to cross.
   is_formed = here.lane == target.lane and wheel.lane == wheel_target.lane
   gap = if is_formed { wheel_target.along - target.along } else { paceline.wheel_gap }
-  paceline.following_speed(riders[@line[place - 1]].speed, wheel.along - gap - here.along)
+  slack = wheel.along - gap - here.along
+  paceline.following_speed(riders[@line[0]].speed, riders[@line[place - 1]].speed, slack)
 }
