@@ -1,5 +1,6 @@
 // These tests watch real rides for the figures in NOTES.md, so they name none of the code's own.
 import ./course
+import ./effort
 import ./habits { Habits }
 import ./ride { Ride }
 import ./weather { Sunday }
@@ -232,4 +233,17 @@ test "a rider keeps rolling while her wheel does, and nobody stands on the open 
       }
     }
   })
+}
+
+test "with a strong wind behind it, the club rolls out together" {
+  var today = Ride.new(weather.on(9))
+  for _ in 0..60 {
+    today.step(Habits { pace: 31 })
+    for her in today.riders {
+      expect her.speed <= effort.from_kmh(56)
+      expect her.percent_left() >= 90
+    }
+  }
+
+  expect today.groups().size == 1 and effort.to_kmh(today.riders[0].speed) == 48
 }
