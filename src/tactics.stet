@@ -212,6 +212,9 @@ pub fn Plan.speed_for(self, index: Size, role: Role, spots: [Spot], riders: [Rid
   spec leader_speed = @speed_at(0, riders)
   spec wheel_speed = @speed_at((@line.find(index) else 0) - 1, riders)
 
+  // Only a horse makes anybody go over 8 km/h faster than her leader.
+  claim if role is :following | :drifting_back { (result - leader_speed) * 36 <= 8000 }
+
   // A follower keeps rolling while her wheel does. Braking doesn't add up down the line: she goes
   // under half her leader's speed only as far as her wheel has.
   claim if role is :following and not reaches_stop {
