@@ -10,6 +10,13 @@ const hip_gaps = [100, 150, 200]
 // With less shelter than this at the edge of the road, a rider starts a second fan.
 const worthwhile_shelter = 20
 
+// A leader gains this much speed each second at most. It's a third of what a rider can, so those
+// who get going late catch up before a gap opens.
+const leader_acceleration = 30
+
+// How much faster than her leader a follower will ride to close a gap.
+const max_catch_up = 200
+
 // Returns the step from one lane to the next that leads away from the wind.
 fn leeward(felt: Wind) -> Int {
   if felt.left >= 0 { 1 } else { -1 }
@@ -54,9 +61,14 @@ pub fn formation(rider_count: Size, felt: Wind) -> List<Spot> {
   places
 }
 
+// Returns as much of `wanted` as a line can reach in one second.
+pub fn gathering_speed(leader_speed: Size, wanted: Size) -> Size {
+  min(wanted, leader_speed + leader_acceleration)
+}
+
 // Returns the speed that gently takes up the slack between a follower and her place. Each rider's
-// correction adds to her wheel's, so the leader's speed sets a limit for the whole line.
+// correction adds to her wheel's, so the leader's speed sets the limits for the whole line.
 pub fn following_speed(leader_speed: Size, wheel_speed: Size, slack: Int) -> Size {
   slowest = min(max(leader_speed, wheel_speed).ceil_div(2), wheel_speed)
-  max(wheel_speed + (slack / 2).clamp(-100, 100), slowest)
+  min(max(wheel_speed + (slack / 2).clamp(-100, 100), slowest), leader_speed + max_catch_up)
 }

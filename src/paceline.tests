@@ -27,4 +27,10 @@ test "a line that's all too close eases off to half its leader's speed, and no f
   expect speed == 235
 }
 
+test "a line that's all strung out closes up at about 7 km/h over its leader's speed" {
+  var speed = 1333
+  for _ in 0..11 { speed = following_speed(1333, speed, 950) }
+  expect speed == 1533
+}
+
 expect formation(7, from_right).map(place => place.lane) == [4, 3, 2, 1, 0, 4, 3]

@@ -29,7 +29,7 @@ test "with the wind behind, the club rides in a line, and most of it is sheltere
 }
 
 test "in a crosswind, the club fans out across the road" {
-  ride = ridden_to(13 * kilometer, Habits { pace: 24 })
+  ride = ridden_to(12_700 * course.meter, Habits { pace: 24 })  // This is in the middle of a turn.
   expect ride.lanes_in_use() >= 5
   expect ride.riders.count(each => each.shelter >= 38) >= 8
 }

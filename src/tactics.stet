@@ -229,21 +229,33 @@ pub fn Plan.speed_for(self, index: Size, role: Role, spots: [Spot], riders: [Rid
 
 fn Plan.speed_in_role(self, index: Size, role: Role, spots: [Spot], riders: [Rider]) -> Size {
   match role {
-    :leading(seconds) => if seconds < lull_seconds { @speed * lull_percent / 100 } else { @speed }
+    :leading(seconds) => {
+      wanted = if seconds < lull_seconds { @speed * lull_percent / 100 } else { @speed }
+      paceline.gathering_speed(riders[index].speed, wanted)
+    }
     :following => @following_speed(@place_of(index), spots, riders)
-    :drifting_back if spots[index].lane != paceline.return_lane(@felt) =>
-      @crossing_speed(spots[index], spots, riders)
-    // She keeps rolling even if the leader doesn't, since she may be what's holding the leader up.
-    :drifting_back => max(riders[@line[0]].speed - drift_speed, @speed / 4)
+    :drifting_back =>
+      paceline.gathering_speed(riders[@line[0]].speed, @drifting_speed(spots[index], spots, riders))
     :chasing_horse => @pace * chase_percent / 100
     :sitting_up(_) => min(@pace * sit_up_percent / 100, @speed)
   }
 }
 
+fn Plan.drifting_speed(self, here: Spot, spots: [Spot], riders: [Rider]) -> Size {
+  if here.lane != paceline.return_lane(@felt) { return @crossing_speed(here, spots, riders) }
+
+  // She keeps rolling even if the leader doesn't, since she may be what's holding the leader up.
+  (riders[@line[0]].speed - drift_speed).clamp(@speed / 4, @speed)
+}
+
 // On her way across the road a rider hardly eases off, or she'd slow the whole line. If somebody
 // alongside blocks her, and none of the line is behind her, she lets that rider by.
 fn Plan.crossing_speed(self, here: Spot, spots: [Spot], riders: [Rider]) -> Size {
-  steady = @speed * lull_percent / 100
+  // A leader who is gathering speed is short of the group's, and keeping level with her line would
+  // leave this rider boxed in. But one who is still behind may only be slow because of this rider.
+  leader = @line[0]
+  line_speed = if spots[leader].along > here.along { riders[leader].speed } else { @speed }
+  steady = line_speed * lull_percent / 100
   if @line.any(other => spots[other].lane == here.lane and spots[other].along < here.along) {
     return steady
   }

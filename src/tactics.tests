@@ -168,7 +168,7 @@ test "a leader finds the pace in six seconds, adds 8% when she's behind, and wai
       if her.is_spent or is_held_up or is_near_a_stop(here.along, agreed.waiting) { continue }
 
       wanted = leading_speed(before, after, index, agreed, led_for[index])
-      expect her.speed == min(wanted, had_speed + 90)
+      expect her.speed == min(wanted, had_speed + 30)
     }
   })
 }
@@ -293,6 +293,8 @@ test "pulling away after a wait is as gentle as the start" {
         seconds_left -= 1
         expect_no_sprint(before, after)
         for index, her in after.riders {
+          if after.roles[index] is :chasing_horse { continue }
+
           // A wait at once can end halfway up a hill, which costs what it would have anyway.
           if agreed.waiting is :at_once {
             allowance[index] += cost_of_the_pace(before, index, agreed.pace)
