@@ -2,13 +2,22 @@ import ./habits { Habits }
 import ./horse { Pasture }
 import ./weather
 
-fn remarks_to(meters: Int, agreed: Habits, sunday: weather.Sunday = 1) -> List<Text> {
-  var today = Ride.new(weather.on(sunday)), said = List<Text>()
-  while today.road.spots[today.first_rider()].along < meters * course.meter {
+// Passes `hear` the ride before and after each of its seconds, and whatever was said of that
+// second.
+fn listen(sunday: weather.Sunday, agreed: Habits, meters: Int, hear: fn(Ride, Ride, Text?)) {
+  var today = Ride.new(weather.on(sunday))
+  while not today.is_over() and today.road.spots.all(spot => spot.along < meters * course.meter) {
     before = today
     today.step(agreed)
-    if remark(before, today) is some(line) { said.push(line) }
+    hear(before, today, remark(before, today))
   }
+}
+
+fn remarks_to(meters: Int, agreed: Habits, sunday: weather.Sunday = 1) -> List<Text> {
+  var said = List<Text>()
+  listen(sunday, agreed, meters, (_, _, heard) => {
+    if heard is some(line) { said.push(line) }
+  })
 
   said
 }
@@ -73,5 +82,26 @@ test "each race has one result, which names whoever reached the end of the field
 
     first = times.min_by(((time, _)) => time) else panic("the horse got there")
     expect winners == [first.1]
+  }
+}
+
+const reunion = "All twelve are back together."
+
+test "a club that keeps losing Kit isn't said to be back together a moment later" {
+  var split_at = 0
+  listen(1, Habits { pace: each(31, 34), waiting: :at_once }, 40_000, (_, after, heard) => {
+    if after.groups().size > 1 { split_at = after.seconds }
+    if heard == reunion { expect after.seconds - split_at > 30 }
+  })
+}
+
+test "a club that keeps losing Kit only hears so once" {
+  var told = List<Text>()
+  for line in remarks_to(40_000, Habits { pace: each(31, 34), waiting: :at_once }) {
+    if line == reunion { told.clear() }
+    if line.ends_with("loses the wheel.") {
+      expect not told.has(line)
+      told.push(line)
+    }
   }
 }
