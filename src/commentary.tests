@@ -105,3 +105,46 @@ test "a club that keeps losing Kit only hears so once" {
     }
   }
 }
+
+// Whether a remark is about a horse, the rain or the verdict, which all come before the groups.
+fn is_bigger_news(heard: Text?) -> Bool {
+  line = heard else return false
+  not (line == reunion or line.ends_with("loses the wheel.") or line.starts_with("Onto "))
+}
+
+// Returns what could be said of each spent rider who made the club one more group in this second.
+fn lost_wheels(before: Ride, after: Ride) -> List<Text> {
+  if after.groups().size <= before.groups().size { return [] }
+
+  after.groups()[1..]
+    .filter(group => before.groups().any(was => was.has(group[0]) and not group.has(was[0])))
+    .map(group => after.riders[group[0]])
+    .filter(her => her.is_spent)
+    .map(her => "{her.member.title} has nothing left, and loses the wheel.")
+}
+
+test "each reunion of 30 seconds is told once, and so is each rider who is dropped between two" {
+  set_time_limit(120s)
+  sunday = each(1..=weather.sunday_count)
+  agreed = Habits { pace: 29 + sunday % 12, waiting: each(habits.Waiting.all) }
+  var is_owed = false, joined_at = 0, told = List<Text>()
+  listen(sunday, agreed, 40_000, (before, after, heard) => {
+    is_whole = after.groups().size == 1
+    if not is_whole { is_owed = true }
+    if before.groups().size > 1 { joined_at = after.seconds }
+    if is_bigger_news(heard) { return }
+
+    expect (heard == reunion) == (is_owed and is_whole and after.seconds - joined_at >= 30)
+    if heard == reunion {
+      is_owed = false
+      told.clear()
+    }
+
+    if lost_wheels(before, after).first_where(line => not told.has(line)) is some(news) {
+      expect heard == news
+      told.push(news)
+    } else {
+      expect not (heard else "").ends_with("loses the wheel.")
+    }
+  })
+}
