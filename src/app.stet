@@ -1,5 +1,5 @@
 // The state of the interface, and what the player can do to it.
-import ./commentary
+import ./commentary { Commentary }
 import ./habits { Habits, Pace, Turn, Waiting }
 import ./logbook { Logbook }
 import ./ride { Ride }
@@ -19,6 +19,7 @@ pub type App {
   pub readonly ride: Ride,
   pub readonly logbook: Logbook,
   pub readonly habits: Habits,
+  commentary: Commentary = Commentary.new(),
   pub readonly remark: Text = "",
   pub readonly screen: Screen = :briefing,
   pub readonly is_paused: Bool = true,
@@ -49,7 +50,7 @@ fn App.ride_one_second(edit self) {
   before = @ride
   @ride.step(@habits)
   @logbook.record(before, @ride)
-  if commentary.remark(before, @ride) is some(line) {
+  if @commentary.remark(before, @ride) is some(line) {
     @remark = "{words.clock(@ride.seconds)}  {line}"
   }
 

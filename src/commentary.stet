@@ -1,14 +1,37 @@
 // A line about the most notable thing that happened in one second of a ride.
+import ./club { Member }
 import ./course
 import ./effort
+import ./groups { Group }
 import ./horse { Horse }
 import ./ride { Ride }
+import ./rider { Rider }
 import ./words
 
-pub fn remark(before: Ride, after: Ride) -> Text? {
+// A gap can open and close every few seconds, so a reunion has to last this long to be news.
+const reunion_seconds = 30
+
+// What has happened since the last reunion that was announced.
+pub type Commentary {
+  // The latest second that began or ended with the club apart.
+  apart_at: Size? = none,
+  // Those who have been said to lose the wheel.
+  dropped: List<Member> = [],
+}
+
+pub fn Commentary.new() -> Commentary { Commentary {} }
+
+// It has to be given every second of a ride, in order.
+pub fn Commentary.remark(edit self, before: Ride, after: Ride) -> Text? {
+  (was, now) = (before.groups(), after.groups())
+  if was.size > 1 or now.size > 1 { @apart_at = after.seconds }
+
   if after.outcome() is some(outcome) { return outcome.verdict() }
   if after.is_raining() and not before.is_raining() { return "Here comes the rain." }
-  about_horses(before, after) else about_legs(before, after) else about_road(before, after)
+  about_horses(before, after)
+    else @about_reunion(after.seconds)
+    else @about_legs(was, now, after.riders)
+    else about_road(before, after)
 }
 
 fn about_horses(before: Ride, after: Ride) -> Text? {
@@ -51,17 +74,22 @@ fn race_result(racer: Horse, before: Ride, after: Ride) -> Text? {
 // In seconds. It's infinite for somebody who is standing still.
 fn time_to_cover(distance: Int, speed: Size) -> F64 { F64(distance) / F64(speed) }
 
-fn about_legs(before: Ride, after: Ride) -> Text? {
-  was = before.groups()
-  now = after.groups()
-  if was.size > 1 and now.size == 1 { return "All twelve are back together." }
+fn Commentary.about_reunion(edit self, seconds: Size) -> Text? {
+  apart_at = try @apart_at
+  if seconds - apart_at < reunion_seconds { return none }
 
+  self = Commentary.new()
+  "All twelve are back together."
+}
+
+fn Commentary.about_legs(edit self, was: [Group], now: [Group], riders: [Rider]) -> Text? {
   // A spent rider at the head of a new group is the one who let the gap open.
   for group in now[1..] {
-    her = after.riders[group[0]]
+    her = riders[group[0]]
     earlier = was.first_where(each => each.has(group[0])) else panic("everybody has a group")
     is_new_gap = now.size > was.size and not group.has(earlier[0])
-    if is_new_gap and her.is_spent {
+    if is_new_gap and her.is_spent and not @dropped.has(her.member) {
+      @dropped.push(her.member)
       return "{her.member.title} has nothing left, and loses the wheel."
     }
   }

@@ -5,11 +5,11 @@ import ./weather
 // Passes `hear` the ride before and after each of its seconds, and whatever was said of that
 // second.
 fn listen(sunday: weather.Sunday, agreed: Habits, meters: Int, hear: fn(Ride, Ride, Text?)) {
-  var today = Ride.new(weather.on(sunday))
+  var today = Ride.new(weather.on(sunday)), speaker = Commentary.new()
   while not today.is_over() and today.road.spots.all(spot => spot.along < meters * course.meter) {
     before = today
     today.step(agreed)
-    hear(before, today, remark(before, today))
+    hear(before, today, speaker.remark(before, today))
   }
 }
 
@@ -29,8 +29,8 @@ test "at an easy pace, the horse wins and the club stays whole" {
   expect said.last_items(4) == [
     "Bea, Hana, June and Kit can't resist racing Biscuit!",
     "Biscuit wins by a neck, and goes back to the grass.",
-    "All twelve are back together.",
     "Onto Chapel Hill, where a wheel is little help.",
+    "All twelve are back together.",
   ]
 }
 
@@ -69,14 +69,14 @@ test "each race has one result, which names whoever reached the end of the field
   set_time_limit(120s)
   sunday = each(1..=weather.sunday_count)
   agreed = Habits { pace: each(23, 29, 35) + sunday % 6 }
-  var today = Ride.new(weather.on(sunday))
+  var today = Ride.new(weather.on(sunday)), speaker = Commentary.new()
   for pasture in Pasture.all {
     var times = List<(F64, Text)>(), winners = List<Text>()
     while today.horses[Int(pasture)].along < pasture.end {
       before = today
       today.step(agreed)
       times += arrivals(before, today, pasture)
-      line = remark(before, today) else continue
+      line = speaker.remark(before, today) else continue
       if line.contains(" wins ") or line.contains(" beats ") { winners.push(line.cut(' ').0) }
     }
 
