@@ -1,5 +1,6 @@
 import ./club
 import ./habits { Habits }
+import ./weather { Sunday }
 
 const up = "\x1b[A"
 const down = "\x1b[B"
@@ -9,8 +10,8 @@ const left = "\x1b[D"
 // Runs the view with no terminal.
 type Player { state: App, session: ui.Session }
 
-fn Player.new() -> Player {
-  Player { state: App.new(1), session: ui.Session.new((80, 24)) }
+fn Player.new(sunday: Sunday = 1, agreed: Habits = Habits {}) -> Player {
+  Player { state: App.new(sunday, agreed), session: ui.Session.new((80, 24)) }
 }
 
 fn Player.screen(edit self) -> Text {
@@ -326,7 +327,7 @@ test "the heading changes with the leg, and the title counts down to the rain" {
 test "in a club that waits for nobody, no rider stands still or is shown as waiting" {
   set_time_limit(120s)
   (sunday, pace) = each((6, 30), (1, 28))
-  var player = Player { ..Player.new(), state: App.new(sunday, Habits { pace }) }
+  var player = Player.new(sunday, Habits { pace })
   player.press(" ")
   while player.state.is_moving() {
     player.state.play()
@@ -341,4 +342,16 @@ test "in a club that waits for nobody, no rider stands still or is shown as wait
   }
 
   if sunday == 1 { expect player.screen().contains("the rain beat you") }
+}
+
+const hard_ride = Habits { pace: 34, waiting: :at_hilltops }
+
+test "the screen stays with Dot, who is alone, when somebody far ahead chases Major" {
+  var player = Player.new(1, hard_ride)
+  player.ride_to(17_500)
+  player.press("\t".repeat(player.state.ride.groups().size - 1))
+  expect player.screen().contains("○Do○")
+
+  player.ride_to(19_300)
+  expect player.screen().contains("○Do○")
 }
