@@ -1,3 +1,4 @@
+import random
 import ./club
 import ./habits { Habits }
 import ./weather { Sunday }
@@ -354,4 +355,49 @@ test "the screen stays with Dot, who is alone, when somebody far ahead chases Ma
 
   player.ride_to(19_300)
   expect player.screen().contains("○Do○")
+}
+
+fn bike_of(index: Size) -> Text { "○{club.Member.all[index].title[..2]}○" }
+
+// Returns who NOTES.md says is followed after a press of Tab.
+fn after_tab(followed: Size?, today: Ride) -> Size? {
+  on_road = today.groups()
+  for place in 1..on_road.size {
+    if on_road[place - 1].has(followed else on_road[0][0]) { return on_road[place].last() }
+  }
+
+  none
+}
+
+test "whenever Tab is pressed, the screen shows the rider that it picked, or else the first" {
+  set_time_limit(120s)
+  sunday = each(1..=12)
+  agreed = Habits { pace: 28 + sunday, waiting: habits.Waiting.all[sunday % 3] }
+  var player = Player.new(sunday, agreed), rng = random.new(sunday), followed: Size? = none
+  player.session.resize((80 + sunday / 7 * 45, 24))
+  player.press(" f")
+  while player.state.is_moving() {
+    if rng.below(20) == 0 {
+      followed = after_tab(followed, player.state.ride)
+      player.press("\t")
+    }
+
+    screen = player.screen()
+    expect screen.contains(bike_of(followed else player.state.ride.first_rider()))
+    player.state.play()
+  }
+}
+
+test "pressing Tab often changes nothing in the ride, the chart or the verdict" {
+  var restless = Player.new(1, hard_ride), patient = Player.new(1, hard_ride)
+  for meters in 100..34_000 by 100 {
+    restless.ride_to(meters)
+    restless.press("\t")
+  }
+
+  restless.ride_to(40_000)
+  patient.ride_to(40_000)
+  expect restless.state.ride == patient.state.ride
+  expect restless.screen() == patient.screen()
+    and patient.screen().contains("Reserve spent chasing")
 }
