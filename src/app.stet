@@ -1,5 +1,6 @@
 // The state of the interface, and what the player can do to it.
 import ./commentary { Commentary }
+import ./groups { Group }
 import ./habits { Habits, Pace, Turn, Waiting }
 import ./logbook { Logbook }
 import ./ride { Ride }
@@ -24,8 +25,8 @@ pub type App {
   pub readonly screen: Screen = :briefing,
   pub readonly is_paused: Bool = true,
   chosen_playback: Playback = :normal,
-  // Which group is on the screen, counting from the front.
-  pub readonly watched: Size = 0,
+  // The rider that the screen follows. With none, it shows the front group.
+  pub readonly watched: Size? = none,
 }
   // The ride waits while the route is showing.
   claim if @screen is :briefing { @is_paused }
@@ -38,12 +39,12 @@ pub fn App.new(sunday: Sunday, agreed: Habits = Habits {}) -> App {
 pub fn App.play(edit self) {
   claim if old @is_paused { @ride == old @ride }
 
+  // No split or reunion changes who is followed.
+  claim @watched == old @watched
+
   for _ in 0..@playback().seconds_per_beat {
     if @is_moving() { @ride_one_second() }
   }
-
-  // Groups may have merged.
-  @watched = min(@watched, @ride.groups().size - 1)
 }
 
 fn App.ride_one_second(edit self) {
@@ -69,7 +70,24 @@ pub fn App.cycle_playback(edit self) {
   @chosen_playback = Playback.all[(Int(@chosen_playback) + 1) % Playback.all.size]
 }
 
-pub fn App.watch_next_group(edit self) { @watched = (@watched + 1) % @ride.groups().size }
+pub fn App.shown_group(self) -> Group {
+  claim if @watched is some(index) { result.has(index) } else { result == @ride.groups()[0] }
+
+  @ride.groups()[@shown_place()]
+}
+
+// Which group is on the screen, counting from the front.
+pub fn App.shown_place(self) -> Size {
+  index = @watched else return 0
+  @ride.groups().find_where(group => group.has(index)) else panic("everybody has a group")
+}
+
+// Follows the last rider of the next group down the road, or goes back to the front after the last.
+pub fn App.watch_next_group(edit self) {
+  claim identical(self, App { ..old self, watched: @watched })
+
+  @watched = @ride.groups().get(@shown_place() + 1)?.last()
+}
 
 pub fn App.toggle_chart(edit self) {
   @screen = if @screen is :chart { :road } else { :chart }

@@ -104,13 +104,13 @@ fn road_page(state: App, rows: Size) {
     height: :fixed(3 + (rows - min_rows) / 4),
     (edit frame) => profile.draw(edit frame, state.ride),
   )
-  group = state.ride.groups()[state.watched]
+  group = state.shown_group()
   ui.row(() => {
     ui.label(" {whereabouts(state.ride, group)}", width: :fill)
     ui.label("{effort.to_kmh(state.ride.speed_of(group))} km/h ", style: Style { bold: true })
   })
 
-  ui.canvas((edit frame) => scene.draw(edit frame, state.ride, group))
+  ui.canvas((edit frame) => scene.draw(edit frame, state.ride, group, state.watched))
   ui.label(state.remark, style: Style { italic: true }, align: :center)
   groups_bar(state)
   ui.canvas(
@@ -152,7 +152,7 @@ fn groups_bar(state: App) {
     initials = group.reversed().map(index => state.ride.riders[index].member.title[..1]).join("")
     runs.push(Run {
       text: "[{initials}]",
-      style: Style { bold: true, reverse: place == state.watched },
+      style: Style { bold: true, reverse: place == state.shown_place() },
     })
 
     if on_road.get(place - 1) is some(ahead) {

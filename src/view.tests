@@ -111,7 +111,7 @@ test "the playback slows down for the horse" {
   expect player.screen().contains("▄█▙▄") and player.screen().count("racing horse!") == 4
 }
 
-test "Tab looks back down the road, until the groups merge" {
+test "Tab looks back down the road, and stays with its rider when the groups merge" {
   var player = Player.new()
   player.press("w")
   player.ride_to(4500)
@@ -120,8 +120,9 @@ test "Tab looks back down the road, until the groups merge" {
   player.press("\t")
   expect player.screen().contains("○Do○") and not player.screen().contains("○Ha○")
 
+  picked = player.state.ride.groups()[1].last()
   player.ride_to(8000)
-  expect player.state.watched == 0
+  expect player.state.shown_place() == 0 and player.state.watched == picked
 }
 
 test "the roster shows that a wheel saves a lot on the flat, and little uphill" {
@@ -180,7 +181,7 @@ test "any keys can be pressed, on a screen of any size" (columns: u8, rows: u8, 
     events = player.session.active_events()
     player.session.send_event(events[choice % events.size])
     player.watch(1)
-    expect player.state.watched < player.state.ride.groups().size
+    expect player.state.shown_place() < player.state.ride.groups().size
   }
 }
 

@@ -46,18 +46,26 @@ fn Camera.ink(self, row: Int, color: u8) -> Style {
   Style { color: :numbered(color), background: if is_road { tarmac } else { grass } }
 }
 
-// Centers the group, unless that would hide its front or the horse that's just ahead of it.
-fn Camera.following(group: Group, spots: [Spot], frame: Frame) -> Camera {
+// Centers the group, unless that would hide its front or the horse that's just ahead of it. Showing
+// the watched rider comes before all of those.
+fn Camera.following(group: Group, watched: Size?, spots: [Spot], frame: Frame) -> Camera {
+  // Her whole bike is in the frame, however far she is behind the front of her group.
+  claim if watched is some(index) and spots[index].along <= spots[group[0]].along {
+    frame.columns < 80 or 4 <= result.column(spots[index].along) <= frame.columns
+  }
+
   middle = group.sum(index => spots[index].along) / group.size
   width = frame.columns * scale
-  Camera {
-    left_edge: max(middle - width / 2, spots[group[0]].along + 7 * course.meter - width),
-    road_row: (frame.rows - road.lane_count + 3) / 2,
+  var left_edge = max(middle - width / 2, spots[group[0]].along + 7 * course.meter - width)
+  if watched is some(index) {
+    left_edge = min(left_edge, spots[index].along - 2 * road.bike_length)
   }
+
+  Camera { left_edge, road_row: (frame.rows - road.lane_count + 3) / 2 }
 }
 
-pub fn draw(edit frame: Frame, today: Ride, group: Group) {
-  camera = Camera.following(group, today.road.spots, frame)
+pub fn draw(edit frame: Frame, today: Ride, group: Group, watched: Size?) {
+  camera = Camera.following(group, watched, today.road.spots, frame)
   wind = today.weather.conditions_at(today.road.spots[group[0]].along).wind
   draw_countryside(edit frame, camera)
   draw_weather(edit frame, camera, today, wind)

@@ -12,7 +12,7 @@ fn ridden_to(sunday: weather.Sunday, meters: Int) -> Ride {
 // The fence is in row 3, with the six lanes below it.
 fn drawn(today: Ride) -> Text {
   var frame = Frame.new((120, 11))
-  draw(edit frame, today, today.groups()[0])
+  draw(edit frame, today, today.groups()[0], none)
   frame.text()
 }
 
@@ -61,5 +61,20 @@ test "in a crosswind, the shelter is shaded in a rider's lee, level with her or 
       if symbol != '░' { continue }
       expect bikes.any(((at, her_lane)) => column <= at + 2 and (lane - her_lane).sign() == leeward)
     }
+  }
+}
+
+test "a watched rider is drawn whole, though her group is too long for the screen" {
+  var today = Ride.new(weather.on(1)), group = today.groups()[0]
+  while today.road.spots[group[0]].along - today.road.spots[group[group.size - 1]].along < 4500 {
+    expect not today.is_over()
+    today.step(Habits { pace: 34, waiting: :at_once })
+    group = today.groups()[0]
+  }
+
+  for index in group {
+    var frame = Frame.new((80, 11))  // This shows 40 meters.
+    draw(edit frame, today, group, index)
+    expect 0 <= column_of(frame.text(), today, index) <= 76
   }
 }
