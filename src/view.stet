@@ -115,7 +115,7 @@ fn road_page(state: App, rows: Size) {
   groups_bar(state)
   ui.canvas(
     height: :fixed(roster.rows),
-    (edit frame) => roster.draw(edit frame, state.ride, state.habits),
+    (edit frame) => roster.draw(edit frame, state.ride, state.habits, state.watched),
   )
 }
 

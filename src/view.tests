@@ -360,6 +360,11 @@ test "the screen stays with Dot, who is alone, when somebody far ahead chases Ma
 
 fn bike_of(index: Size) -> Text { "○{club.Member.all[index].title[..2]}○" }
 
+// Returns the riders whose names are marked in the roster.
+fn marked(screen: Str) -> List<Size> {
+  club.Member.all.filter(member => screen.contains("▸{member.title}")).map(member => Int(member))
+}
+
 // Returns who NOTES.md says is followed after a press of Tab.
 fn after_tab(followed: Size?, today: Ride) -> Size? {
   on_road = today.groups()
@@ -385,8 +390,56 @@ test "whenever Tab is pressed, the screen shows the rider that it picked, or els
 
     screen = player.screen()
     expect screen.contains(bike_of(followed else player.state.ride.first_rider()))
+    expect marked(screen).size <= 1 and marked(screen).first() == followed
     player.state.play()
   }
+}
+
+// Rides up Chapel Hill, presses Tab until the last group is shown, and returns its last rider.
+fn Player.look_back_on_the_hill(edit self) -> Size {
+  @ride_to(5500)
+  expect @state.ride.groups().size > 1 and marked(@screen()) == []
+
+  @press("\t".repeat(@state.ride.groups().size - 1))
+  @state.ride.last_rider()
+}
+
+test "a dropped rider stays marked and on the screen through every split and reunion" {
+  set_time_limit(120s)
+  var player = Player.new(1, hard_ride)
+  her = player.look_back_on_the_hill()
+  while player.state.is_moving() {
+    screen = player.screen()
+    expect marked(screen) == [her] and screen.contains(bike_of(her))
+    player.state.play()
+  }
+
+  player.press("c")
+  expect marked(player.screen()) == [her] and player.screen().contains(bike_of(her))
+}
+
+test "Tab from the only group takes the mark away, and the screen stays with the front" {
+  var player = Player.new(1, hard_ride)
+  her = player.look_back_on_the_hill()
+  player.ride_to(7000)
+  expect player.state.ride.groups().size == 1 and marked(player.screen()) == [her]
+
+  player.press("\t")
+  expect marked(player.screen()) == []
+
+  player.ride_to(17_000)
+  screen = player.screen()
+  expect screen.contains(bike_of(player.state.ride.first_rider()))
+  expect marked(screen) == [] and not screen.contains(bike_of(her))
+}
+
+test "a restart and the next Sunday both go back to the front" {
+  var player = Player.new(1, hard_ride)
+  _ = player.look_back_on_the_hill()
+  player.press(" {each("r", "n")}")
+  player.ride_to(6400)
+  screen = player.screen()
+  expect marked(screen) == [] and screen.contains(bike_of(player.state.ride.first_rider()))
 }
 
 test "pressing Tab often changes nothing in the ride, the chart or the verdict" {
