@@ -2,6 +2,7 @@
 // It takes a couple of minutes on four cores: stet run slow/every_ride.stet
 import cores
 import /src/course { meter }
+import /src/effort
 import /src/habits { Habits, Turn, Waiting }
 import /src/ride { Ride }
 import /src/weather { Sunday }
@@ -23,12 +24,32 @@ fn every_entry() -> List<Entry> {
   entries
 }
 
+// Returns how a change of speed grew down a line in this second, if one did.
+fn whiplash(before: Ride, after: Ride, habit: Waiting) -> Text? {
+  for group in before.groups() {
+    leader = group.first_where(index => after.roles[index] is :leading(_)) else continue
+    for index in group {
+      (speed, along) = (after.riders[index].speed, after.road.spots[index].along)
+      is_at_a_top = course.hilltops.any(top => (along - top).abs() < 100 * meter)
+      may_stand = along > course.length - 100 * meter or (is_at_a_top and habit is :at_hilltops)
+      if speed == 0 and not may_stand { return "a rider stood still on the open road" }
+
+      is_sprinting = speed > after.riders[leader].speed + effort.from_kmh(8)
+      if is_sprinting and after.roles[index] is :following { return "a follower had to sprint" }
+    }
+  }
+
+  none
+}
+
 // Returns what went wrong in this ride, if anything did.
 fn fault_in(entry: Entry) -> Text? {
   var today = Ride.new(weather.on(entry.sunday)), whole_at = 0, drifted_for = List.filled(12, 0)
   while not today.is_over() {
     if today.seconds > 4 * 3600 { return "they're still out after four hours" }
+    before = copy today
     today.step(entry.agreed)
+    if whiplash(before, today, entry.agreed.waiting) is some(why) { return why }
 
     is_whole = today.groups().size == 1
     for index, spot in today.road.spots {
