@@ -1,7 +1,10 @@
 # Notes
 
 ## Open questions
-None.
+- How gentle is pulling away after a wait "at once"? Such a wait can end halfway up a hill, where a
+  minute at the pace itself takes over 10% of a weak rider's reserve. So there, the 10% is taken to be
+  on top of what that pace would cost her alone. After a hilltop it's 10% in all. A horse counts in
+  neither.
 
 ## Rules that must always hold
 1. A rider gets shelter only from riders who are actually upwind of her.
@@ -24,6 +27,9 @@ None.
 - The road has six lanes, and a bike takes two meters of one. A gap of over 15 meters splits a group.
 - A pace is an effort, so the club slows for hills and headwinds.
 - A rider gains at most 0.9 m/s each second, and can stop at once. Speeding up costs nothing extra.
+- A leader gains at most 0.3 m/s each second, wherever she speeds up. A follower rides at most 7.2 km/h
+  faster than her leader. To make room, she eases off to no less than half her leader's speed, unless
+  her wheel is slower still.
 - At a pace of 31 or less, nobody goes more than 8 km/h faster than the leader in the first minute, or
   loses more than 10% of her reserve. Pulling away after a wait is as gentle.
 - A rider in the line keeps rolling while the wheel that she follows does, unless somebody else is in
