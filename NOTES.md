@@ -1,10 +1,11 @@
 # Notes
 
 ## Open questions
-- How gentle is pulling away after a wait "at once"? Such a wait can end halfway up a hill, where a
-  minute at the pace itself takes over 10% of a weak rider's reserve. So there, the 10% is taken to be
-  on top of what that pace would cost her alone. After a hilltop it's 10% in all. A horse counts in
-  neither.
+- Is a tow a turn? A helper is excused, yet she has to be on the front to tow. It's taken not to be, so
+  she stays there if others tag along. She doesn't begin one in a line where somebody behind her who
+  isn't excused has half her reserve: the pair sits in, and that rider does the work.
+- Does a helper who is going back stop at a hilltop? She never stands still for her friend, but "at
+  hilltops" stops every group there. It's taken to stop her too, as the cafe does.
 
 ## Rules that must always hold
 1. A rider gets shelter only from riders who are actually upwind of her.
@@ -12,18 +13,23 @@
    and drops back when it would overdraw her reserve.
 3. Every rider belongs to exactly one group on the road.
 4. No two riders occupy the same spot, and nobody rides through anybody.
-5. Whatever the habits, everybody gets home in the end.
+5. Whatever the habits and orders, everybody gets home in the end.
 6. On every Sunday, some habits bring the club home together before the rain.
 7. A change of speed at the front doesn't grow into a sprint or a standstill at the back.
 8. Watching a rider never changes the ride, and the road that's shown always has her on it.
+9. A push makes no strength. Every joule that it saves is paid by a helper who is beside her friend,
+   and has it to give.
+10. With no orders, every ride goes exactly as it did before there were any.
+
+They hold whatever the orders, and whenever those change.
 
 ## Other rules
 - Upwind is within 45 degrees of the air that a rider feels, which is the day's wind plus the wind of
   her own speed. So a wheel still helps in a light tailwind, and a rider alongside gives nothing.
 - Home together is within 20 seconds, from the first rider over the line to the last.
 - Each horse runs once, with the first rider.
-- Nothing is random or saved. The same Sunday with the same habits gives the same ride, and the
-  habits carry over to the next ride. The playback speed doesn't.
+- Nothing is random or saved. The same Sunday with the same habits and orders gives the same ride, and
+  both carry over to the next ride. The playback speed doesn't.
 - The road has six lanes, and a bike takes two meters of one. A gap of over 15 meters splits a group.
 - A pace is an effort, so the club slows for hills and headwinds.
 - A rider gains at most 0.9 m/s each second, and can stop at once. Speeding up costs nothing extra.
@@ -31,7 +37,9 @@
   faster than her leader. To make room, she eases off to no less than half her leader's speed, unless
   her wheel is slower still.
 - At a pace of 31 or less, nobody goes more than 8 km/h faster than the leader in the first minute, or
-  loses more than 10% of her reserve. Pulling away after a wait is as gentle.
+  loses more than 10% of her reserve. Pulling away after a wait is as gentle. A wait "at once" can end
+  halfway up a hill, so there the 10% is on top of what the pace would cost her alone. After a hilltop
+  it's 10% in all. Neither a horse nor what a push costs counts toward it.
 - A rider in the line keeps rolling while the wheel that she follows does, unless somebody else is in
   her way or she has reached her group's stop.
 - A rider's shelter is the best that any one rider gives her. Wakes don't add up. It's worked out
@@ -63,3 +71,30 @@
   and follows whoever was last in it, through every split and reunion. Her name is marked in the
   roster, and she stays on the screen even if her group is too long for it. Tab from the last group, a
   restart and the next Sunday all go back to the front.
+- On the road screen, a capital from A to L follows and marks that rider, as Tab does. The same capital
+  again goes back to the front.
+- A rider who would be "on the front" is "alone" if she's by herself. No speed is shown once the ride
+  is over.
+- A win earns one star, another with at least two minutes to spare, and another if nobody's time empty
+  is over two minutes. A loss earns none. The verdict says what each missed star needed.
+
+### Orders
+- Orders are given on the road screen, to the marked rider. One that's refused says why until the next
+  key, and changes nothing.
+- An excused rider swings off as soon as she reaches the front, unless everybody behind her in the line
+  is excused too. A line that's all excused takes turns as usual.
+- There are three pairs of a helper and her friend at most. Nobody is in two, or helps herself. After
+  `h`, any key but a capital from A to L cancels, and does nothing else.
+- Both of a pair are excused, so `s` on either is refused. When the pair ends, each is excused only if
+  she was before it.
+- In a group, the helper rides just ahead of her friend.
+- When her friend is in a group behind, the helper eases off, whatever the habit, but keeps rolling.
+  Once they're together she tows her, as fast as her friend can follow, up to the speed of any group
+  that's behind. If the helper is the one dropped, her friend rides on.
+- On the three hills, a helper comes alongside a friend who has under half her reserve, and pushes. As
+  the second begins, they have to be in neighboring lanes, and under two meters apart along the road.
+  She takes over what would have come out of her friend's reserve, up to 50 watts, on top of her own
+  riding. Once she has been under a quarter of her own reserve on a hill, she pushes no more on it.
+- A helper ignores horses, and gives up a chase when she's appointed. She lets her friend chase one.
+- The commentary says that a helper goes back at most once between two reunions.
+- The chart's figure for pushes is all that a rider gave, as a share of her full reserve.
