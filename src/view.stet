@@ -107,7 +107,9 @@ fn road_page(state: App, rows: Size) {
   group = state.shown_group()
   ui.row(() => {
     ui.label(" {whereabouts(state.ride, group)}", width: :fill)
-    ui.label("{effort.to_kmh(state.ride.speed_of(group))} km/h ", style: Style { bold: true })
+    if not state.ride.is_over() {
+      ui.label("{effort.to_kmh(state.ride.speed_of(group))} km/h ", style: Style { bold: true })
+    }
   })
 
   ui.canvas((edit frame) => scene.draw(edit frame, state.ride, group, state.watched))

@@ -455,3 +455,30 @@ test "pressing Tab often changes nothing in the ride, the chart or the verdict" 
   expect restless.screen() == patient.screen()
     and patient.screen().contains("Reserve spent chasing")
 }
+
+test "a rider by herself is alone, and only one with company is on the front" {
+  var player = Player.new(1, hard_ride), seen = Set<Text>()
+  for meters in 100..34_000 by 200 {
+    player.ride_to(meters)
+    screen = player.screen()
+    for group in player.state.ride.groups() {
+      for index in group {
+        word = roster_entry(screen, index)[1]
+        expect word != if group.size == 1 { "on" } else { "alone" }
+        seen.add(word)
+      }
+    }
+  }
+
+  expect seen.has("on") and seen.has("alone")
+}
+
+test "no speed is shown once the ride is over" {
+  var player = Player.new()
+  player.ride_to(33_900)
+  expect player.screen().lines()[4].ends_with(" km/h")
+
+  player.ride_to(40_000)
+  player.press("c")
+  expect player.screen().lines()[4].trim() == "The cafe"
+}

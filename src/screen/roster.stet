@@ -52,6 +52,7 @@ fn activity(today: Ride, index: Size, agreed: Habits) -> Text {
     _ if her.is_spent => "dropping back"
     :sitting_up(_) => "sitting up"
     :drifting_back => "swinging off"
+    :leading(_) if today.groups().has([index]) => "alone"
     :leading(_) => "on the front"
     :following => benefit(her, today.weather.conditions_at(today.road.spots[index].along))
   }
