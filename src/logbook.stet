@@ -75,6 +75,8 @@ pub fn Logbook.record(edit self, before: Ride, after: Ride) {
   }
 }
 
+pub fn Logbook.times_empty(self) -> List<Size> { @pages.map(page => page.seconds_spent) }
+
 // Nobody is fast enough to skip a stretch.
 fn Page.note(edit self, along: Int, moment: Stretch) {
   at = along / stretch_length

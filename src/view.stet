@@ -11,6 +11,7 @@ import ./screen/chart
 import ./screen/profile
 import ./screen/roster
 import ./screen/scene
+import ./stars
 import ./words
 
 const min_columns = 80
@@ -129,7 +130,13 @@ fn chart_page(state: App) {
   ui.spacer()
   if state.ride.outcome() is some(outcome) {
     color: tui.Color = if outcome.is_won() { :green } else { :yellow }
-    ui.label(outcome.verdict(), style: Style { color, bold: true }, align: :center)
+    times_empty = state.logbook.times_empty()
+    ui.label(
+      "{stars.symbols(outcome, times_empty)}  {outcome.verdict()}",
+      style: Style { color, bold: true },
+      align: :center,
+    )
+    for line in stars.missed(outcome, times_empty) { ui.label(line, align: :center) }
   } else {
     groups_bar(state)
   }

@@ -482,3 +482,55 @@ test "no speed is shown once the ride is over" {
   player.press("c")
   expect player.screen().lines()[4].trim() == "The cafe"
 }
+
+// Returns the last screen of a ride.
+fn Player.finish(edit self) -> Text {
+  @ride_to(40_000)
+  @screen()
+}
+
+const brisk_ride = Habits { pace: 31, waiting: :at_hilltops }
+
+test "a narrow win that empties Dot earns one star, and the verdict names both that were missed" {
+  var player = Player.new(1, brisk_ride)
+  screen = player.finish()
+  expect screen.contains("★☆☆  Home together, 6 s before the rain.")
+  expect screen.contains("A star needed a win with at least 2 min to spare.")
+  expect screen.contains("a win with nobody empty for over 2 min. Dot was, for 23:53.")
+  expect figures(screen, "Dot")[3] == "23:53" and screen.count("A star needed") == 2
+}
+
+test "the starting habits earn no star, and all that each needed fits on the screen" {
+  var player = Player.new()
+  screen = player.finish()
+  expect screen.contains("☆☆☆  Home together, but") and screen.count("A star needed") == 3
+  expect screen.contains("all twelve home together before the rain.")
+  expect screen.contains("q quit") and not screen.contains("…")
+}
+
+test "time to spare and a kind ride each earn a star" {
+  (sunday, agreed, verdict, missed) = each(
+    (
+      1,
+      Habits { pace: 32, turn: :ten_minutes, waiting: :at_hilltops },
+      "★★☆  Home together, 3 min 7 s",
+      "was, for 20:43.",
+    ),
+    (
+      4,
+      Habits { pace: 30, turn: :one_minute, waiting: :at_hilltops },
+      "★★☆  Home together, 1 min 8 s",
+      "at least 2 min to spare.",
+    ),
+  )
+  var player = Player.new(sunday, agreed)
+  screen = player.finish()
+  expect screen.contains(verdict) and screen.contains(missed) and screen.count("A star needed") == 1
+  if sunday == 4 { expect player.state.logbook.times_empty().max() == 44 }
+}
+
+test "a win that's both early and kind earns all three stars" {
+  var player = Player.new(12, Habits { pace: 30, turn: :one_minute, waiting: :at_once })
+  screen = player.finish()
+  expect screen.contains("★★★  Home together, 2 min 1 s") and not screen.contains("needed")
+}
