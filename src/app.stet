@@ -1,4 +1,5 @@
 // The state of the interface, and what the player can do to it.
+import ./club { Member }
 import ./commentary { Commentary }
 import ./groups { Group }
 import ./habits { Habits, Pace, Turn, Waiting }
@@ -87,6 +88,13 @@ pub fn App.watch_next_group(edit self) {
   claim identical(self, App { ..old self, watched: @watched })
 
   @watched = @ride.groups().get(@shown_place() + 1)?.last()
+}
+
+// Follows a rider, or goes back to the front if she's followed already.
+pub fn App.watch(edit self, member: Member) {
+  claim identical(self, App { ..old self, watched: @watched })
+
+  @watched = if @watched == Int(member) { none } else { Int(member) }
 }
 
 pub fn App.toggle_chart(edit self) {

@@ -26,3 +26,6 @@ pub table Member | title: Str | kilograms: Size | cruise_watts: Size | full_rese
 }
 
 pub const size: Size = Member.all.size
+
+// No two members share one.
+pub fn Member.initial(self) -> Char { Char(@title[0]) }

@@ -2,6 +2,7 @@
 import extra/term_ui as ui
 import extra/tui { Run, Style }
 import ./app { App }
+import ./club { Member }
 import ./course
 import ./effort
 import ./groups { Group }
@@ -56,7 +57,7 @@ fn handle_keys(edit state: App) {
 
   chart_help = if state.screen is :chart { "road" } else { "chart" }
   if ui.is_pressed(:char('c'), help: chart_help) { state.toggle_chart() }
-  if state.screen is :road and ui.is_pressed(:tab, help: "group") { state.watch_next_group() }
+  if state.screen is :road { handle_road_keys(edit state) }
 
   if ui.is_pressed(:char('?'), help: if state.screen is :briefing { "road" } else { "route" }) {
     state.toggle_briefing()
@@ -69,6 +70,13 @@ fn handle_keys(edit state: App) {
   }
 
   if ui.is_pressed(:char('q'), help: "quit") { ui.quit() }
+}
+
+fn handle_road_keys(edit state: App) {
+  if ui.is_pressed(:tab, help: "group") { state.watch_next_group() }
+  for member in Member.all {
+    if ui.is_pressed(:char(member.initial())) { state.watch(member) }
+  }
 }
 
 fn title_bar(state: App) {

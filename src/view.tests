@@ -534,3 +534,24 @@ test "a win that's both early and kind earns all three stars" {
   screen = player.finish()
   expect screen.contains("★★★  Home together, 2 min 1 s") and not screen.contains("needed")
 }
+
+test "a capital follows and marks its rider, and the same one again goes back to the front" {
+  var player = Player.new(1, Habits { pace: 36 })
+  player.ride_to(21_000)
+  player.press(each("", " "))
+  today = player.state.ride
+  for index, capital in "ABCDEFGHIJKL".char_list() {
+    player.press("{capital}")
+    expect marked(player.screen()) == [index] and player.screen().contains(bike_of(index))
+  }
+
+  player.press("LM")
+  expect marked(player.screen()) == [] and player.screen().contains(bike_of(today.first_rider()))
+  expect player.state.ride == today
+}
+
+test "a capital picks nobody on the route or the chart" {
+  var player = Player.new()
+  player.press("{each("", "c")}D")
+  expect player.state.watched is none
+}
