@@ -9,6 +9,12 @@ import /src/weather { Sunday }
 
 data Entry { sunday: Sunday, agreed: Habits }
 
+Entry is Shown {
+  fn text(self) -> Text {
+    "Sunday {@sunday} at {@agreed.pace}, {@agreed.turn.title} turns, {@agreed.waiting.title}"
+  }
+}
+
 fn every_entry() -> List<Entry> {
   var entries = List<Entry>()
   for sunday in 1..=weather.sunday_count {

@@ -26,13 +26,15 @@ pub type App {
   pub readonly screen: Screen = :briefing,
   pub readonly is_paused: Bool = true,
   chosen_playback: Playback = :normal,
+  // Why the last key's order was refused.
+  pub readonly refusal: Text? = none,
   // The rider that the screen follows. With none, it shows the front group.
   pub readonly watched: Size? = none,
 }
   // The ride waits while the route is showing.
   claim if @screen is :briefing { @is_paused }
 
-pub fn App.new(sunday: Sunday, agreed: Habits = Habits {}) -> App {
+pub fn App.new(sunday: Sunday, take agreed: Habits = Habits {}) -> App {
   App { sunday, ride: Ride.new(weather.on(sunday)), logbook: Logbook.new(), habits: agreed }
 }
 
@@ -123,6 +125,16 @@ pub fn App.change_turn(edit self, step: Int) {
 pub fn App.cycle_waiting(edit self) {
   @habits.waiting = Waiting.all[(Int(@habits.waiting) + 1) % Waiting.all.size]
 }
+
+pub fn App.toggle_sitting_in(edit self) {
+  index = @watched
+    else return @refuse("Nobody is marked. Pick a rider first, with a capital from A to L.")
+  @habits.orders.toggle_sitting_in(index)
+}
+
+fn App.refuse(edit self, why: Str) { @refusal = why }
+
+pub fn App.forget_refusal(edit self) { @refusal = none }
 
 pub fn App.ride_again(edit self) { self = App.new(@sunday, @habits) }
 

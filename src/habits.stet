@@ -1,6 +1,7 @@
 // What the player decides.
 import ./air { Wind }
 import ./effort { Conditions }
+import ./orders { Orders }
 
 // In km/h, on the flat in still air.
 pub type Pace = Int where 20 <= it <= 40
@@ -22,7 +23,12 @@ pub table Waiting | title: Str {
   at_once         | "at once"
 }
 
-pub data Habits { pace: Pace = 28, turn: Turn = :two_minutes, waiting: Waiting = :for_nobody }
+pub data Habits {
+  pace: Pace = 28,
+  turn: Turn = :two_minutes,
+  waiting: Waiting = :for_nobody,
+  orders: Orders = Orders.new(),
+}
 
 const typical_kilograms = 72
 const flat_and_still = Conditions { grade: 0, wind: Wind { head: 0, left: 0 } }

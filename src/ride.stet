@@ -158,7 +158,7 @@ fn Ride.choose_roles(edit self, group: Group, agreed: Habits) {
     @roles[index] = tactics.consider_horse(@roles[index], @riders[index], is_tempted, has_line)
   }
 
-  tactics.rotate(edit @roles, group, @road.spots, @riders, agreed.turn)
+  tactics.rotate(edit @roles, group, @road.spots, @riders, agreed.turn, agreed.orders)
 }
 
 fn Ride.plan(self, group: Group, agreed: Habits) -> Plan {

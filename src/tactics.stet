@@ -4,6 +4,7 @@ import ./air { Wind }
 import ./club { Member }
 import ./groups { Group }
 import ./habits { Turn }
+import ./orders { Orders }
 import ./paceline
 import ./rider { Rider }
 import ./road { Lane, Spot }
@@ -89,17 +90,32 @@ pub fn consider_horse(role: Role, her: Rider, is_tempted: Bool, has_line: Bool) 
 
 // Sends to the back any rider whose turn is over or who can't hold the wheel, lets those who have
 // got there rejoin the line, and times the leader's turn.
-pub fn rotate(edit roles: [Role], group: Group, spots: [Spot], riders: [Rider], turn: Turn) {
+pub fn rotate(
+  edit roles: [Role],
+  group: Group,
+  spots: [Spot],
+  riders: [Rider],
+  turn: Turn,
+  given: Orders,
+) {
   for place, index in reverse group {
     behind = group[place + 1..].filter(other => roles[other].is_in_line())
     if behind.is_empty() {
       if roles[index] is :drifting_back { roles[index] = :following }
-    } else if swings_off(riders[index], roles[index], behind.map(other => riders[other]), turn) {
+      continue
+    }
+
+    // A rider who is excused would only hand the front straight back to one who isn't.
+    is_working = roles[index] is :leading(_) and not given.is_excused(index)
+    reliefs = behind.filter(other => not (is_working and given.is_excused(other)))
+    if swings_off(riders[index], roles[index], reliefs.map(other => riders[other]), turn) {
       roles[index] = :drifting_back
     }
   }
 
   fill_gaps(edit roles, group, spots, riders)
+  line = line_of(group, roles)
+  for index in line[..first_to_lead(line, given)] { roles[index] = :drifting_back }
   for place, index in line_of(group, roles) {
     roles[index] = match roles[index] {
       _ if place > 0 => :following
@@ -107,6 +123,19 @@ pub fn rotate(edit roles: [Role], group: Group, spots: [Spot], riders: [Rider], 
       else => :leading(0)
     }
   }
+}
+
+// Returns the place of the rider who is to lead a line. All those ahead of her swing off.
+fn first_to_lead(line: [Size], given: Orders) -> Size {
+  // Only riders who are excused give way, and one leads only if the whole line is excused.
+  claim every index in line[..result] { given.is_excused(index) }
+  claim if line.any(index => not given.is_excused(index)) {
+    not given.is_excused(line[result])
+  } else {
+    result == 0
+  }
+
+  line.find_where(index => not given.is_excused(index)) else 0
 }
 
 // The back of the line may be getting dropped, so a rider who can still ride drifts no further

@@ -316,3 +316,43 @@ test "pulling away after a wait is as gentle as the start" {
 
   expect waits >= 10
 }
+
+fn excusing(members: [Member]) -> Orders {
+  var given = Orders.new()
+  for member in members { given.toggle_sitting_in(Int(member)) }
+  given
+}
+
+test "a rider who is excused never leads a line that has somebody in it who isn't" {
+  members: List<Member> =
+    each([:iris], [:ada, :bea, :cleo], Member.all.filter(member => member != :lou))
+  var turns_skipped = 0
+  watch(
+    each(1, 9),
+    Habits { pace: 31, waiting: :at_hilltops, orders: excusing(members) },
+    (before, after) => {
+      for group in before.groups() {
+        line = rode_in_line(group, after).map(index => Member.all[index])
+        if line.any(member => not members.has(member)) { expect not members.has(line[0]) }
+
+        turns_skipped += group.count(
+          index => before.roles[index] is :following
+            and after.roles[index] is :drifting_back
+            and not before.riders[index].is_spent
+        )
+      }
+    },
+  )
+
+  expect turns_skipped > 0
+}
+
+test "a tired leader does her turn if all who are fresher are excused" {
+  var today = Ride.new(weather.on(1))
+  given = excusing(Member.all[1..])
+  while today.roles[0] is not :drifting_back {
+    today.step(Habits { pace: 38, turn: :ten_minutes, orders: given })
+  }
+
+  expect today.seconds - 1 == 600
+}

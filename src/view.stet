@@ -33,13 +33,22 @@ pub fn show(edit state: App) {
     }
 
     habits_bar(state)
-    ui.key_help()
+    if state.refusal is some(why) {
+      ui.label(" {why}", style: Style { color: :yellow, bold: true })
+    } else {
+      ui.key_help()
+    }
   })
 
   handle_keys(edit state)
 }
 
 fn handle_keys(edit state: App) {
+  ui.intercept_keys(_ => {
+    state.forget_refusal()
+    false
+  })
+
   if ui.is_pressed(:up) { state.change_pace(1) }
   if ui.is_pressed(:down) { state.change_pace(-1) }
   if ui.is_pressed(:right) { state.change_turn(1) }
@@ -77,6 +86,8 @@ fn handle_road_keys(edit state: App) {
   for member in Member.all {
     if ui.is_pressed(:char(member.initial())) { state.watch(member) }
   }
+
+  if ui.is_pressed(:char('s')) { state.toggle_sitting_in() }
 }
 
 fn title_bar(state: App) {

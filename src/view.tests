@@ -215,7 +215,7 @@ test "a club that crawls up a hill, waiting for nobody, isn't shown as waiting" 
 
 // Returns the words that follow a rider's name on the roster.
 fn roster_entry(screen: Str, index: Size) -> List<Str> {
-  line = screen.lines()[18 + index % 4]
+  line = screen.lines()[17 + index % 4]
   entry = line.cut_text(club.Member.all[index].title).1 else panic("she isn't listed")
   entry.words().list()
 }
@@ -294,7 +294,7 @@ test "the screen shows each rider in her one group, with her own reserve, as the
   for meters in 100..34_000 by 200 {
     player.ride_to(meters)
     screen = player.screen()
-    expect screen.lines()[17].trim() == expected_groups(player.state.ride)
+    expect screen.lines()[16].trim() == expected_groups(player.state.ride)
     for index in 0..12 { expect_on_roster(screen, player.state.ride, index) }
   }
 }
@@ -554,4 +554,38 @@ test "a capital picks nobody on the route or the chart" {
   var player = Player.new()
   player.press("{each("", "c")}D")
   expect player.state.watched is none
+}
+
+// Starts on the road screen, paused before the start, and presses these keys.
+fn Player.ordering(keys: Str, agreed: Habits = brisk_ride) -> Player {
+  var player = Player.new(1, agreed)
+  player.press("?{keys}")
+  player
+}
+
+// Returns the riders whose names are starred in the roster.
+fn excused(screen: Str) -> List<Member> {
+  Member.all.filter(member => screen.contains("{member.title}*"))
+}
+
+test "s excuses the marked rider, or ends that" {
+  var player = Player.ordering("Is")
+  expect marked(player.screen()) == [Int(Member.iris)] and excused(player.screen()) == [:iris]
+
+  player.press("AsIs")
+  expect excused(player.screen()) == [:ada]
+}
+
+test "s with nobody marked is refused, and says why until the next key" {
+  var player = Player.ordering("s")
+  expect player.screen().contains("Nobody is marked.") and player.state.habits == brisk_ride
+
+  player.press(each("I", "x"))
+  expect not player.screen().contains("Nobody is marked.") and player.screen().contains("q quit")
+}
+
+test "with all twelve excused, the ride is the same as with none" {
+  var idle = Player.ordering("AsBsCsDsEsFsGsHsIsJsKsLs"), busy = Player.ordering("")
+  expect excused(idle.screen()) == Member.all
+  expect idle.finish() == busy.finish() and idle.state.ride == busy.state.ride
 }

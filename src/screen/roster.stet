@@ -5,7 +5,9 @@ import ../habits { Habits }
 import ../ride { Ride }
 import ../rider { Rider }
 
-pub const rows = 4
+// The orders have a row of their own, under the riders.
+const rider_rows = 4
+pub const rows = rider_rows + 1
 const columns = 3
 const gauge_cells = 6
 const walking_kmh = 5
@@ -24,15 +26,29 @@ pub fn mood(percent_left: Int, is_chasing: Bool) -> Mood {
 
 pub fn draw(edit frame: Frame, today: Ride, agreed: Habits, watched: Size?) {
   for index, her in today.riders {
-    (left, row) = (1 + index / rows * (frame.columns / columns), index % rows)
+    (left, row) = (1 + index / rider_rows * (frame.columns / columns), index % rider_rows)
     color = mood(her.percent_left(), today.roles[index] is :chasing_horse).color
     if watched == index { frame.put(left - 1, row, "▸", Style { bold: true }) }
     frame.put(left, row, her.member.title, Style { color, bold: true, reverse: watched == index })
+    if agreed.orders.is_excused(index) { frame.append("*", Style { bold: true }) }
     frame.put(left + 5, row, "·".repeat(gauge_cells), Style { dim: true })
     frame.put(left + 5, row, gauge(her.percent_left()), Style { color })
     frame.put(left + 6 + gauge_cells, row, activity(today, index, agreed), Style {
       bold: today.roles[index] is :leading(_),
     })
+  }
+
+  draw_orders(edit frame)
+}
+
+const order_keys = [("A-L", "pick"), ("s", "excuse*")]
+
+fn draw_orders(edit frame: Frame) {
+  width = order_keys.sum(((key, meaning)) => key.size + meaning.size + 3)
+  frame.put(frame.columns - width - 1, rider_rows, "", Style {})
+  for (key, meaning) in order_keys {
+    frame.append("  {key}", Style { color: :cyan, bold: true })
+    frame.append(" {meaning}", Style {})
   }
 }
 

@@ -61,7 +61,7 @@ fn Camera.following(group: Group, watched: Size?, spots: [Spot], frame: Frame) -
     left_edge = min(left_edge, spots[index].along - 2 * road.bike_length)
   }
 
-  Camera { left_edge, road_row: (frame.rows - road.lane_count + 3) / 2 }
+  Camera { left_edge, road_row: (frame.rows - road.lane_count + 4) / 2 }
 }
 
 pub fn draw(edit frame: Frame, today: Ride, group: Group, watched: Size?) {
