@@ -4,6 +4,7 @@ import ./commentary { Commentary }
 import ./groups { Group }
 import ./habits { Habits, Pace, Turn, Waiting }
 import ./logbook { Logbook }
+import ./orders { Refusal }
 import ./ride { Ride }
 import ./weather { Sunday }
 import ./words
@@ -27,7 +28,9 @@ pub type App {
   pub readonly is_paused: Bool = true,
   chosen_playback: Playback = :normal,
   // Why the last key's order was refused.
-  pub readonly refusal: Text? = none,
+  pub readonly refusal: Refusal? = none,
+  // The rider whose helper the next key is to name.
+  pub readonly needs_helper: Member? = none,
   // The rider that the screen follows. With none, it shows the front group.
   pub readonly watched: Size? = none,
 }
@@ -58,7 +61,10 @@ fn App.ride_one_second(edit self) {
     @remark = "{words.clock(@ride.seconds)}  {line}"
   }
 
-  if @ride.is_over() { @screen = :chart }
+  if @ride.is_over() {
+    @screen = :chart
+    @needs_helper = none
+  }
 }
 
 pub fn App.is_moving(self) -> Bool { not @is_paused and not @ride.is_over() }
@@ -126,13 +132,32 @@ pub fn App.cycle_waiting(edit self) {
   @habits.waiting = Waiting.all[(Int(@habits.waiting) + 1) % Waiting.all.size]
 }
 
+fn App.marked(self) -> Member { Member.all[@watched else fail Refusal.nobody_marked] }
+
 pub fn App.toggle_sitting_in(edit self) {
-  index = @watched
-    else return @refuse("Nobody is marked. Pick a rider first, with a capital from A to L.")
-  @habits.orders.toggle_sitting_in(index)
+  @habits.orders.toggle_sitting_in(@marked()) catch why { @refusal = why }
 }
 
-fn App.refuse(edit self, why: Str) { @refusal = why }
+// Ends the marked rider's pair, or asks who is to help her if she isn't in one.
+pub fn App.toggle_helper(edit self) {
+  member = @marked() catch why {
+    @refusal = why
+    return
+  }
+
+  if @habits.orders.is_paired(Int(member)) {
+    @habits.orders.end_pair(Int(member))
+  } else {
+    @needs_helper = member
+  }
+}
+
+// Takes the answer to who is to help. With none, the order is canceled.
+pub fn App.choose_helper(edit self, chosen: Member?) {
+  friend = @needs_helper.take() else return
+  helper = chosen else return
+  @habits.orders.appoint(helper, friend) catch why { @refusal = why }
+}
 
 pub fn App.forget_refusal(edit self) { @refusal = none }
 

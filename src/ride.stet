@@ -155,6 +155,7 @@ fn Ride.choose_roles(edit self, group: Group, agreed: Habits) {
   has_line = group.any(index => @roles[index].is_in_line())
   for index in group {
     is_tempted = @horses.any(each => each.tempts(@road.spots[index].along))
+      and not agreed.orders.is_helper(index)
     @roles[index] = tactics.consider_horse(@roles[index], @riders[index], is_tempted, has_line)
   }
 

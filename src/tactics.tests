@@ -319,7 +319,10 @@ test "pulling away after a wait is as gentle as the start" {
 
 fn excusing(members: [Member]) -> Orders {
   var given = Orders.new()
-  for member in members { given.toggle_sitting_in(Int(member)) }
+  for member in members {
+    given.toggle_sitting_in(member) catch _ { panic("she has no pair") }
+  }
+
   given
 }
 

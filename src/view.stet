@@ -33,20 +33,23 @@ pub fn show(edit state: App) {
     }
 
     habits_bar(state)
-    if state.refusal is some(why) {
-      ui.label(" {why}", style: Style { color: :yellow, bold: true })
-    } else {
-      ui.key_help()
-    }
+    help_bar(state)
   })
 
   handle_keys(edit state)
 }
 
 fn handle_keys(edit state: App) {
-  ui.intercept_keys(_ => {
+  ui.intercept_keys(event => {
     state.forget_refusal()
-    false
+    if state.needs_helper is none { return false }
+
+    state.choose_helper(
+      Member.all.first_where(member => event == :key(:char(member.initial()), :plain))
+    )
+
+    // Ctrl-C still has to quit.
+    event is not :key(_, :ctrl)
   })
 
   if ui.is_pressed(:up) { state.change_pace(1) }
@@ -88,6 +91,7 @@ fn handle_road_keys(edit state: App) {
   }
 
   if ui.is_pressed(:char('s')) { state.toggle_sitting_in() }
+  if ui.is_pressed(:char('h')) { state.toggle_helper() }
 }
 
 fn title_bar(state: App) {
@@ -193,6 +197,20 @@ fn groups_bar(state: App) {
   }
 
   ui.styled_text(runs, wraps: false, align: :center)
+}
+
+fn help_bar(state: App) {
+  style = Style { color: :yellow, bold: true }
+  if state.needs_helper is some(friend) {
+    ui.label(
+      " Who helps {friend.title}? Press her capital, from A to L. Any other key cancels.",
+      style: style,
+    )
+  } else if state.refusal is some(why) {
+    ui.label(" {why.reason()}", style: style)
+  } else {
+    ui.key_help()
+  }
 }
 
 fn habits_bar(state: App) {

@@ -217,7 +217,7 @@ test "a club that crawls up a hill, waiting for nobody, isn't shown as waiting" 
 fn roster_entry(screen: Str, index: Size) -> List<Str> {
   line = screen.lines()[17 + index % 4]
   entry = line.cut_text(club.Member.all[index].title).1 else panic("she isn't listed")
-  entry.words().list()
+  entry.trim_prefix("*").words().list()
 }
 
 // Whether the club's habit gives a group a reason to hang back where it is.
@@ -588,4 +588,81 @@ test "with all twelve excused, the ride is the same as with none" {
   var idle = Player.ordering("AsBsCsDsEsFsGsHsIsJsKsLs"), busy = Player.ordering("")
   expect excused(idle.screen()) == Member.all
   expect idle.finish() == busy.finish() and idle.state.ride == busy.state.ride
+}
+
+// Returns the pairs that the roster lists.
+fn pairs(screen: Str) -> Text { screen.lines()[21].cut_text("A-L pick").0.trim() }
+
+test "h and a capital make a pair, who are excused until h on either ends it" {
+  var player = Player.ordering("DsDAh")
+  expect player.screen().contains("Who helps Ada?")
+
+  player.press("xDhA")
+  expect pairs(player.screen()) == "Ada helps Dot" and excused(player.screen()) == [:ada, :dot]
+  expect marked(player.screen()) == [Int(Member.dot)]
+
+  player.press("s")
+  expect player.screen().contains("Dot is excused for as long as she's in a pair")
+
+  player.press(each("h", "Ah"))
+  expect pairs(player.screen()) == "" and excused(player.screen()) == [:dot]
+  expect not player.screen().contains("Who helps")
+}
+
+test "after h, any other key cancels, and does nothing else" {
+  var player = Player.ordering("D")
+  screen = player.screen()
+  player.press("h" + each("a", "M", "h", "s", "q", "n", " ", "\t", up, "\x1b"))
+  expect player.screen() == screen and not player.session.has_quit()
+}
+
+test "the question of who helps is dropped when the ride ends" {
+  var player = Player.ordering(" Dh")
+  expect not player.finish().contains("Who helps")
+}
+
+test "a refused order says why and changes nothing, and the pairs carry over" {
+  var player = Player.ordering("DhAKhHIhC")
+  for (keys, why) in [
+    ("JhL", "There are three pairs already."),
+    ("AhJhJ", "June can't be her own helper."),
+    ("hH", "Hana is already in a pair."),
+    ("hK", "Kit is already in a pair."),
+    ("hAJh", "Nobody is marked."),
+  ] {
+    player.press(keys[..keys.size - 1])
+    before = player.state.habits
+    player.press(keys[keys.size - 1..])
+    expect player.screen().contains(why) and player.state.habits == before
+  }
+
+  for keys in ["", "r?", "n?"] {
+    player.press(keys)
+    expect pairs(player.screen()) == "Hana helps Kit, Cleo helps Iris, Ada helps June"
+    expect excused(player.screen()) == [:ada, :cleo, :hana, :iris, :june, :kit]
+  }
+}
+
+test "the longest names of three pairs fit beside the keys for orders" {
+  var player = Player.ordering("ChEFhGHhI")
+  expect player.screen().lines()[21]
+    == " Edie helps Cleo, Gwen helps Fern, Iris helps Hana  A-L pick  s excuse*  h help"
+}
+
+test "Kit chases no horse while she's a helper, though her friend may" {
+  var player = Player.ordering(each("IhK", "HhK"))
+  player.ride_to(4200)
+  expect player.screen().contains("Bea, Hana and June can't resist racing Biscuit!")
+  expect figures(player.finish(), "Kit")[..3] == ["-", "-", "-"]
+}
+
+test "a rider who is made a helper gives up her chase" {
+  var player = Player.ordering("")
+  player.ride_to(4200)
+  expect player.screen().count("racing horse!") == 4
+
+  player.press("IhK")
+  player.state.play()
+  expect player.screen().count("racing horse!") == 3
+  expect roster_entry(player.screen(), Int(Member.kit))[1] != "racing"
 }

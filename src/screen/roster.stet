@@ -1,7 +1,9 @@
 // Each rider's reserve, and what she's doing.
 import extra/tui { Color, Frame, Style }
+import ../club { Member }
 import ../effort { Conditions }
 import ../habits { Habits }
+import ../orders { Orders }
 import ../ride { Ride }
 import ../rider { Rider }
 
@@ -38,12 +40,16 @@ pub fn draw(edit frame: Frame, today: Ride, agreed: Habits, watched: Size?) {
     })
   }
 
-  draw_orders(edit frame)
+  draw_orders(edit frame, agreed.orders)
 }
 
-const order_keys = [("A-L", "pick"), ("s", "excuse*")]
+const order_keys = [("A-L", "pick"), ("s", "excuse*"), ("h", "help")]
 
-fn draw_orders(edit frame: Frame) {
+fn draw_orders(edit frame: Frame, given: Orders) {
+  pairs =
+    given.pairs.map(pair => "{Member.all[pair.helper].title} helps {Member.all[pair.friend].title}")
+  frame.put(1, rider_rows, pairs.join(", "), Style { bold: true })
+
   width = order_keys.sum(((key, meaning)) => key.size + meaning.size + 3)
   frame.put(frame.columns - width - 1, rider_rows, "", Style {})
   for (key, meaning) in order_keys {
