@@ -69,6 +69,17 @@ pub fn gathering_speed(leader_speed: Size, wanted: Size) -> Size {
 // Returns the speed that gently takes up the slack between a follower and her place. Each rider's
 // correction adds to her wheel's, so the leader's speed sets the limits for the whole line.
 pub fn following_speed(leader_speed: Size, wheel_speed: Size, slack: Int) -> Size {
-  slowest = min(max(leader_speed, wheel_speed).ceil_div(2), wheel_speed)
-  min(max(wheel_speed + (slack / 2).clamp(-100, 100), slowest), leader_speed + max_catch_up)
+  slowest = slowest_following(leader_speed, wheel_speed)
+  min(max(wheel_speed + correction(slack), slowest), leader_speed + max_catch_up)
 }
+
+pub fn slowest_following(leader_speed: Size, wheel_speed: Size) -> Size {
+  min(max(leader_speed, wheel_speed).ceil_div(2), wheel_speed)
+}
+
+// Returns the speed at which a follower who can manage no more than `limit` takes up her slack.
+pub fn speed_to_be_caught(limit: Size, slack: Int) -> Size {
+  max(limit - max(correction(slack), 0), limit / 2)
+}
+
+fn correction(slack: Int) -> Int { (slack / 2).clamp(-100, 100) }

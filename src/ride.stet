@@ -4,7 +4,9 @@ import ./club { Member }
 import ./course
 import ./groups { Group }
 import ./habits { Habits }
+import ./helping { Escort }
 import ./horse { Horse, Pasture }
+import ./orders { Pair }
 import ./outcome { Outcome }
 import ./rain
 import ./rider { Rider }
@@ -175,7 +177,12 @@ fn Ride.plan(self, group: Group, agreed: Habits) -> Plan {
   straggler_speed: Size? = if group.has(last) { none } else { @riders[last].speed }
   speed = waiting.group_speed(pace, front, straggler_speed, agreed.waiting)
   stop = waiting.next_stop(front, group.has(last), agreed.waiting)
-  Plan.new(group, @roles, pace, speed, stop, open_road.wind)
+  escorts = helping.together(agreed.orders, group, @roles, @riders).map(pair => @escort(pair))
+  Plan.new(group, @roles, pace, speed, stop, open_road.wind, escorts)
+}
+
+fn Ride.escort(self, pair: Pair) -> Escort {
+  Escort.new(pair, @riders[pair.friend], @weather.conditions_at(@road.spots[pair.friend].along))
 }
 
 // Those who have gone after a horse don't count, since they'll come back by themselves.

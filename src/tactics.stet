@@ -4,6 +4,7 @@ import ./air { Wind }
 import ./club { Member }
 import ./groups { Group }
 import ./habits { Turn }
+import ./helping { Escort }
 import ./orders { Orders }
 import ./paceline
 import ./rider { Rider }
@@ -13,7 +14,7 @@ import ./waiting { Stop }
 // With less than these percentages of her reserve, a rider leaves the front to somebody fresher.
 // She'll readily skip a turn, but once she has begun one, pride keeps her there.
 const skips_turn_below = 50
-const cuts_turn_below = 10
+pub const cuts_turn_below = 10
 
 // A rider is fresher than another if she has this many more percentage points left.
 const fresher_margin = 10
@@ -42,6 +43,13 @@ pub type Role =
   | sitting_up(seconds: Size)
 
 pub fn Role.is_in_line(self) -> Bool { self is :following | :leading(_) }
+
+// Whether she's neither in the line nor on her way back to it.
+pub fn Role.is_away(self) -> Bool { self is :chasing_horse | :sitting_up(_) }
+
+pub fn is_fresher(her: Rider, than: Rider) -> Bool {
+  her.percent_left() >= than.percent_left() + fresher_margin
+}
 
 // The percentage of her reserve that a member won't spend on a horse.
 spec fn held_back(member: Member) -> Int {
@@ -89,7 +97,7 @@ pub fn consider_horse(role: Role, her: Rider, is_tempted: Bool, has_line: Bool) 
 }
 
 // Sends to the back any rider whose turn is over or who can't hold the wheel, lets those who have
-// got there rejoin the line, and times the leader's turn.
+// got there rejoin the line, and times the leader's turn. A helper and her friend go together.
 pub fn rotate(
   edit roles: [Role],
   group: Group,
@@ -98,8 +106,10 @@ pub fn rotate(
   turn: Turn,
   given: Orders,
 ) {
+  pairs = helping.together(given, group, roles, riders)
   for place, index in reverse group {
-    behind = group[place + 1..].filter(other => roles[other].is_in_line())
+    pair = pairs.first_where(each => each.has(index))
+    behind = group[place + 1..].filter(other => roles[other].is_in_line() and pair?.friend != other)
     if behind.is_empty() {
       if roles[index] is :drifting_back { roles[index] = :following }
       continue
@@ -108,12 +118,22 @@ pub fn rotate(
     // A rider who is excused would only hand the front straight back to one who isn't.
     is_working = roles[index] is :leading(_) and not given.is_excused(index)
     reliefs = behind.filter(other => not (is_working and given.is_excused(other)))
-    if swings_off(riders[index], roles[index], reliefs.map(other => riders[other]), turn) {
-      roles[index] = :drifting_back
+    is_done = if pair?.friend == index {
+      roles[index].is_in_line() and helping.lets_by(index, behind, riders, given)
+    } else {
+      swings_off(riders[index], roles[index], reliefs.map(other => riders[other]), turn)
+    }
+
+    if not is_done { continue }
+
+    roles[index] = :drifting_back
+    if pair is some(both) {
+      (roles[both.helper], roles[both.friend]) = (:drifting_back, :drifting_back)
     }
   }
 
   fill_gaps(edit roles, group, spots, riders)
+  for pair in pairs { helping.close_up(edit roles, pair, group) }
   line = line_of(group, roles)
   for index in line[..first_to_lead(line, given)] { roles[index] = :drifting_back }
   for place, index in line_of(group, roles) {
@@ -161,7 +181,7 @@ fn swings_off(her: Rider, role: Role, behind: [Rider], turn: Turn) -> Bool {
         or (has_fresher and her.percent_left() < 10))
   }
 
-  has_relief = behind.any(other => other.percent_left() >= her.percent_left() + fresher_margin)
+  has_relief = behind.any(other => is_fresher(other, her))
   match role {
     :leading(seconds) => {
       tired_below = if seconds == 0 { skips_turn_below } else { cuts_turn_below }
@@ -192,6 +212,7 @@ pub type Plan {
   speed: Size,
   stop: Stop,
   felt: Wind,
+  escorts: List<Escort>,
 }
 
 pub fn Plan.new(
@@ -201,10 +222,11 @@ pub fn Plan.new(
   speed: Size,
   stop: Stop,
   wind: Wind,
+  escorts: [Escort],
 ) -> Plan {
   line = line_of(group, roles)
   felt = wind.felt_at(pace)
-  Plan { line, formation: paceline.formation(line.size, felt), pace, speed, stop, felt }
+  Plan { line, formation: paceline.formation(line.size, felt), pace, speed, stop, felt, escorts }
 }
 
 pub fn Plan.is_waiting(self) -> Bool { @speed < @pace }
@@ -260,7 +282,7 @@ fn Plan.speed_in_role(self, index: Size, role: Role, spots: [Spot], riders: [Rid
   match role {
     :leading(seconds) => {
       wanted = if seconds < lull_seconds { @speed * lull_percent / 100 } else { @speed }
-      paceline.gathering_speed(riders[index].speed, wanted)
+      paceline.gathering_speed(riders[index].speed, @minding_friend(0, wanted, spots))
     }
     :following => @following_speed(@place_of(index), spots, riders)
     :drifting_back =>
@@ -297,12 +319,29 @@ fn Plan.crossing_speed(self, here: Spot, spots: [Spot], riders: [Rider]) -> Size
 }
 
 fn Plan.following_speed(self, place: Size, spots: [Spot], riders: [Rider]) -> Size {
+  (leader_speed, wheel_speed) = (riders[@line[0]].speed, riders[@line[place - 1]].speed)
+  wanted = paceline.following_speed(leader_speed, wheel_speed, @slack(place, spots))
+  max(
+    @minding_friend(place, wanted, spots),
+    min(wanted, paceline.slowest_following(leader_speed, wheel_speed)),
+  )
+}
+
+// Returns as much of `wanted` as a rider in the line can take without leaving her friend behind.
+fn Plan.minding_friend(self, place: Size, wanted: Size, spots: [Spot]) -> Size {
+  escort = @escorts.first_where(
+    each => each.pair.helper == @line[place] and @line.get(place + 1) == each.pair.friend
+  ) else return wanted
+  min(wanted, paceline.speed_to_be_caught(escort.limit, @slack(place + 1, spots)))
+}
+
+// How far a follower is behind her place.
+fn Plan.slack(self, place: Size, spots: [Spot]) -> Int {
   (here, wheel) = (spots[@line[place]], spots[@line[place - 1]])
   (target, wheel_target) = (@formation[place], @formation[place - 1])
 
   // She stays a whole bike back until both are in their lanes, since they may have to cross.
   is_formed = here.lane == target.lane and wheel.lane == wheel_target.lane
   gap = if is_formed { wheel_target.along - target.along } else { paceline.wheel_gap }
-  slack = wheel.along - gap - here.along
-  paceline.following_speed(riders[@line[0]].speed, riders[@line[place - 1]].speed, slack)
+  wheel.along - gap - here.along
 }

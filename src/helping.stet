@@ -1,0 +1,67 @@
+// How a helper looks after her friend. Like the rest of the tactics, these are only wishes.
+import ./effort { Conditions }
+import ./groups { Group }
+import ./orders { Orders, Pair }
+import ./rider { Rider }
+import ./tactics { Role }
+
+// Nobody tries for this much, so a friend who could pay for it holds her helper to no limit.
+const flat_out = effort.from_kmh(100)
+
+// Returns the pairs that ride as one in this group.
+pub fn together(given: Orders, group: Group, roles: [Role], riders: [Rider]) -> List<Pair> {
+  given.pairs.filter(pair => is_together(pair, group, roles, riders))
+}
+
+fn is_together(pair: Pair, group: Group, roles: [Role], riders: [Rider]) -> Bool {
+  helper_at = group.find(pair.helper) else return false
+  friend_at = group.find(pair.friend) else return false
+  if roles[pair.helper].is_away() or roles[pair.friend].is_away() { return false }
+
+  // A friend rides on without a helper who is failing. The helper keeps her place until she's
+  // spent, but needs something in hand to take it again, or the two would keep changing places.
+  helper = riders[pair.helper]
+  is_outdone = tactics.is_fresher(riders[pair.friend], helper)
+  if helper_at < friend_at and roles[pair.helper].is_in_line() {
+    return not (helper.is_spent and is_outdone)
+  }
+
+  not helper.is_spent and (helper.percent_left() >= tactics.cuts_turn_below or not is_outdone)
+}
+
+// Brings a helper to just ahead of her friend. Nobody moves up a line, so whichever of them is too
+// far forward drifts back.
+pub fn close_up(edit roles: [Role], pair: Pair, group: Group) {
+  helper_at = group.find(pair.helper) else panic("they're in this group")
+  friend_at = group.find(pair.friend) else panic("they're in this group")
+  if friend_at < helper_at {
+    rejoin(edit roles[pair.helper])
+    roles[pair.friend] = :drifting_back
+  } else if group[helper_at + 1..friend_at].any(other => roles[other].is_in_line()) {
+    roles[pair.helper] = :drifting_back
+  } else if roles[pair.helper].is_in_line() or roles[pair.friend].is_in_line() {
+    rejoin(edit roles[pair.helper])
+    rejoin(edit roles[pair.friend])
+  }
+}
+
+fn rejoin(edit role: Role) {
+  if role is :drifting_back { role = :following }
+}
+
+// Her helper holds back for a friend who has nothing left, so the two let fresher riders by. Other
+// pairs stay behind them, or they would keep passing each other.
+pub fn lets_by(friend: Size, behind: [Size], riders: [Rider], given: Orders) -> Bool {
+  riders[friend].percent_left() == 0
+    and behind.any(
+      other => not given.is_paired(other) and tactics.is_fresher(riders[other], riders[friend])
+    )
+}
+
+// A pair that's riding as one. `limit` is the most speed that the friend can pay for.
+pub data Escort { pair: Pair, limit: Size }
+
+pub fn Escort.new(pair: Pair, friend: Rider, open_road: Conditions) -> Escort {
+  met = Conditions { ..open_road, shelter: friend.shelter }
+  Escort { pair, limit: effort.affordable_speed(friend.member, friend.reserve, flat_out, met) }
+}
