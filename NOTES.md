@@ -2,8 +2,8 @@
 
 ## Open questions
 - Is a tow a turn? A helper is excused, yet she has to be on the front to tow. It's taken not to be, so
-  she stays there if others tag along. She doesn't begin one in a line where somebody behind her who
-  isn't excused has half her reserve: the pair sits in, and that rider does the work.
+  she stays there when tired riders tag along. But if somebody in the group isn't excused and has half
+  her reserve, that rider does the work, and the pair sits in.
 - Does a helper who is going back stop at a hilltop? She never stands still for her friend, but "at
   hilltops" stops every group there. It's taken to stop her too, as the cafe does.
 

@@ -17,6 +17,8 @@ pub type Commentary {
   apart_at: Size? = none,
   // Those who have been said to lose the wheel.
   dropped: List<Member> = [],
+  // The helpers who have been said to go back.
+  gone_back: List<Member> = [],
 }
 
 pub fn Commentary.new() -> Commentary { Commentary {} }
@@ -32,6 +34,7 @@ pub fn Commentary.remark(edit self, before: Ride, after: Ride) -> Text? {
     else @about_reunion(after.seconds)
     else @about_legs(was, now, after.riders)
     else about_road(before, after)
+    else @about_helpers(after)
 }
 
 fn about_horses(before: Ride, after: Ride) -> Text? {
@@ -91,6 +94,19 @@ fn Commentary.about_legs(edit self, was: [Group], now: [Group], riders: [Rider])
     if is_new_gap and her.is_spent and not @dropped.has(her.member) {
       @dropped.push(her.member)
       return "{her.member.title} has nothing left, and loses the wheel."
+    }
+  }
+
+  none
+}
+
+// Going back takes a while, so this can wait for a second with no other news.
+fn Commentary.about_helpers(edit self, today: Ride) -> Text? {
+  for index, role in today.roles {
+    helper = today.riders[index].member
+    if role is :going_back(friend) and not @gone_back.has(helper) {
+      @gone_back.push(helper)
+      return "{helper.title} goes back for {today.riders[friend].member.title}."
     }
   }
 

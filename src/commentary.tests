@@ -1,5 +1,6 @@
 import ./habits { Habits }
 import ./horse { Pasture }
+import ./orders { Orders }
 import ./weather
 
 // Passes `hear` the ride before and after each of its seconds, and whatever was said of that
@@ -147,4 +148,37 @@ test "each reunion of 30 seconds is told once, and so is each rider who is dropp
       expect not (heard else "").ends_with("loses the wheel.")
     }
   })
+}
+
+test "each helper who goes back is said to, once between two reunions" {
+  var given = Orders.new(), today = Ride.new(weather.on(each(1, 5, 9))), speaker = Commentary.new()
+  given.appoint(:ada, :dot)
+  given.appoint(:fern, :iris)
+  waiting = each(habits.Waiting.for_nobody, :at_hilltops)
+  var told = List<Text>(), trips = 0
+  while not today.is_over() {
+    // The orders come and go, so that the friends are dropped again and again.
+    before = today
+    today.step(Habits {
+      pace: 35,
+      waiting,
+      orders: if today.seconds / 150 % 2 == 0 { Orders.new() } else { given },
+    })
+
+    heard = speaker.remark(before, today)
+    if heard == reunion { told.clear() }
+
+    lines = [(0, "Ada goes back for Dot."), (5, "Fern goes back for Iris.")]
+    news =
+      lines.filter(((index, line)) => today.roles[index] is :going_back(_) and not told.has(line))
+    if heard is some(line) and line.contains("goes back for") {
+      expect news.any(((_, each)) => each == line)
+      told.push(line)
+      trips += 1
+    } else {
+      expect heard is not none or news.is_empty()
+    }
+  }
+
+  expect trips >= 2
 }

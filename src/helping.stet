@@ -51,11 +51,28 @@ fn rejoin(edit role: Role) {
 
 // Her helper holds back for a friend who has nothing left, so the two let fresher riders by. Other
 // pairs stay behind them, or they would keep passing each other.
-pub fn lets_by(friend: Size, behind: [Size], riders: [Rider], given: Orders) -> Bool {
-  riders[friend].percent_left() == 0
+pub fn lets_by(pair: Pair, roles: [Role], behind: [Size], riders: [Rider], given: Orders) -> Bool {
+  if roles[pair.helper] is :towing or not roles[pair.friend].is_in_line() { return false }
+
+  friend = riders[pair.friend]
+  friend.percent_left() == 0
     and behind.any(
-      other => not given.is_paired(other) and tactics.is_fresher(riders[other], riders[friend])
+      other => not given.is_paired(other) and tactics.is_fresher(riders[other], friend)
     )
+}
+
+// Returns a rider's role once she has looked round. `dropped` is her friend, if she has one who is
+// in a group behind.
+pub fn consider_friend(role: Role, dropped: Size?) -> Role {
+  if dropped is some(friend) { return :going_back(friend) }
+  if role is :going_back(_) { :drifting_back } else { role }
+}
+
+// Whether a group that's behind is for a helper to tow, since nobody else is fit to do the work.
+pub fn needs_tow(group: Group, riders: [Rider], given: Orders) -> Bool {
+  group.all(
+    index => given.is_excused(index) or riders[index].percent_left() < tactics.skips_turn_below
+  )
 }
 
 // A pair that's riding as one. `limit` is the most speed that the friend can pay for.

@@ -1,6 +1,7 @@
 // These tests watch real rides for what the ticket and NOTES.md say, so they name none of the
 // code's figures.
 import ./club { Member }
+import ./course { meter }
 import ./habits { Habits }
 import ./ride { Ride }
 import ./weather { Sunday }
@@ -86,4 +87,81 @@ test "if the helper is the one dropped, her friend rides on" {
   })
 
   expect (times[Int(Member.ada)] else 0) + 120 < (times[Int(Member.iris)] else 0)
+}
+
+const ada = Int(Member.ada)
+const dot = Int(Member.dot)
+
+fn is_with(today: Ride, one: Size, other: Size) -> Bool {
+  today.groups().any(group => group.has(one) and group.has(other))
+}
+
+// Rides Sunday 1 with no orders, until Dot has been dropped by 100 meters.
+fn with_dot_dropped(pace: habits.Pace) -> Ride {
+  var today = Ride.new(weather.on(1))
+  while today.road.spots[ada].along - today.road.spots[dot].along < 100 * meter
+      or today.road.spots[ada].along < 5000 * meter {
+    today.step(Habits { pace })
+  }
+
+  today
+}
+
+test "whatever the waiting habit, a helper goes back for her friend, and stands only at a hilltop's stop" {
+  agreed = Habits {
+    pace: each(31, 34, 40),
+    waiting: each(habits.Waiting.all),
+    orders: pairing([(:ada, :dot)]),
+  }
+
+  var today = with_dot_dropped(agreed.pace), seconds = 0
+  while not is_with(today, ada, dot) {
+    today.step(agreed)
+    seconds += 1
+    expect seconds < 300 and today.roles[ada] == :going_back(dot)
+
+    is_at_a_top =
+      [6550, 22_050].any(stop => (today.road.spots[ada].along - stop * meter).abs() < 40 * meter)
+    expect today.riders[ada].speed > 0 or (is_at_a_top and agreed.waiting is :at_hilltops)
+  }
+
+  today.step(agreed)
+  expect today.roles[ada] is not :going_back(_)
+}
+
+test "a helper who is let off while she goes back rides on" {
+  var today = with_dot_dropped(34)
+  for _ in 0..20 {
+    today.step(Habits { pace: 34, orders: pairing([(:ada, :dot)]) })
+  }
+
+  for _ in 0..300 { today.step(Habits { pace: 34 }) }
+  expect today.roles[ada] is not :going_back(_)
+    and today.road.spots[ada].along - today.road.spots[dot].along > 100 * meter
+}
+
+test "a tow is as fast as the friend can follow, up to the speed of a group that's behind" {
+  agreed = Habits { pace: each(31, 33, 36), orders: pairing([(:ada, :dot)]) }
+  var at_the_pace = 0, at_her_limit = 0, others = 0
+  watch(each(1, 2, 9), agreed, (before, after) => {
+    (helper, along) = (after.riders[ada], before.road.spots[ada].along)
+    if after.roles[ada] is not :towing { return }
+
+    pace = habits.speed_for(agreed.pace, before.weather.conditions_at(along))
+    usual = if before.riders[ada].percent_left() >= 50 { pace * 108 / 100 } else { pace }
+    expect helper.speed <= min(usual, before.riders[ada].speed + 30)
+    expect before.road.spots.any(spot => spot.along > along + 15 * meter)
+    if helper.speed == min(usual, before.riders[ada].speed + 30) {
+      at_the_pace += 1
+    } else if after.riders[dot].percent_left() == 0 {
+      at_her_limit += 1
+    } else if not helper.is_spent {
+      others += 1
+    }
+
+    expect is_with(after, ada, dot)
+  })
+
+  // The rest are spent braking for the cafe, or behind a rider who is swinging off.
+  expect at_the_pace > 0 and at_her_limit > 0 and others < 60
 }

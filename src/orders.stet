@@ -41,7 +41,9 @@ pub fn Orders.new() -> Orders { Orders {} }
 
 pub fn Orders.is_paired(self, index: Size) -> Bool { @pairs.any(pair => pair.has(index)) }
 
-pub fn Orders.is_helper(self, index: Size) -> Bool { @pairs.any(pair => pair.helper == index) }
+pub fn Orders.friend_of(self, helper: Size) -> Size? {
+  @pairs.first_where(pair => pair.helper == helper)?.friend
+}
 
 // Whether a rider is excused from turns at the front.
 pub fn Orders.is_excused(self, index: Size) -> Bool {

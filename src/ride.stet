@@ -6,7 +6,7 @@ import ./groups { Group }
 import ./habits { Habits }
 import ./helping { Escort }
 import ./horse { Horse, Pasture }
-import ./orders { Pair }
+import ./orders { Orders, Pair }
 import ./outcome { Outcome }
 import ./rain
 import ./rider { Rider }
@@ -156,12 +156,21 @@ pub fn Ride.step(edit self, agreed: Habits) {
 fn Ride.choose_roles(edit self, group: Group, agreed: Habits) {
   has_line = group.any(index => @roles[index].is_in_line())
   for index in group {
-    is_tempted = @horses.any(each => each.tempts(@road.spots[index].along))
-      and not agreed.orders.is_helper(index)
-    @roles[index] = tactics.consider_horse(@roles[index], @riders[index], is_tempted, has_line)
+    is_helper = agreed.orders.friend_of(index) is not none
+    is_tempted = not is_helper and @horses.any(each => each.tempts(@road.spots[index].along))
+    role = tactics.consider_horse(@roles[index], @riders[index], is_tempted, has_line)
+    @roles[index] = helping.consider_friend(role, @dropped_friend(index, group, agreed.orders))
   }
 
-  tactics.rotate(edit @roles, group, @road.spots, @riders, agreed.turn, agreed.orders)
+  is_behind = @has_line_beyond(@road.spots[group[0]].along)
+  tactics.rotate(edit @roles, group, @road.spots, @riders, agreed.turn, agreed.orders, is_behind)
+}
+
+// Returns a helper's friend, if she's in a group behind. There's no going back from the finish.
+fn Ride.dropped_friend(self, helper: Size, group: Group, given: Orders) -> Size? {
+  friend = try given.friend_of(helper)
+  is_behind = not group.has(friend) and @road.spots[friend].along < @road.spots[helper].along
+  if is_behind and @home_at[helper] is none { friend } else { none }
 }
 
 fn Ride.plan(self, group: Group, agreed: Habits) -> Plan {

@@ -13,7 +13,7 @@ import ./waiting { Stop }
 
 // With less than these percentages of her reserve, a rider leaves the front to somebody fresher.
 // She'll readily skip a turn, but once she has begun one, pride keeps her there.
-const skips_turn_below = 50
+pub const skips_turn_below = 50
 pub const cuts_turn_below = 10
 
 // A rider is fresher than another if she has this many more percentage points left.
@@ -41,11 +41,13 @@ pub type Role =
   | drifting_back
   | chasing_horse
   | sitting_up(seconds: Size)
+  | going_back(friend: Size)
+  | towing
 
-pub fn Role.is_in_line(self) -> Bool { self is :following | :leading(_) }
+pub fn Role.is_in_line(self) -> Bool { self is :following | :leading(_) | :towing }
 
 // Whether she's neither in the line nor on her way back to it.
-pub fn Role.is_away(self) -> Bool { self is :chasing_horse | :sitting_up(_) }
+pub fn Role.is_away(self) -> Bool { self is :chasing_horse | :sitting_up(_) | :going_back(_) }
 
 pub fn is_fresher(her: Rider, than: Rider) -> Bool {
   her.percent_left() >= than.percent_left() + fresher_margin
@@ -92,7 +94,7 @@ pub fn consider_horse(role: Role, her: Rider, is_tempted: Bool, has_line: Bool) 
     _ if is_tempted and to_spare >= fresher_margin => :chasing_horse
     :sitting_up(seconds) if has_line or seconds + 1 >= max_sit_up_seconds => :drifting_back
     :sitting_up(seconds) => :sitting_up(seconds + 1)
-    :following | :leading(_) | :drifting_back => role
+    :following | :leading(_) | :drifting_back | :going_back(_) | :towing => role
   }
 }
 
@@ -105,8 +107,12 @@ pub fn rotate(
   riders: [Rider],
   turn: Turn,
   given: Orders,
+  is_behind: Bool,
 ) {
   pairs = helping.together(given, group, roles, riders)
+  towers = pairs
+    .filter(_ => is_behind and helping.needs_tow(group, riders, given))
+    .map(pair => pair.helper)
   for place, index in reverse group {
     pair = pairs.first_where(each => each.has(index))
     behind = group[place + 1..].filter(other => roles[other].is_in_line() and pair?.friend != other)
@@ -117,9 +123,9 @@ pub fn rotate(
 
     // A rider who is excused would only hand the front straight back to one who isn't.
     is_working = roles[index] is :leading(_) and not given.is_excused(index)
-    reliefs = behind.filter(other => not (is_working and given.is_excused(other)))
-    is_done = if pair?.friend == index {
-      roles[index].is_in_line() and helping.lets_by(index, behind, riders, given)
+    reliefs = behind.filter(other => not is_working or is_willing(other, given, towers))
+    is_done = if pair is some(both) and both.friend == index {
+      helping.lets_by(both, roles, behind, riders, given)
     } else {
       swings_off(riders[index], roles[index], reliefs.map(other => riders[other]), turn)
     }
@@ -135,10 +141,11 @@ pub fn rotate(
   fill_gaps(edit roles, group, spots, riders)
   for pair in pairs { helping.close_up(edit roles, pair, group) }
   line = line_of(group, roles)
-  for index in line[..first_to_lead(line, given)] { roles[index] = :drifting_back }
+  for index in line[..first_to_lead(line, given, towers)] { roles[index] = :drifting_back }
   for place, index in line_of(group, roles) {
     roles[index] = match roles[index] {
       _ if place > 0 => :following
+      _ if towers.has(index) => :towing
       :leading(seconds) => :leading(if riders[index].speed > 0 { seconds + 1 } else { seconds })
       else => :leading(0)
     }
@@ -146,16 +153,21 @@ pub fn rotate(
 }
 
 // Returns the place of the rider who is to lead a line. All those ahead of her swing off.
-fn first_to_lead(line: [Size], given: Orders) -> Size {
-  // Only riders who are excused give way, and one leads only if the whole line is excused.
+fn first_to_lead(line: [Size], given: Orders, towers: [Size]) -> Size {
+  // Only riders who are excused give way. One leads only to tow, or if the whole line is excused.
   claim every index in line[..result] { given.is_excused(index) }
   claim if line.any(index => not given.is_excused(index)) {
-    not given.is_excused(line[result])
+    not given.is_excused(line[result]) or towers.has(line[result])
   } else {
     result == 0
   }
 
-  line.find_where(index => not given.is_excused(index)) else 0
+  if line.all(index => given.is_excused(index)) { return 0 }
+  line.find_where(index => is_willing(index, given, towers)) else panic("somebody isn't excused")
+}
+
+fn is_willing(index: Size, given: Orders, towers: [Size]) -> Bool {
+  not given.is_excused(index) or towers.has(index)
 }
 
 // The back of the line may be getting dropped, so a rider who can still ride drifts no further
@@ -187,8 +199,8 @@ fn swings_off(her: Rider, role: Role, behind: [Rider], turn: Turn) -> Bool {
       tired_below = if seconds == 0 { skips_turn_below } else { cuts_turn_below }
       seconds + 1 >= turn.seconds or (her.percent_left() < tired_below and has_relief)
     }
-    :following => her.is_spent and has_relief
-    :drifting_back | :chasing_horse | :sitting_up(_) => false
+    :following | :towing => her.is_spent and has_relief
+    :drifting_back | :chasing_horse | :sitting_up(_) | :going_back(_) => false
   }
 }
 
@@ -237,8 +249,8 @@ fn Plan.place_of(self, index: Size) -> Size {
 
 pub fn Plan.lane_for(self, index: Size, role: Role, spots: [Spot]) -> Lane {
   match role {
-    :leading(_) | :following => @formation[@place_of(index)].lane
-    :drifting_back | :sitting_up(_) => paceline.return_lane(@felt)
+    :leading(_) | :following | :towing => @formation[@place_of(index)].lane
+    :drifting_back | :sitting_up(_) | :going_back(_) => paceline.return_lane(@felt)
     :chasing_horse => clearest_lane(spots[index], spots)
   }
 }
@@ -275,6 +287,17 @@ pub fn Plan.speed_for(self, index: Size, role: Role, spots: [Spot], riders: [Rid
   // A rider on her way to the back keeps rolling while her group does.
   claim if role is :drifting_back and not reaches_stop { result >= min(@speed, leader_speed) / 5 }
 
+  // So does a helper who is going back, however slow her friend is, and she doesn't outrun a
+  // leader.
+  claim if role is :going_back(_) and not reaches_stop {
+    result >= min(if @line.is_empty() { @speed } else { min(@speed, leader_speed) / 5 }, 110)
+  }
+
+  claim if role is :going_back(_) and not @line.is_empty() { (result - leader_speed) * 36 <= 8000 }
+
+  // A tow is no faster than its group's speed, and gathers that as gently as any leader.
+  claim if role is :towing { result <= min(@speed, riders[index].speed + 30) }
+
   min(@speed_in_role(index, role, spots, riders), max(@stop - spots[index].along, 0))
 }
 
@@ -284,12 +307,22 @@ fn Plan.speed_in_role(self, index: Size, role: Role, spots: [Spot], riders: [Rid
       wanted = if seconds < lull_seconds { @speed * lull_percent / 100 } else { @speed }
       paceline.gathering_speed(riders[index].speed, @minding_friend(0, wanted, spots))
     }
+    :towing => paceline.gathering_speed(riders[index].speed, @minding_friend(0, @speed, spots))
     :following => @following_speed(@place_of(index), spots, riders)
     :drifting_back =>
       paceline.gathering_speed(riders[@line[0]].speed, @drifting_speed(spots[index], spots, riders))
     :chasing_horse => @pace * chase_percent / 100
     :sitting_up(_) => min(@pace * sit_up_percent / 100, @speed)
+    :going_back(friend) => @going_back_speed(spots[index], riders[friend], spots, riders)
   }
+}
+
+// She leaves a line as any rider does, and only eases off further once she's out of its way.
+fn Plan.going_back_speed(self, here: Spot, friend: Rider, spots: [Spot], riders: [Rider]) -> Size {
+  eased = waiting.soft_pedal(friend.speed)
+  leader = @line.first() else return min(eased, @speed)
+  drifting = paceline.gathering_speed(riders[leader].speed, @drifting_speed(here, spots, riders))
+  if here.lane == paceline.return_lane(@felt) { min(eased, drifting) } else { drifting }
 }
 
 fn Plan.drifting_speed(self, here: Spot, spots: [Spot], riders: [Rider]) -> Size {

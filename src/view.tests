@@ -666,3 +666,33 @@ test "a rider who is made a helper gives up her chase" {
   expect player.screen().count("racing horse!") == 3
   expect roster_entry(player.screen(), Int(Member.kit))[1] != "racing"
 }
+
+// Returns what the roster says that a rider is doing, by its first word.
+fn Player.doing(edit self, member: Member) -> Text { roster_entry(@screen(), Int(member))[1] }
+
+test "Ada goes back for Dot on Beacon Hill, keeps rolling, and tows her home" {
+  (ada, dot) = (Int(Member.ada), Int(Member.dot))
+  var player = Player.ordering(" ", Habits { pace: 31 })
+  player.ride_to(20_000)
+  while not player.state.ride.groups().has([dot])
+      or player.state.ride.road.spots[ada].along - player.state.ride.road.spots[dot].along
+        <= 100 * 100 {
+    player.state.play()
+  }
+
+  expect course.leg_at(player.state.ride.road.spots[dot].along) == :beacon_hill
+  player.press("DhA")
+  player.state.play()
+  expect player.screen().contains("Ada goes back for Dot.")
+  while not player.state.shown_group().has(ada) {
+    expect player.doing(:ada) == "going" and player.state.ride.riders[ada].speed > 0
+    player.state.play()
+  }
+
+  player.ride_to(26_000)
+  expect player.doing(:ada) == "towing"
+
+  _ = player.finish()
+  times = player.state.ride.home_at.map(time => time else panic("everybody is home"))
+  expect (times[ada] - times[dot]).abs() <= 20
+}

@@ -43,10 +43,15 @@ pub fn group_speed(pace: Size, front: Int, straggler_speed: Size?, habit: Waitin
   stop = next_stop(front, straggler_speed is none, habit)
   speed = min(pace, stopping_speed(stop - front))
   if habit is :at_once and straggler_speed is some(slowest) {
-    return min(speed, max(slowest * soft_pedal_percent / 100, walking_speed))
+    return min(speed, soft_pedal(slowest))
   }
 
   speed
+}
+
+// Returns the speed at which to wait on the move for a rider who is behind.
+pub fn soft_pedal(her_speed: Size) -> Size {
+  max(her_speed * soft_pedal_percent / 100, walking_speed)
 }
 
 fn stopping_speed(distance_left: Int) -> Size { max(distance_left, 0) / 4 }

@@ -36,7 +36,7 @@ pub fn draw(edit frame: Frame, today: Ride, agreed: Habits, watched: Size?) {
     frame.put(left + 5, row, "·".repeat(gauge_cells), Style { dim: true })
     frame.put(left + 5, row, gauge(her.percent_left()), Style { color })
     frame.put(left + 6 + gauge_cells, row, activity(today, index, agreed), Style {
-      bold: today.roles[index] is :leading(_),
+      bold: today.roles[index] is :leading(_) | :towing,
     })
   }
 
@@ -68,7 +68,10 @@ fn activity(today: Ride, index: Size, agreed: Habits) -> Text {
   is_crawling = effort.to_kmh(her.speed) <= walking_kmh
   match today.roles[index] {
     _ if today.home_at[index] is not none => "home"
-    _ if her.speed == 0 or (is_crawling and today.is_waiting(index, agreed)) => "waiting"
+    _ if her.speed == 0 => "waiting"
+    :going_back(_) => "going back"
+    _ if is_crawling and today.is_waiting(index, agreed) => "waiting"
+    :towing => "towing"
     :chasing_horse => "racing horse!"
     :leading(_) if her.is_spent => "nothing left"
     _ if her.is_spent => "dropping back"
