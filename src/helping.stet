@@ -2,7 +2,7 @@
 import ./effort { Conditions }
 import ./groups { Group }
 import ./orders { Orders, Pair }
-import ./rider { Rider }
+import ./rider { Push, Rider }
 import ./tactics { Role }
 
 // Nobody tries for this much, so a friend who could pay for it holds her helper to no limit.
@@ -78,7 +78,10 @@ pub fn needs_tow(group: Group, riders: [Rider], given: Orders) -> Bool {
 // A pair that's riding as one. `limit` is the most speed that the friend can pay for.
 pub data Escort { pair: Pair, limit: Size }
 
-pub fn Escort.new(pair: Pair, friend: Rider, open_road: Conditions) -> Escort {
+pub fn Escort.new(pair: Pair, friend: Rider, offer: Push, open_road: Conditions) -> Escort {
   met = Conditions { ..open_road, shelter: friend.shelter }
-  Escort { pair, limit: effort.affordable_speed(friend.member, friend.reserve, flat_out, met) }
+  Escort {
+    pair,
+    limit: effort.affordable_speed(friend.member, friend.reserve + offer, flat_out, met),
+  }
 }

@@ -4,6 +4,7 @@ import ./club { Member }
 import ./course { meter }
 import ./habits { Habits }
 import ./ride { Ride }
+import ./road
 import ./weather { Sunday }
 
 fn pairing(pairs: [(Member, Member)]) -> Orders {
@@ -143,25 +144,98 @@ test "a helper who is let off while she goes back rides on" {
 test "a tow is as fast as the friend can follow, up to the speed of a group that's behind" {
   agreed = Habits { pace: each(31, 33, 36), orders: pairing([(:ada, :dot)]) }
   var at_the_pace = 0, at_her_limit = 0, others = 0
-  watch(each(1, 2, 9), agreed, (before, after) => {
-    (helper, along) = (after.riders[ada], before.road.spots[ada].along)
-    if after.roles[ada] is not :towing { return }
+  for sunday in [1, 2, 9] {
+    watch(sunday, agreed, (before, after) => {
+      (helper, along) = (after.riders[ada], before.road.spots[ada].along)
+      if after.roles[ada] is not :towing { return }
 
-    pace = habits.speed_for(agreed.pace, before.weather.conditions_at(along))
-    usual = if before.riders[ada].percent_left() >= 50 { pace * 108 / 100 } else { pace }
-    expect helper.speed <= min(usual, before.riders[ada].speed + 30)
-    expect before.road.spots.any(spot => spot.along > along + 15 * meter)
-    if helper.speed == min(usual, before.riders[ada].speed + 30) {
-      at_the_pace += 1
-    } else if after.riders[dot].percent_left() == 0 {
-      at_her_limit += 1
-    } else if not helper.is_spent {
-      others += 1
-    }
+      pace = habits.speed_for(agreed.pace, before.weather.conditions_at(along))
+      usual = if before.riders[ada].percent_left() >= 50 { pace * 108 / 100 } else { pace }
+      expect helper.speed <= min(usual, before.riders[ada].speed + 30)
+      expect before.road.spots.any(spot => spot.along > along + 15 * meter)
+      if helper.speed == min(usual, before.riders[ada].speed + 30) {
+        at_the_pace += 1
+      } else if after.riders[dot].percent_left() == 0 {
+        at_her_limit += 1
+      } else if not helper.is_spent {
+        others += 1
+      }
 
-    expect is_with(after, ada, dot)
-  })
+      expect is_with(after, ada, dot)
+    })
+  }
 
   // The rest are spent braking for the cafe, or behind a rider who is swinging off.
   expect at_the_pace > 0 and at_her_limit > 0 and others < 60
+}
+
+// What a second at this speed would do to a rider's reserve, with so many more watts to pay for.
+fn reserve_with(extra: Int, before: Ride, after: Ride, index: Size) -> Int {
+  her = after.riders[index]
+  open_road = before.weather.conditions_at(before.road.spots[index].along)
+  power =
+    effort.watts(her.member.kilograms, her.speed, Conditions { ..open_road, shelter: her.shelter })
+  spare = her.member.cruise_watts - power - extra
+  min(
+    before.riders[index].reserve + if spare > 0 { spare / 4 } else { spare },
+    her.member.full_reserve,
+  )
+}
+
+fn is_on_a_hill(today: Ride, index: Size) -> Bool {
+  along = today.road.spots[index].along
+  [(5000, 6500), (20_000, 22_000), (31_000, 32_000)].any(
+    ((foot, top)) => foot * meter <= along < top * meter
+  )
+}
+
+fn has_braked(today: Ride, index: Size) -> Bool {
+  today.road.spots.has(road.Spot {
+    ..today.road.spots[index],
+    along: today.road.spots[index].along + 200,
+  })
+}
+
+test "in each second, a friend is saved just what her helper pays, when the ticket says and only then" {
+  set_time_limit(120s)
+  sunday = each(1..=8)
+  given = pairing([(:ada, :dot), (:cleo, :kit), (:gwen, :iris)])
+  var has_tired = List.filled(12, false), saved = 0, seconds_too_tired = 0
+  watch(
+    sunday,
+    Habits { pace: 30 + sunday, waiting: :at_hilltops, orders: given },
+    (before, after) => {
+      var extras = List.filled(12, 0)
+      for Pair { helper, friend } in given.pairs {
+        (one, other) = (before.riders[helper], before.riders[friend])
+        has_tired[helper] = is_on_a_hill(before, helper)
+          and (has_tired[helper] or 4 * one.reserve < one.member.full_reserve)
+        is_needed = is_on_a_hill(before, helper)
+          and is_on_a_hill(before, friend)
+          and 2 * other.reserve < other.member.full_reserve
+        is_beside = (after.road.spots[helper].lane - after.road.spots[friend].lane).abs() == 1
+          and (before.road.spots[helper].along - before.road.spots[friend].along).abs() < 200
+        if is_needed and has_tired[helper] { seconds_too_tired += 1 }
+        if not (is_needed and is_beside) or has_tired[helper] { continue }
+
+        push = (other.reserve - reserve_with(0, before, after, friend)).clamp(0, 50)
+        extras[helper] = if has_braked(after, friend) {
+          after.riders[friend].received
+        } else {
+          push
+        }
+
+        extras[friend] = -extras[helper]
+        saved += extras[helper]
+      }
+
+      for index, her in after.riders {
+        expected = reserve_with(extras[index], before, after, index)
+        expect her.reserve == expected or (has_braked(after, index) and her.reserve < expected)
+        expect her.gave - her.received == extras[index]
+      }
+    },
+  )
+
+  if sunday == 8 { expect saved > 0 and seconds_too_tired > 0 }
 }

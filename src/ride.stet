@@ -8,8 +8,9 @@ import ./helping { Escort }
 import ./horse { Horse, Pasture }
 import ./orders { Orders, Pair }
 import ./outcome { Outcome }
+import ./pushing
 import ./rain
-import ./rider { Rider }
+import ./rider { Push, Rider }
 import ./road { Road, Spot }
 import ./tactics { Plan, Role }
 import ./waiting
@@ -25,9 +26,12 @@ pub type Ride {
   pub readonly riders: List<Rider>,
   pub readonly roles: List<Role>,
   pub readonly home_at: List<Size?>,
+  // She has been too tired to push, on the hill that she's on.
+  worn_out: List<Bool>,
 }
   // Nobody ever leaves the road, even when she's home.
   claim @road.spots.size == club.size and @riders.size == club.size and @roles.size == club.size
+  claim @worn_out.size == club.size
 
   // Riders and horses keep the order of their tables, so an index always means the same one.
   claim every index, her in @riders { Int(her.member) == index }
@@ -53,6 +57,7 @@ pub fn Ride.new(today: Weather) -> Ride {
     riders: Member.all.map(member => Rider.new(member)),
     roles: List.filled(club.size, Role.following),
     home_at: List.filled(club.size, none),
+    worn_out: List.filled(club.size, false),
   }
 }
 
@@ -119,6 +124,44 @@ spec fn pays_her_way(before: Ride, after: Ride, index: Int) -> Bool {
     and her.has_paid(was, before.weather.conditions_at(along), after.road.is_at_a_wheel(index))
 }
 
+// Whether the two set off side by side on a hill, the friend with under half her reserve, and the
+// helper with at least a quarter of hers, as she has had all the way up.
+spec fn is_a_push(before: Ride, after: Ride, pair: Pair) -> Bool {
+  (helper, friend) = (before.riders[pair.helper], before.riders[pair.friend])
+  (one, other) = (setting_off(before, after, pair.helper), setting_off(before, after, pair.friend))
+  (one.lane - other.lane).abs() == 1
+    and (one.along - other.along).abs() < 200
+    and course.leg_at(one.along).is_hill()
+    and course.leg_at(other.along).is_hill()
+    and 2 * friend.reserve < friend.member.full_reserve
+    and 4 * helper.reserve >= helper.member.full_reserve
+    and not before.worn_out[pair.helper]
+    and helper.has_a_push_to_give(before.weather.conditions_at(one.along))
+}
+
+// A push takes over what would have come out of the friend's reserve, up to 50 watts, and her
+// helper gives just that.
+spec fn is_fairly_pushed(before: Ride, after: Ride, pair: Pair) -> Bool {
+  (helper, friend) = (after.riders[pair.helper], after.riders[pair.friend])
+  most = if is_a_push(before, after, pair) { 50 } else { 0 }
+  friend.received == (friend.power - friend.member.cruise_watts).clamp(0, most)
+    and helper.gave == friend.received
+}
+
+// Nobody is pushed but a friend, and nobody pays for a push but a helper.
+spec fn keeps_to_pairs(today: Ride, given: Orders, index: Int) -> Bool {
+  (today.riders[index].received == 0 or any pair in given.pairs { pair.friend == index })
+    and (today.riders[index].gave == 0 or any pair in given.pairs { pair.helper == index })
+}
+
+// Being under a quarter of her reserve on a hill is remembered until she's off it.
+spec fn remembers_tiring(before: Ride, after: Ride, index: Int) -> Bool {
+  her = after.riders[index]
+  after.worn_out[index]
+    == (course.leg_at(after.road.spots[index].along).is_hill()
+      and (before.worn_out[index] or 4 * her.reserve < her.member.full_reserve))
+}
+
 // Her time is the first second that she ends on or past the line, and it never changes.
 spec fn is_fairly_timed(before: Ride, after: Ride, index: Int) -> Bool {
   has_arrived = before.home_at[index] is none and after.road.spots[index].along >= course.length
@@ -135,6 +178,11 @@ pub fn Ride.step(edit self, agreed: Habits) {
   claim every index in 0..club.size { is_fairly_timed(old self, self, index) }
   claim @seconds == old @seconds + 1 and @weather == old @weather and @rain_at == old @rain_at
 
+  // A push makes no strength.
+  claim every pair in agreed.orders.pairs { is_fairly_pushed(old self, self, pair) }
+  claim every index in 0..club.size { keeps_to_pairs(self, agreed.orders, index) }
+  claim every index in 0..club.size { remembers_tiring(old self, self, index) }
+
   // Nobody rides through anybody, sideways or from behind.
   claim road.keep_their_sides((old self).road.spots, @road.spots)
   claim road.keep_their_order((old self).road.spots, @road.spots)
@@ -145,7 +193,8 @@ pub fn Ride.step(edit self, agreed: Habits) {
 
   // Riders move from first to last, so that each can react to the one in front.
   @steer_all(on_road, plans)
-  @pedal_all(on_road, plans)
+  @pedal_and_push(on_road, plans, agreed.orders)
+  @note_tiring()
 
   front = @road.spots[@first_rider()].along
   for edit each in @horses { each.race(front) }
@@ -191,7 +240,24 @@ fn Ride.plan(self, group: Group, agreed: Habits) -> Plan {
 }
 
 fn Ride.escort(self, pair: Pair) -> Escort {
-  Escort.new(pair, @riders[pair.friend], @weather.conditions_at(@road.spots[pair.friend].along))
+  open_road = @weather.conditions_at(@road.spots[pair.friend].along)
+  Escort.new(pair, @riders[pair.friend], @offer(pair), open_road)
+}
+
+fn Ride.wants_to_push(self, pair: Pair) -> Bool {
+  pushing.needs_a_push(@riders[pair.friend], @road.spots[pair.friend])
+    and pushing.can_push(@riders[pair.helper], @road.spots[pair.helper], @worn_out[pair.helper])
+}
+
+// The most that a helper takes over from her friend, if they set off from where they are.
+fn Ride.offer(self, pair: Pair) -> Push {
+  claim result == if is_a_push(self, self, pair) { 50 } else { 0 }
+
+  here = @road.spots[pair.helper]
+  is_pushing = pushing.is_within_reach(here, @road.spots[pair.friend])
+    and @wants_to_push(pair)
+    and @riders[pair.helper].has_a_push_to_give(@weather.conditions_at(here.along))
+  if is_pushing { rider.max_push } else { 0 }
 }
 
 // Those who have gone after a horse don't count, since they'll come back by themselves.
@@ -222,7 +288,26 @@ fn Ride.steer(edit self, index: Size, plan: Plan) {
   @road.steer(index, lane + (plan.lane_for(index, @roles[index], @road.spots) - lane).sign())
 }
 
-fn Ride.pedal_all(edit self, on_road: [Group], plans: [Plan]) {
+fn Ride.pedal_and_push(edit self, on_road: [Group], plans: [Plan], given: Orders) {
+  var offers: List<Push> = List.filled(club.size, 0)
+  for pair in given.pairs { offers[pair.friend] = @offer(pair) }
+
+  had = @riders
+  @pedal_all(on_road, plans, offers)
+  for pair in given.pairs {
+    @riders[pair.helper].pay_for_push(had[pair.helper], @riders[pair.friend].received)
+  }
+}
+
+fn Ride.note_tiring(edit self) {
+  claim every index in 0..club.size { remembers_tiring(old self, self, index) }
+
+  for index, her in @riders {
+    @worn_out[index] = pushing.is_worn_out(her, @road.spots[index], @worn_out[index])
+  }
+}
+
+fn Ride.pedal_all(edit self, on_road: [Group], plans: [Plan], offers: [Push]) {
   spec start = (old self).road.spots
   claim every index in 0..club.size { @road.spots[index].lane == start[index].lane }
   claim every index in 0..club.size { is_fairly_sheltered(old self, self, index) }
@@ -260,7 +345,7 @@ fn Ride.pedal_all(edit self, on_road: [Group], plans: [Plan]) {
     prove not order[..at].has(index)
     prove every other in order[..at] { spots[other].along >= spots[index].along }
     spec earlier = self
-    @pedal(index, plans[place], spots)
+    @pedal(index, plans[place], spots, offers[index])
     prove pays_her_way(old self, self, index)
 
     // A wheel that held somebody up is ahead of her, so it has had its move, and stays where it is.
@@ -272,7 +357,7 @@ fn Ride.pedal_all(edit self, on_road: [Group], plans: [Plan]) {
   prove every index in 0..club.size { spots[index] == setting_off(old self, self, index) }
 }
 
-fn Ride.pedal(edit self, index: Size, plan: Plan, spots: [Spot]) {
+fn Ride.pedal(edit self, index: Size, plan: Plan, spots: [Spot], offer: Push) {
   proved require index < club.size and spots.get(index) == @road.spots[index]
   claim @riders[index].shelter == air.shelter(spots, spots[index], air_felt(old self, index))
   claim road.keep_their_order((old self).road.spots, @road.spots)
@@ -285,7 +370,7 @@ fn Ride.pedal(edit self, index: Size, plan: Plan, spots: [Spot]) {
   }
 
   wanted = plan.speed_for(index, @roles[index], spots, @riders)
-  @riders[index].pedal(edit @road, spots, @weather.conditions_at(spots[index].along), wanted)
+  @riders[index].pedal(edit @road, spots, @weather.conditions_at(spots[index].along), wanted, offer)
   prove Int(@riders[index].member) == index
 }
 
