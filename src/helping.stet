@@ -76,12 +76,15 @@ pub fn needs_tow(group: Group, riders: [Rider], given: Orders) -> Bool {
 }
 
 // A pair that's riding as one. `limit` is the most speed that the friend can pay for.
-pub data Escort { pair: Pair, limit: Size }
+pub data Escort { pair: Pair, limit: Size, wants_to_push: Bool }
 
-pub fn Escort.new(pair: Pair, friend: Rider, offer: Push, open_road: Conditions) -> Escort {
+// Returns the helper's place in a line, if her friend is next.
+pub fn Escort.place_in(self, line: [Size]) -> Size? {
+  place = try line.find(@pair.helper)
+  if line.get(place + 1) == @pair.friend { place } else { none }
+}
+
+pub fn speed_limit(friend: Rider, offer: Push, open_road: Conditions) -> Size {
   met = Conditions { ..open_road, shelter: friend.shelter }
-  Escort {
-    pair,
-    limit: effort.affordable_speed(friend.member, friend.reserve + offer, flat_out, met),
-  }
+  effort.affordable_speed(friend.member, friend.reserve + offer, flat_out, met)
 }

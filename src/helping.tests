@@ -142,7 +142,7 @@ test "a helper who is let off while she goes back rides on" {
 }
 
 test "a tow is as fast as the friend can follow, up to the speed of a group that's behind" {
-  agreed = Habits { pace: each(31, 33, 36), orders: pairing([(:ada, :dot)]) }
+  agreed = Habits { pace: each(33, 36, 38), orders: pairing([(:ada, :dot)]) }
   var at_the_pace = 0, at_her_limit = 0, others = 0
   for sunday in [1, 2, 9] {
     watch(sunday, agreed, (before, after) => {
@@ -238,4 +238,21 @@ test "in each second, a friend is saved just what her helper pays, when the tick
   )
 
   if sunday == 8 { expect saved > 0 and seconds_too_tired > 0 }
+}
+
+test "in any wind, a helper comes alongside a friend who needs a push" {
+  var needed = 0, pushed = 0, has_tired = false
+  agreed = Habits { pace: 33, waiting: :at_hilltops, orders: pairing([(:ada, :dot)]) }
+  watch(each(1..=8), agreed, (before, after) => {
+    has_tired = is_on_a_hill(before, ada) and (has_tired or before.riders[ada].percent_left() < 25)
+    if has_tired or not is_on_a_hill(before, dot) or before.riders[dot].percent_left() >= 50 {
+      return
+    }
+
+    needed += 1
+    if after.riders[ada].gave > 0 { pushed += 1 }
+  })
+
+  // The rest is spent swinging off, and changing lanes whenever the line loses a rider.
+  expect needed > 100 and pushed > needed * 3 / 4
 }

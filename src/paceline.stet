@@ -49,13 +49,20 @@ fn sheltered_spot(wheel: Spot, felt: Wind) -> Spot {
   best
 }
 
+// Returns the place in which the rider at `helper` can reach her friend, and push.
+fn beside(helper: Spot, felt: Wind) -> Spot {
+  lane = Lane.of(helper.lane + leeward(felt)) else helper.lane - leeward(felt)
+  Spot { along: helper.along - road.bike_length / 2, lane }
+}
+
 // Returns a place for each rider in a line, measured from its leader. Riders aim for these lanes,
 // and not for the lee of wherever their wheel happens to be, which could box that rider in.
-pub fn formation(rider_count: Size, felt: Wind) -> List<Spot> {
+// `pushers` has the places of those who want the next rider beside them.
+pub fn formation(rider_count: Size, felt: Wind, pushers: [Size] = []) -> List<Spot> {
   var places = List<Spot>(), next = Spot { along: 0, lane: lead_lane(felt) }
-  for _ in 0..rider_count {
+  for place in 0..rider_count {
     places.push(next)
-    next = sheltered_spot(next, felt)
+    next = if pushers.has(place) { beside(next, felt) } else { sheltered_spot(next, felt) }
   }
 
   places

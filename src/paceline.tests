@@ -34,3 +34,15 @@ test "a line that's all strung out closes up at about 7 km/h over its leader's s
 }
 
 expect formation(7, from_right).map(place => place.lane) == [4, 3, 2, 1, 0, 4, 3]
+
+test "a friend who is to be pushed has a place beside her helper, whatever the wind" {
+  (felt, pusher) = (each(from_ahead, from_left, from_right), each(0..11))
+  places = formation(12, felt, [pusher])
+  expect (places[pusher].lane - places[pusher + 1].lane).abs() == 1
+  expect places[pusher].along - places[pusher + 1].along == 100
+  for here in places {
+    expect here.lane != return_lane(felt)
+    expect places.count(other => other.lane == here.lane and (other.along - here.along).abs() < 200)
+      == 1
+  }
+}

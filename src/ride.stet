@@ -241,7 +241,8 @@ fn Ride.plan(self, group: Group, agreed: Habits) -> Plan {
 
 fn Ride.escort(self, pair: Pair) -> Escort {
   open_road = @weather.conditions_at(@road.spots[pair.friend].along)
-  Escort.new(pair, @riders[pair.friend], @offer(pair), open_road)
+  limit = helping.speed_limit(@riders[pair.friend], @offer(pair), open_road)
+  Escort { pair, limit, wants_to_push: @wants_to_push(pair) }
 }
 
 fn Ride.wants_to_push(self, pair: Pair) -> Bool {

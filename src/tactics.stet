@@ -238,7 +238,16 @@ pub fn Plan.new(
 ) -> Plan {
   line = line_of(group, roles)
   felt = wind.felt_at(pace)
-  Plan { line, formation: paceline.formation(line.size, felt), pace, speed, stop, felt, escorts }
+  pushers = escorts.filter(each => each.wants_to_push).filter_map(each => each.place_in(line))
+  Plan {
+    line,
+    formation: paceline.formation(line.size, felt, pushers),
+    pace,
+    speed,
+    stop,
+    felt,
+    escorts,
+  }
 }
 
 pub fn Plan.is_waiting(self) -> Bool { @speed < @pace }
@@ -362,9 +371,7 @@ fn Plan.following_speed(self, place: Size, spots: [Spot], riders: [Rider]) -> Si
 
 // Returns as much of `wanted` as a rider in the line can take without leaving her friend behind.
 fn Plan.minding_friend(self, place: Size, wanted: Size, spots: [Spot]) -> Size {
-  escort = @escorts.first_where(
-    each => each.pair.helper == @line[place] and @line.get(place + 1) == each.pair.friend
-  ) else return wanted
+  escort = @escorts.first_where(each => each.place_in(@line) == place) else return wanted
   min(wanted, paceline.speed_to_be_caught(escort.limit, @slack(place + 1, spots)))
 }
 
