@@ -16,6 +16,8 @@ pub data Page {
   chase_costs: List<Int>,
   // How long she rode with too little left to hold the pace.
   seconds_spent: Size,
+  // The joules that she gave in pushes.
+  gave: Size = 0,
 }
 
 // It has a page for each member.
@@ -67,6 +69,7 @@ pub fn Logbook.record(edit self, before: Ride, after: Ride) {
     chased = after.roles[index] is :chasing_horse
     page.note(along, Stretch { lowest_percent: her.percent_left(), chased })
     if her.is_spent { page.seconds_spent += 1 }
+    page.gave += her.gave
     if chased {
       pasture = before.horses.find_where(each => each.tempts(before.road.spots[index].along))
         else panic("a rider only chases a horse that tempts her")

@@ -143,8 +143,8 @@ test "the chart shows what the horse cost, while the ride goes on" {
   player.ride_to(4600)
   lost = 100 - player.state.ride.riders[Int(club.Member.kit)].percent_left()
   player.press("c")
-  expect figures(player.screen(), "Kit") == ["{lost}%", "-", "-", "-"]
-  expect figures(player.screen(), "Ada") == ["-", "-", "-", "-"]
+  expect figures(player.screen(), "Kit") == ["{lost}%", "-", "-", "-", "-"]
+  expect figures(player.screen(), "Ada") == ["-", "-", "-", "-", "-"]
   expect player.state.is_moving()
 
   player.press("c")
@@ -695,4 +695,32 @@ test "Ada goes back for Dot on Beacon Hill, keeps rolling, and tows her home" {
   _ = player.finish()
   times = player.state.ride.home_at.map(time => time else panic("everybody is home"))
   expect (times[ada] - times[dot]).abs() <= 20
+}
+
+test "Ada pushes Dot up the hills, which the road, the roster and the chart all show" {
+  set_time_limit(120s)
+  (ada, dot) = (Int(Member.ada), Int(Member.dot))
+  var player = Player.ordering("DhA "), pushed_on = Set<course.Leg>(), gave = 0, alone = 0
+  while player.state.is_moving() {
+    leg = course.leg_at(player.state.ride.road.spots[ada].along)
+    player.state.play()
+    today = player.state.ride
+    if today.groups().has([dot]) { alone += 1 }
+    is_pushing = today.riders[ada].gave > 0
+    if is_pushing { pushed_on.add(leg) }
+    gave += today.riders[ada].gave
+    if today.seconds % 10 == 0 and not today.is_over() {
+      expect (player.doing(:ada) == "pushing") == is_pushing
+      expect player.screen().contains("»○") == is_pushing
+    }
+  }
+
+  expect pushed_on.has(:chapel_hill)
+    and pushed_on.has(:beacon_hill)
+    and pushed_on.all(leg => leg.is_hill())
+  expect player.state.logbook.times_empty()[dot] < 12 * 60 and alone < 5 * 60
+  for member in Member.all {
+    expect figures(player.screen(), member.title)[4]
+      == if member is :ada { "{gave.ceil_div(200)}%" } else { "-" }
+  }
 }

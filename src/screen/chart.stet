@@ -1,6 +1,6 @@
 // The ride chart: each rider's reserve around the loop, under the hills and horses that emptied it.
 import extra/tui { Frame, Style }
-import ../club
+import ../club { Member }
 import ../course
 import ../horse { Pasture }
 import ../logbook { Logbook, Page }
@@ -12,7 +12,7 @@ import ./roster { Mood }
 // The names are on the left of the strips, and a table of figures is on their right.
 const name_columns = 6
 const figure_columns = 8
-const figure_count = 4
+const figure_count = 5
 const profile_rows = 3
 
 pub const rows = profile_rows + club.size + 2
@@ -27,8 +27,8 @@ pub fn draw(edit frame: Frame, today: Ride, book: Logbook) {
 
   figures_at = name_columns + width
   names = Pasture.all.map(pasture => pasture.horse_name.pad_start(figure_columns)).join("")
-  frame.put(figures_at, profile_rows - 2, "   Reserve spent chasing    Time", muted)
-  frame.put(figures_at, profile_rows - 1, "{names}   empty", muted)
+  frame.put(figures_at, profile_rows - 2, "   Reserve spent chasing    Time Gave in", muted)
+  frame.put(figures_at, profile_rows - 1, "{names}   empty  pushes", muted)
 
   for index, page in book.pages {
     (member, row) = (today.riders[index].member, profile_rows + index)
@@ -36,14 +36,17 @@ pub fn draw(edit frame: Frame, today: Ride, book: Logbook) {
     draw_strip(edit frame, row, width, page)
     frame.put(figures_at, row, "", muted)
     for cost in page.chase_costs {
-      append_figure(edit frame, cost > 0, "{(100 * cost).ceil_div(member.full_reserve)}%", :excited)
+      append_figure(edit frame, cost > 0, share(cost, member), :excited)
     }
 
     append_figure(edit frame, page.seconds_spent > 0, words.stopwatch(page.seconds_spent), :empty)
+    append_figure(edit frame, page.gave > 0, share(page.gave, member), :fresh)
   }
 
   draw_key(edit frame, rows - 2, width)
 }
+
+fn share(joules: Int, member: Member) -> Text { "{(100 * joules).ceil_div(member.full_reserve)}%" }
 
 fn draw_strip(edit frame: Frame, row: Int, width: Int, page: Page) {
   for column in 0..width {

@@ -1,6 +1,5 @@
 // These tests watch whole rides, work out what the chart should say, and read it off the screen.
 import ../app { App }
-import ../club { Member }
 import ../habits { Habits }
 import ../weather
 
@@ -37,7 +36,7 @@ fn drawn(state: App, columns: Int) -> Frame {
   frame
 }
 
-fn last_four_words(line: Str) -> List<Text> { line.words().map(word => "{word}").last_items(4) }
+fn last_five_words(line: Str) -> List<Text> { line.words().map(word => "{word}").last_items(5) }
 
 fn cost_figure(member: Member, diary: [Second], kilometer: Int) -> Text {
   chase = diary.filter(second => second.is_chasing and second.along / 100_000 == kilometer)
@@ -55,12 +54,12 @@ test "each horse's cost is under its name, as a share of that rider's own reserv
   (state, diaries) = watched(sunday, Habits { pace, waiting: :at_hilltops })
   picture = drawn(state, 80).text()
   lines = picture.lines()
-  expect last_four_words(lines[2]) == ["Biscuit", "Major", "Clover", "empty"]
+  expect last_five_words(lines[2]) == ["Biscuit", "Major", "Clover", "empty", "pushes"]
   for index, member in Member.all {
     (line, diary) = (lines[3 + index], diaries[index])
     costs = [4, 19, 30].map(kilometer => cost_figure(member, diary, kilometer))
     expect line.starts_with(" {member.title} ")
-    expect last_four_words(line) == costs + [time_figure(diary)]
+    expect last_five_words(line) == costs + [time_figure(diary), "-"]
     if member.temper is :calm { expect costs == ["-", "-", "-"] }
     if pace == 30 and member.temper is not :calm { expect not costs.has("-") }
   }
@@ -81,7 +80,7 @@ fn expected_bar(seconds: [Second]) -> (Char, tui.Color) {
 test "each bar shows the worst of its own stretch of the road" {
   (state, diaries) = watched(1, Habits { pace: 33 })
   for bar_count in [68, 340] {
-    rows_drawn = drawn(state, bar_count + 39).runs()
+    rows_drawn = drawn(state, bar_count + 47).runs()
     for index, diary in diaries {
       cells = rows_drawn[3 + index].flat_map(
         run => run.text.char_list().map(symbol => (symbol, run.style.color))

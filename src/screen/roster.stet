@@ -69,6 +69,7 @@ fn activity(today: Ride, index: Size, agreed: Habits) -> Text {
   match today.roles[index] {
     _ if today.home_at[index] is not none => "home"
     _ if her.speed == 0 => "waiting"
+    _ if her.gave > 0 => "pushing"
     :going_back(_) => "going back"
     _ if is_crawling and today.is_waiting(index, agreed) => "waiting"
     :towing => "towing"

@@ -72,6 +72,7 @@ pub fn draw(edit frame: Frame, today: Ride, group: Group, watched: Size?) {
   draw_shelter(edit frame, camera, today.road.spots, wind.felt_at(today.speed_of(group)))
   draw_in_field(edit frame, camera, course.length + 34 * course.meter, cafe, 223)
   for horse in today.horses { draw_horse(edit frame, camera, horse, today.seconds) }
+  draw_pushes(edit frame, camera, today)
   draw_riders(edit frame, camera, today)
 }
 
@@ -156,6 +157,19 @@ fn draw_in_field(edit frame: Frame, camera: Camera, along: Int, picture: [Str], 
 fn draw_horse(edit frame: Frame, camera: Camera, racer: Horse, seconds: Size) {
   picture = if racer.is_galloping() { galloping[seconds % 2] } else { grazing }
   draw_in_field(edit frame, camera, racer.along, picture, 173)
+}
+
+// Marks the road behind both the rider who pushes and the one who is pushed.
+fn draw_pushes(edit frame: Frame, camera: Camera, today: Ride) {
+  for index, spot in today.road.spots {
+    if today.riders[index].gave == 0 and today.riders[index].received == 0 { continue }
+
+    row = camera.road_row + spot.lane
+    frame.put(camera.column(spot.along) - 6, row, "»»", Style {
+      ..camera.ink(row, 231),
+      bold: true,
+    })
+  }
 }
 
 fn draw_riders(edit frame: Frame, camera: Camera, today: Ride) {
