@@ -82,12 +82,18 @@ They hold whatever the orders, and whenever those change.
 - Orders are given on the road screen, to the marked rider. One that's refused says why until the next
   key, and changes nothing.
 - An excused rider swings off as soon as she reaches the front, unless everybody behind her in the line
-  is excused too. A line that's all excused takes turns as usual.
+  is excused too. A line that's all excused takes turns as usual. A tired leader doesn't hand over
+  early to a fresher rider who is excused. Where some are excused, a turn that's up goes on until those
+  who swung off earlier have passed the next leader.
 - There are three pairs of a helper and her friend at most. Nobody is in two, or helps herself. After
   `h`, any key but a capital from A to L cancels, and does nothing else.
 - Both of a pair are excused, so `s` on either is refused. When the pair ends, each is excused only if
   she was before it.
-- In a group, the helper rides just ahead of her friend.
+- In a group, the helper rides just ahead of her friend, no faster than she can follow. In a crosswind
+  she starts a second fan herself, if her friend would otherwise have to. Whichever is
+  too far forward drifts back, and they swing off together. If the friend has nothing left, they let
+  fresher riders by. She goes past a helper who is spent, if she's ten points fresher, and drops behind
+  her again once the helper has a tenth of her reserve.
 - When her friend is in a group behind, the helper eases off, whatever the habit, but keeps rolling.
   Once they're together she tows her, as fast as her friend can follow, up to the speed of any group
   that's behind. If the helper is the one dropped, her friend rides on.

@@ -35,7 +35,7 @@ pub fn close_up(edit roles: [Role], pair: Pair, group: Group) {
   helper_at = group.find(pair.helper) else panic("they're in this group")
   friend_at = group.find(pair.friend) else panic("they're in this group")
   if friend_at < helper_at {
-    rejoin(edit roles[pair.helper])
+    if roles[pair.friend].is_in_line() { rejoin(edit roles[pair.helper]) }
     roles[pair.friend] = :drifting_back
   } else if group[helper_at + 1..friend_at].any(other => roles[other].is_in_line()) {
     roles[pair.helper] = :drifting_back

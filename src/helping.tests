@@ -5,16 +5,8 @@ import ./course { meter }
 import ./habits { Habits }
 import ./ride { Ride }
 import ./road
+import ./samples { orders_from }
 import ./weather { Sunday }
-
-fn pairing(pairs: [(Member, Member)]) -> Orders {
-  var given = Orders.new()
-  for (helper, friend) in pairs {
-    given.appoint(helper, friend) catch _ { panic("that pair was refused") }
-  }
-
-  given
-}
 
 // Passes `look` the ride before and after each of its seconds.
 fn watch(sunday: Sunday, agreed: Habits, look: fn(Ride, Ride)) {
@@ -35,9 +27,12 @@ fn line_with(index: Size, before: Ride, after: Ride) -> List<Size> {
 
 test "wherever they start, a helper rides just ahead of her friend, and shelters her" {
   (helper, friend) = each((Member.ada, Member.dot), (:ada, :iris), (:lou, :cleo), (:fern, :edie))
-  agreed = Habits { pace: 26, orders: pairing([(helper, friend)]) }
+  agreed = Habits { pace: 26, orders: orders_from("{helper.initial()}{friend.initial()}") }
   var in_line = 0, sheltered = 0, seconds = 0
   watch(each(1, 2, 6), agreed, (before, after) => {
+    // A slow climb can have the wind behind it, and then there's no shelter to give.
+    if is_on_a_hill(before, Int(friend)) { return }
+
     seconds += 1
     line = line_with(Int(friend), before, after)
     helper_at = line.find(Int(helper)) else return
@@ -48,12 +43,12 @@ test "wherever they start, a helper rides just ahead of her friend, and shelters
     if after.riders[Int(friend)].shelter > 0 { sheltered += 1 }
   })
 
-  // The rest is spent swinging off, or with the wind behind them on a hill.
-  expect in_line > seconds * 9 / 10 and sheltered > in_line * 3 / 4
+  // The rest is spent swinging off, and changing lanes.
+  expect in_line > seconds * 9 / 10 and sheltered > in_line * 9 / 10
 }
 
 test "a pair takes no turn while somebody who isn't excused is in its line" {
-  given = pairing([(:ada, :dot), (:hana, :kit), (:cleo, :iris)])
+  given = orders_from("AD HK CI")
   watch(each(1, 9), Habits { pace: 24, turn: :half_minute, orders: given }, (before, after) => {
     for index, role in after.roles {
       if role is :leading(_) {
@@ -65,7 +60,7 @@ test "a pair takes no turn while somebody who isn't excused is in its line" {
 }
 
 test "in a line that's all excused, a helper takes her turn, and her friend swings off with her" {
-  var given = pairing([(:ada, :dot)]), leaders = Set<Int>()
+  var given = orders_from("AD"), leaders = Set<Int>()
   for member in Member.all {
     given.toggle_sitting_in(member) catch _ {}
   }
@@ -83,9 +78,7 @@ test "in a line that's all excused, a helper takes her turn, and her friend swin
 
 test "if the helper is the one dropped, her friend rides on" {
   var times = List<Size?>()
-  watch(1, Habits { pace: 34, orders: pairing([(:iris, :ada)]) }, (_, after) => {
-    times = after.home_at
-  })
+  watch(1, Habits { pace: 34, orders: orders_from("IA") }, (_, after) => { times = after.home_at })
 
   expect (times[Int(Member.ada)] else 0) + 120 < (times[Int(Member.iris)] else 0)
 }
@@ -112,7 +105,7 @@ test "whatever the waiting habit, a helper goes back for her friend, and stands 
   agreed = Habits {
     pace: each(31, 34, 40),
     waiting: each(habits.Waiting.all),
-    orders: pairing([(:ada, :dot)]),
+    orders: orders_from("AD"),
   }
 
   var today = with_dot_dropped(agreed.pace), seconds = 0
@@ -132,9 +125,7 @@ test "whatever the waiting habit, a helper goes back for her friend, and stands 
 
 test "a helper who is let off while she goes back rides on" {
   var today = with_dot_dropped(34)
-  for _ in 0..20 {
-    today.step(Habits { pace: 34, orders: pairing([(:ada, :dot)]) })
-  }
+  for _ in 0..20 { today.step(Habits { pace: 34, orders: orders_from("AD") }) }
 
   for _ in 0..300 { today.step(Habits { pace: 34 }) }
   expect today.roles[ada] is not :going_back(_)
@@ -142,7 +133,7 @@ test "a helper who is let off while she goes back rides on" {
 }
 
 test "a tow is as fast as the friend can follow, up to the speed of a group that's behind" {
-  agreed = Habits { pace: each(33, 36, 38), orders: pairing([(:ada, :dot)]) }
+  agreed = Habits { pace: each(33, 36, 38), orders: orders_from("AD") }
   var at_the_pace = 0, at_her_limit = 0, others = 0
   for sunday in [1, 2, 9] {
     watch(sunday, agreed, (before, after) => {
@@ -199,7 +190,7 @@ fn has_braked(today: Ride, index: Size) -> Bool {
 test "in each second, a friend is saved just what her helper pays, when the ticket says and only then" {
   set_time_limit(120s)
   sunday = each(1..=8)
-  given = pairing([(:ada, :dot), (:cleo, :kit), (:gwen, :iris)])
+  given = orders_from("AD CK GI")
   var has_tired = List.filled(12, false), saved = 0, seconds_too_tired = 0
   watch(
     sunday,
@@ -242,7 +233,7 @@ test "in each second, a friend is saved just what her helper pays, when the tick
 
 test "in any wind, a helper comes alongside a friend who needs a push" {
   var needed = 0, pushed = 0, has_tired = false
-  agreed = Habits { pace: 33, waiting: :at_hilltops, orders: pairing([(:ada, :dot)]) }
+  agreed = Habits { pace: 33, waiting: :at_hilltops, orders: orders_from("AD") }
   watch(each(1..=8), agreed, (before, after) => {
     has_tired = is_on_a_hill(before, ada) and (has_tired or before.riders[ada].percent_left() < 25)
     if has_tired or not is_on_a_hill(before, dot) or before.riders[dot].percent_left() >= 50 {

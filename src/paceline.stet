@@ -32,14 +32,19 @@ fn lead_lane(felt: Wind) -> Lane {
   if felt.left == 0 { road.lane_count / 2 - 1 } else { return_lane(felt) + leeward(felt) }
 }
 
+// Whether the rider at `wheel` is at the edge of the road, with too little shelter behind her.
+fn ends_a_fan(wheel: Spot, felt: Wind) -> Bool {
+  behind = Spot { ..wheel, along: wheel.along - wheel_gap }
+  Lane.of(wheel.lane + leeward(felt)) is none
+    and air.shelter([wheel], behind, felt) < worthwhile_shelter
+}
+
 // Returns the best place from which to follow the rider at `wheel`.
 fn sheltered_spot(wheel: Spot, felt: Wind) -> Spot {
   behind = Spot { along: wheel.along - wheel_gap, lane: wheel.lane }
-  lee = Lane.of(wheel.lane + leeward(felt)) else {
-    is_worthwhile = air.shelter([wheel], behind, felt) >= worthwhile_shelter
-    return if is_worthwhile { behind } else { Spot { ..behind, lane: lead_lane(felt) } }
-  }
+  if ends_a_fan(wheel, felt) { return Spot { ..behind, lane: lead_lane(felt) } }
 
+  lee = Lane.of(wheel.lane + leeward(felt)) else return behind
   var best = behind
   for gap in hip_gaps {
     hip = Spot { along: wheel.along - gap, lane: lee }
@@ -57,10 +62,21 @@ fn beside(helper: Spot, felt: Wind) -> Spot {
 
 // Returns a place for each rider in a line, measured from its leader. Riders aim for these lanes,
 // and not for the lee of wherever their wheel happens to be, which could box that rider in.
-// `pushers` has the places of those who want the next rider beside them.
-pub fn formation(rider_count: Size, felt: Wind, pushers: [Size] = []) -> List<Spot> {
+// `helpers` has the places of those whose friends are next, and `pushers` of those who want to
+// push.
+pub fn formation(
+  rider_count: Size,
+  felt: Wind,
+  helpers: [Size] = [],
+  pushers: [Size] = [],
+) -> List<Spot> {
   var places = List<Spot>(), next = Spot { along: 0, lane: lead_lane(felt) }
   for place in 0..rider_count {
+    // A helper starts a second fan herself, so that her friend doesn't have to.
+    if helpers.has(place) and ends_a_fan(next, felt) {
+      next = Spot { along: (places.last()?.along else 0) - wheel_gap, lane: lead_lane(felt) }
+    }
+
     places.push(next)
     next = if pushers.has(place) { beside(next, felt) } else { sheltered_spot(next, felt) }
   }

@@ -37,7 +37,7 @@ expect formation(7, from_right).map(place => place.lane) == [4, 3, 2, 1, 0, 4, 3
 
 test "a friend who is to be pushed has a place beside her helper, whatever the wind" {
   (felt, pusher) = (each(from_ahead, from_left, from_right), each(0..11))
-  places = formation(12, felt, [pusher])
+  places = formation(12, felt, [pusher], [pusher])
   expect (places[pusher].lane - places[pusher + 1].lane).abs() == 1
   expect places[pusher].along - places[pusher + 1].along == 100
   for here in places {
@@ -45,4 +45,10 @@ test "a friend who is to be pushed has a place beside her helper, whatever the w
     expect places.count(other => other.lane == here.lane and (other.along - here.along).abs() < 200)
       == 1
   }
+}
+
+test "a friend has a place in her helper's shelter, even where a fan ends" {
+  (felt, helper) = (each(from_ahead, from_left, from_right), each(0..11))
+  places = formation(12, felt, [helper])
+  expect air.shelter([places[helper]], places[helper + 1], felt) >= 20
 }

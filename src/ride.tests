@@ -1,5 +1,6 @@
 import random
 import ./course { kilometer }
+import ./samples
 
 const westerly = Weather { wind_from: :west, strength: :fresh }
 
@@ -273,4 +274,37 @@ const fingerprints = [
 test "with no orders, each Sunday's ride goes exactly as it always has" {
   sunday = each(1..=weather.sunday_count)
   expect fingerprint(sunday, varied_habits(sunday)) == fingerprints[sunday - 1]
+}
+
+// Nobody stands on the open road, and no follower sprints.
+fn expect_no_whiplash(before: Ride, after: Ride, habit: habits.Waiting) {
+  for group in before.groups() {
+    leader = group.first_where(index => after.roles[index] is :leading(_) | :towing)
+    for index in group {
+      (speed, meters) = (after.riders[index].speed, after.road.spots[index].along / course.meter)
+      is_at_a_top = [6550, 22_050, 32_050].any(stop => (meters - stop).abs() < 100)
+      expect speed > 0 or meters > 33_900 or (is_at_a_top and habit is :at_hilltops)
+      if after.roles[index] is :following {
+        expect leader is some(her) and (speed - after.riders[her].speed) * 36 <= 8000
+      }
+    }
+  }
+}
+
+test "the rules hold, and everybody gets home, whatever the orders and however often they change" {
+  set_time_limit(120s)
+  sunday = each(1..=weather.sunday_count)
+  var ride = Ride.new(weather.on(sunday)), rng = random.new(sunday), agreed = varied_habits(sunday)
+  for _ in 0..sunday { samples.give_any_order(edit agreed.orders, edit rng) }
+  while not ride.is_over() {
+    expect ride.seconds < 4 * 3600
+    if rng.below(sunday * sunday) == 0 { samples.give_any_order(edit agreed.orders, edit rng) }
+
+    before = ride
+    ride.step(agreed)
+    expect_lawful(before, ride)
+    expect_stops_kept(before, ride, agreed.waiting)
+    expect_no_whiplash(before, ride, agreed.waiting)
+    expect ride.riders.sum(her => her.gave - her.received) == 0
+  }
 }

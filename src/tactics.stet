@@ -110,9 +110,8 @@ pub fn rotate(
   is_behind: Bool,
 ) {
   pairs = helping.together(given, group, roles, riders)
-  towers = pairs
-    .filter(_ => is_behind and helping.needs_tow(group, riders, given))
-    .map(pair => pair.helper)
+  is_towed = is_behind and helping.needs_tow(group, riders, given)
+  towers = pairs.filter(_ => is_towed).map(pair => pair.helper)
   for place, index in reverse group {
     pair = pairs.first_where(each => each.has(index))
     behind = group[place + 1..].filter(other => roles[other].is_in_line() and pair?.friend != other)
@@ -121,12 +120,18 @@ pub fn rotate(
       continue
     }
 
-    // A rider who is excused would only hand the front straight back to one who isn't.
-    is_working = roles[index] is :leading(_) and not given.is_excused(index)
-    reliefs = behind.filter(other => not is_working or is_willing(other, given, towers))
+    willing = behind.filter(other => is_willing(other, given, towers))
     is_done = if pair is some(both) and both.friend == index {
       helping.lets_by(both, roles, behind, riders, given)
+    } else if is_turn_up(roles[index], turn) and has_sitters(group, given) {
+      // If those who swung off earlier hadn't passed the next leader, she might have only just
+      // rejoined, and each time that happened the line would slow.
+      next_at = group.find(willing.first() else index) else panic("she's in this group")
+      group[..next_at].all(other => roles[other] is not :drifting_back)
     } else {
+      // A rider who is excused would only hand the front straight back to one who isn't.
+      is_working = roles[index] is :leading(_) and not given.is_excused(index)
+      reliefs = if is_working { willing } else { behind }
       swings_off(riders[index], roles[index], reliefs.map(other => riders[other]), turn)
     }
 
@@ -150,6 +155,18 @@ pub fn rotate(
       else => :leading(0)
     }
   }
+}
+
+fn is_turn_up(role: Role, turn: Turn) -> Bool {
+  role is :leading(seconds) and seconds + 1 >= turn.seconds
+}
+
+// Whether orders change who leads in a group, which they don't if all are simply excused. If so,
+// many can swing off at once, and they have to take more care of a leader who is behind them.
+fn has_sitters(group: Group, given: Orders) -> Bool {
+  group.any(
+    index => given.is_paired(index) or given.is_excused(index) != given.is_excused(group[0])
+  )
 }
 
 // Returns the place of the rider who is to lead a line. All those ahead of her swing off.
@@ -197,7 +214,7 @@ fn swings_off(her: Rider, role: Role, behind: [Rider], turn: Turn) -> Bool {
   match role {
     :leading(seconds) => {
       tired_below = if seconds == 0 { skips_turn_below } else { cuts_turn_below }
-      seconds + 1 >= turn.seconds or (her.percent_left() < tired_below and has_relief)
+      is_turn_up(role, turn) or (her.percent_left() < tired_below and has_relief)
     }
     :following | :towing => her.is_spent and has_relief
     :drifting_back | :chasing_horse | :sitting_up(_) | :going_back(_) => false
@@ -225,6 +242,7 @@ pub type Plan {
   stop: Stop,
   felt: Wind,
   escorts: List<Escort>,
+  has_sitters: Bool,
 }
 
 pub fn Plan.new(
@@ -235,18 +253,21 @@ pub fn Plan.new(
   stop: Stop,
   wind: Wind,
   escorts: [Escort],
+  given: Orders,
 ) -> Plan {
   line = line_of(group, roles)
   felt = wind.felt_at(pace)
+  helpers = escorts.filter_map(each => each.place_in(line))
   pushers = escorts.filter(each => each.wants_to_push).filter_map(each => each.place_in(line))
   Plan {
     line,
-    formation: paceline.formation(line.size, felt, pushers),
+    formation: paceline.formation(line.size, felt, helpers, pushers),
     pace,
     speed,
     stop,
     felt,
     escorts,
+    has_sitters: has_sitters(group, given),
   }
 }
 
@@ -337,6 +358,10 @@ fn Plan.going_back_speed(self, here: Spot, friend: Rider, spots: [Spot], riders:
 fn Plan.drifting_speed(self, here: Spot, spots: [Spot], riders: [Rider]) -> Size {
   if here.lane != paceline.return_lane(@felt) { return @crossing_speed(here, spots, riders) }
 
+  // A leader who is shut in behind her needs the speed to get clear of those alongside.
+  leader = spots[@line[0]]
+  if @has_sitters and leader.lane == here.lane and leader.along < here.along { return @speed }
+
   // She keeps rolling even if the leader doesn't, since she may be what's holding the leader up.
   (riders[@line[0]].speed - drift_speed).clamp(@speed / 4, @speed)
 }
@@ -349,15 +374,25 @@ fn Plan.crossing_speed(self, here: Spot, spots: [Spot], riders: [Rider]) -> Size
   leader = @line[0]
   line_speed = if spots[leader].along > here.along { riders[leader].speed } else { @speed }
   steady = line_speed * lull_percent / 100
+  next_lane = here.lane + (paceline.return_lane(@felt) - here.lane).sign()
+  if @has_sitters and blocks(spots[leader], here, next_lane) {
+    return letting_by(riders[leader], steady)
+  }
+
   if @line.any(other => spots[other].lane == here.lane and spots[other].along < here.along) {
     return steady
   }
 
-  next_lane = here.lane + (paceline.return_lane(@felt) - here.lane).sign()
-  blocker = spots.find_where(
-    spot => spot.lane == next_lane and (spot.along - here.along).abs() < road.bike_length
-  ) else return steady
-  (riders[blocker].speed - drift_speed).clamp(steady / 4, steady)
+  blocker = spots.find_where(spot => blocks(spot, here, next_lane)) else return steady
+  letting_by(riders[blocker], steady)
+}
+
+fn blocks(other: Spot, here: Spot, next_lane: Int) -> Bool {
+  other.lane == next_lane and (other.along - here.along).abs() < road.bike_length
+}
+
+fn letting_by(blocker: Rider, steady: Size) -> Size {
+  (blocker.speed - drift_speed).clamp(steady / 4, steady)
 }
 
 fn Plan.following_speed(self, place: Size, spots: [Spot], riders: [Rider]) -> Size {
@@ -372,7 +407,17 @@ fn Plan.following_speed(self, place: Size, spots: [Spot], riders: [Rider]) -> Si
 // Returns as much of `wanted` as a rider in the line can take without leaving her friend behind.
 fn Plan.minding_friend(self, place: Size, wanted: Size, spots: [Spot]) -> Size {
   escort = @escorts.first_where(each => each.place_in(@line) == place) else return wanted
-  min(wanted, paceline.speed_to_be_caught(escort.limit, @slack(place + 1, spots)))
+
+  // Easing off is no use to a friend who is stuck behind somebody else.
+  friend = spots[escort.pair.friend]
+  is_blocked = spots.has(Spot { ..friend, along: friend.along + road.bike_length })
+  min(
+    wanted,
+    paceline.speed_to_be_caught(
+      escort.limit,
+      if is_blocked { 0 } else { @slack(place + 1, spots) },
+    ),
+  )
 }
 
 // How far a follower is behind her place.

@@ -3,6 +3,7 @@ import ./course
 import ./effort
 import ./habits { Habits }
 import ./ride { Ride }
+import ./samples
 import ./weather { Sunday }
 
 // Passes `look` the ride before and after each of its seconds.
@@ -317,45 +318,60 @@ test "pulling away after a wait is as gentle as the start" {
   expect waits >= 10
 }
 
-fn excusing(members: [Member]) -> Orders {
-  var given = Orders.new()
-  for member in members {
-    given.toggle_sitting_in(member) catch _ { panic("she has no pair") }
-  }
-
-  given
-}
-
 test "a rider who is excused never leads a line that has somebody in it who isn't" {
-  members: List<Member> =
-    each([:iris], [:ada, :bea, :cleo], Member.all.filter(member => member != :lou))
+  given = samples.orders_from(each("I", "A B C", "A B C D E F G H I J K"))
   var turns_skipped = 0
-  watch(
-    each(1, 9),
-    Habits { pace: 31, waiting: :at_hilltops, orders: excusing(members) },
-    (before, after) => {
-      for group in before.groups() {
-        line = rode_in_line(group, after).map(index => Member.all[index])
-        if line.any(member => not members.has(member)) { expect not members.has(line[0]) }
+  watch(each(1, 9), Habits { pace: 31, waiting: :at_hilltops, orders: given }, (before, after) => {
+    for group in before.groups() {
+      line = rode_in_line(group, after)
+      if line.any(index => not given.is_excused(index)) { expect not given.is_excused(line[0]) }
 
-        turns_skipped += group.count(
-          index => before.roles[index] is :following
-            and after.roles[index] is :drifting_back
-            and not before.riders[index].is_spent
-        )
-      }
-    },
-  )
+      turns_skipped += group.count(
+        index => before.roles[index] is :following
+          and after.roles[index] is :drifting_back
+          and not before.riders[index].is_spent
+      )
+    }
+  })
 
   expect turns_skipped > 0
 }
 
 test "a tired leader does her turn if all who are fresher are excused" {
   var today = Ride.new(weather.on(1))
-  given = excusing(Member.all[1..])
+  given = samples.orders_from("B C D E F G H I J K L")
   while today.roles[0] is not :drifting_back {
     today.step(Habits { pace: 38, turn: :ten_minutes, orders: given })
   }
 
   expect today.seconds - 1 == 600
+}
+
+test "the line keeps moving when many swing off at once, or a rider is boxed in beside the leader" {
+  set_time_limit(120s)
+  (sunday, pace, waiting, initials) = each(
+    (9, 20, habits.Waiting.at_hilltops, "EJ B C D F H I K L"),
+    (15, 31, :at_hilltops, "CI DF LK A B E G H"),
+    (12, 39, :at_once, "A C E F G H I J"),
+    (17, 37, :for_nobody, "EC D H L"),
+    (20, 39, :for_nobody, "HB FA D"),
+  )
+  agreed = Habits { pace, turn: :fifteen_seconds, waiting, orders: samples.orders_from(initials) }
+  expect longest_drift(sunday, agreed) <= 180
+}
+
+test "with one rider excused, the others' turns last as long as the habit says" {
+  var today = Ride.new(weather.on(2)), turns = 0
+  for _ in 0..400 {
+    before = today
+    today.step(Habits { pace: 24, turn: :half_minute, orders: samples.orders_from("D") })
+    for index, role in before.roles {
+      if role is :leading(seconds) and today.roles[index] is :drifting_back {
+        expect seconds + 1 == 30
+        turns += 1
+      }
+    }
+  }
+
+  expect turns == 13
 }
