@@ -39,7 +39,9 @@ They hold whatever the orders, and whenever those change.
 - At a pace of 31 or less, nobody goes more than 8 km/h faster than the leader in the first minute, or
   loses more than 10% of her reserve. Pulling away after a wait is as gentle. A wait "at once" can end
   halfway up a hill, so there the 10% is on top of what the pace would cost her alone. After a hilltop
-  it's 10% in all. Neither a horse nor what a push costs counts toward it.
+  it's 10% in all. Neither a horse nor what a push costs counts toward it. Orders can leave a
+  weak rider in the wind, so with them, and off the hills, a group rides 15% slower in that minute
+  while one of its riders is 7% down.
 - A rider in the line keeps rolling while the wheel that she follows does, unless somebody else is in
   her way or she has reached her group's stop.
 - A rider's shelter is the best that any one rider gives her. Wakes don't add up. It's worked out

@@ -8,6 +8,7 @@ import ./helping { Escort }
 import ./horse { Horse, Pasture }
 import ./orders { Orders, Pair }
 import ./outcome { Outcome }
+import ./pulling_away { PullingAway }
 import ./pushing
 import ./rain
 import ./rider { Push, Rider }
@@ -22,6 +23,7 @@ pub type Ride {
   pub readonly seconds: Size = 0,
   pub readonly road: Road,
   pub readonly horses: List<Horse>,
+  pulling_away: PullingAway = PullingAway.new(),
   // The rest have an item for each member.
   pub readonly riders: List<Rider>,
   pub readonly roles: List<Role>,
@@ -195,6 +197,7 @@ pub fn Ride.step(edit self, agreed: Habits) {
   @steer_all(on_road, plans)
   @pedal_and_push(on_road, plans, agreed.orders)
   @note_tiring()
+  @pulling_away.note(plans.any(plan => plan.is_waiting()), @riders)
 
   front = @road.spots[@first_rider()].along
   for edit each in @horses { each.race(front) }
@@ -226,11 +229,18 @@ fn Ride.plan(self, group: Group, agreed: Habits) -> Plan {
   leader = group.first_where(index => @roles[index].is_in_line()) else group[0]
   front = @road.spots[leader].along
   open_road = @weather.conditions_at(front)
-  pace = tactics.group_pace(
+  var pace = tactics.group_pace(
     habits.speed_for(agreed.pace, open_road),
     @riders[leader],
     @has_line_beyond(front),
   )
+
+  // A hill costs what it would have anyway, and so does a horse.
+  if tactics.has_sitters(group, agreed.orders) and not course.leg_at(front).is_hill() {
+    with_the_line = group.filter(index => not @roles[index].is_away()).map(index => @riders[index])
+    pace = @pulling_away.gentle_speed(pace, agreed.pace, with_the_line)
+  }
+
   last = @last_rider()
   straggler_speed: Size? = if group.has(last) { none } else { @riders[last].speed }
   speed = waiting.group_speed(pace, front, straggler_speed, agreed.waiting)

@@ -163,7 +163,7 @@ fn is_turn_up(role: Role, turn: Turn) -> Bool {
 
 // Whether orders change who leads in a group, which they don't if all are simply excused. If so,
 // many can swing off at once, and they have to take more care of a leader who is behind them.
-fn has_sitters(group: Group, given: Orders) -> Bool {
+pub fn has_sitters(group: Group, given: Orders) -> Bool {
   group.any(
     index => given.is_paired(index) or given.is_excused(index) != given.is_excused(group[0])
   )

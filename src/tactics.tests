@@ -204,7 +204,7 @@ test "Ada, who gets there first, stays at the hilltop or the cafe as the others 
 
 // Returns those of a group who rode this second in its line, starting with their leader.
 fn rode_in_line(group: Group, after: Ride) -> List<Size> {
-  group.filter(index => after.roles[index] is :leading(_) | :following)
+  group.filter(index => after.roles[index] is :leading(_) | :following | :towing)
 }
 
 // Whether a rider has reached a stop, or somebody other than her wheel is in her way.
@@ -283,11 +283,10 @@ fn cost_of_the_pace(today: Ride, index: Size, pace: habits.Pace) -> Int {
   max(power - member.cruise_watts, 0)
 }
 
-test "pulling away after a wait is as gentle as the start" {
-  set_time_limit(120s)
-  agreed = Habits { pace: each(30, 31), waiting: each(habits.Waiting.at_hilltops, :at_once) }
+// Checks the minute after each wait, and returns how many there were.
+fn checked_waits(sundays: [Sunday], agreed: Habits) -> Int {
   var waits = 0
-  for sunday in 1..=weather.sunday_count {
+  for sunday in sundays {
     var seconds_left = 0, allowance = List<Int>()
     watch(sunday, agreed, (before, after) => {
       if seconds_left > 0 {
@@ -301,7 +300,7 @@ test "pulling away after a wait is as gentle as the start" {
             allowance[index] += cost_of_the_pace(before, index, agreed.pace)
           }
 
-          allowance[index] -= before.riders[index].reserve - her.reserve
+          allowance[index] -= before.riders[index].reserve - her.reserve - her.gave
           expect allowance[index] >= 0
         }
       }
@@ -315,7 +314,38 @@ test "pulling away after a wait is as gentle as the start" {
     })
   }
 
-  expect waits >= 10
+  waits
+}
+
+test "pulling away after a wait is as gentle as the start" {
+  set_time_limit(120s)
+  agreed = Habits { pace: each(30, 31), waiting: each(habits.Waiting.at_hilltops, :at_once) }
+  expect checked_waits(List.filled_by(weather.sunday_count, week => week + 1), agreed) >= 10
+}
+
+test "with orders, pulling away is as gentle, apart from what a push costs" {
+  set_time_limit(120s)
+  given = samples.orders_from(each("AD", "LK BG HF D", "JL B G"))
+  (turn, waiting) = each(
+    (Turn.ten_minutes, habits.Waiting.at_hilltops),
+    (:one_minute, :at_hilltops),
+    (:two_minutes, :at_once),
+  )
+  expect checked_waits([1, 3, 6, 9], Habits { pace: 31, turn, waiting, orders: given }) > 0
+}
+
+test "with orders that leave a weak rider in the wind, the start is as gentle" {
+  given = samples.orders_from(each("AD", "KI", "IL", "AC", "AD HK CI", "A B C D E F G H"))
+  turn = each(Turn.fifteen_seconds, :half_minute, :two_minutes)
+  for sunday in 1..=weather.sunday_count {
+    var today = Ride.new(weather.on(sunday))
+    for _ in 0..60 {
+      before = today
+      today.step(Habits { pace: 31, turn, orders: given })
+      expect_no_sprint(before, today)
+      expect today.groups().size == 1 and today.riders.all(her => her.percent_left() >= 90)
+    }
+  }
 }
 
 test "a rider who is excused never leads a line that has somebody in it who isn't" {
