@@ -106,3 +106,6 @@ They hold whatever the orders, and whenever those change.
 - A helper ignores horses, and gives up a chase when she's appointed. She lets her friend chase one.
 - The commentary says that a helper goes back at most once between two reunions.
 - The chart's figure for pushes is all that a rider gave, as a share of her full reserve.
+- A push lets an empty friend ride faster, by what those 50 watts pay for.
+- Time empty includes a friend's time with under 1% of her reserve, and none coming back, while her
+  helper is with her. Otherwise a tow would hide it.

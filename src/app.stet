@@ -56,7 +56,7 @@ pub fn App.play(edit self) {
 fn App.ride_one_second(edit self) {
   before = @ride
   @ride.step(@habits)
-  @logbook.record(before, @ride)
+  @logbook.record(before, @ride, @habits.orders)
   if @commentary.remark(before, @ride) is some(line) {
     @remark = "{words.clock(@ride.seconds)}  {line}"
   }

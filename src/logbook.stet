@@ -2,6 +2,7 @@
 import ./club
 import ./course { meter }
 import ./horse { Pasture }
+import ./orders { Orders }
 import ./ride { Ride }
 
 const stretch_length = 100 * meter
@@ -44,7 +45,7 @@ spec fn Logbook.cost(self, index: Int, pasture: Pasture) -> Int {
 }
 
 // Records one second of a ride.
-pub fn Logbook.record(edit self, before: Ride, after: Ride) {
+pub fn Logbook.record(edit self, before: Ride, after: Ride, given: Orders = Orders.new()) {
   // A horse is blamed for all that a chase at its own pasture takes, and for nothing else.
   claim every index in 0..club.size {
     every pasture: Pasture {
@@ -68,7 +69,7 @@ pub fn Logbook.record(edit self, before: Ride, after: Ride) {
     edit page = @pages[index]
     chased = after.roles[index] is :chasing_horse
     page.note(along, Stretch { lowest_percent: her.percent_left(), chased })
-    if her.is_spent { page.seconds_spent += 1 }
+    if after.was_empty(index, before, given) { page.seconds_spent += 1 }
     page.gave += her.gave
     if chased {
       pasture = before.horses.find_where(each => each.tempts(before.road.spots[index].along))

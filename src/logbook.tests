@@ -1,12 +1,13 @@
 import ./club { Member }
 import ./habits { Habits }
+import ./samples
 import ./weather
 
 fn ride_to(edit today: Ride, edit book: Logbook, meters: Int, agreed: Habits) {
   while today.road.spots.all(spot => spot.along < meters * meter) {
     before = today
     today.step(agreed)
-    book.record(before, today)
+    book.record(before, today, agreed.orders)
   }
 }
 
@@ -32,4 +33,20 @@ test "Kit pays for the horse on the hill, where Gwen, who ignored it, holds on" 
   ride_to(edit today, edit book, 6500, Habits { pace: 31 })
   expect book.pages[Int(Member.kit)].seconds_spent > 60
   expect book.pages[Int(Member.gwen)].seconds_spent == 0
+}
+
+test "a friend who is towed with nothing left counts as empty, though she's never dropped" {
+  var today = Ride.new(weather.on(1)), book = Logbook.new(), with_nothing = 0, spent = 0
+  agreed = Habits { pace: 36, orders: samples.orders_from("AD") }
+  dot = Int(Member.dot)
+  while today.home_at[dot] is none {
+    before = today
+    today.step(agreed)
+    book.record(before, today, agreed.orders)
+    if today.riders[dot].percent_left() == 0 { with_nothing += 1 }
+    if today.riders[dot].is_spent { spent += 1 }
+  }
+
+  expect spent < 60 and with_nothing > 120
+  expect with_nothing * 3 / 4 < book.times_empty()[dot] <= with_nothing
 }

@@ -91,6 +91,17 @@ pub fn Ride.is_waiting(self, index: Size, agreed: Habits) -> Bool {
   @plan(group, agreed).is_waiting()
 }
 
+// Whether a rider had too little left to hold the pace in the second since `before`. A friend whose
+// helper holds back for her is never spent, but she's no less empty.
+pub fn Ride.was_empty(self, index: Size, before: Ride, given: Orders) -> Bool {
+  her = @riders[index]
+  if her.is_spent { return true }
+
+  pair = given.pairs.first_where(each => each.friend == index) else return false
+  is_at_her_limit = her.percent_left() == 0 and her.reserve <= before.riders[index].reserve
+  is_at_her_limit and @groups().any(group => group.has(index) and group.has(pair.helper))
+}
+
 pub fn Ride.is_over(self) -> Bool { @home_at.all(time => time is not none) }
 
 pub fn Ride.is_raining(self) -> Bool { @seconds > @rain_at }
