@@ -724,3 +724,28 @@ test "Ada pushes Dot up the hills, which the road, the roster and the chart all 
       == if member is :ada { "{gave.ceil_div(200)}%" } else { "-" }
   }
 }
+
+test "the briefing and the road both explain the keys for orders" {
+  var player = Player.new()
+  expect player.screen()
+    .contains("A-L picks a rider, s excuses her from turns, h names her helper.")
+
+  player.press(each("?", " "))
+  expect player.screen().contains("A-L pick  s excuse*  h help")
+}
+
+test "nothing is cut off on the smallest screen, whatever the orders" {
+  var player = Player.ordering("ChEFhGHhIJsKs ", Habits { pace: 36 })
+  for meters in 0..=35_000 by 250 {
+    screen = player.screen()
+    expect not screen.contains("…") and screen.contains("q quit")
+    player.ride_to(meters)
+  }
+}
+
+test "the README's way earns all three stars on Sunday 1" {
+  var player = Player.new()
+  player.press("{up}{up}{right}{right}ww?DhAIhK")
+  expect player.state.habits.pace == 30 and player.screen().contains("Turns of 10 min")
+  expect player.finish().contains("★★★  Home together")
+}

@@ -32,6 +32,8 @@ fn main() {
   wait_for(terminal, edit screen, "The Sunday Bunch")
   terminal.add("\x1b[A".bytes)
   wait_for(terminal, edit screen, "Pace 29 km/h")
+  terminal.add("?DhA".bytes)
+  wait_for(terminal, edit screen, "Ada helps Dot")
   terminal.add(" f".bytes)
   wait_for(terminal, edit screen, "on the front")
   wait_for(terminal, edit screen, "Chapel Hill")

@@ -22,7 +22,10 @@ pub fn show(today: Ride) {
     })
 
     ui.column(() => for leg in Leg.all { ui.styled_text(route_row(leg, sky), wraps: false) })
-    ui.text(advice())
+    ui.column(() => {
+      ui.text(advice())
+      ui.label("On the road, A-L picks a rider, s excuses her from turns, h names her helper.")
+    })
   })
 }
 
