@@ -48,6 +48,19 @@ pub proof fn shelter_is_no_harder(kilograms: Size, speed: Size, conditions: Cond
     <= watts(kilograms, speed, Conditions { ..conditions, shelter: 0 })
 }
 
+pub proof fn faster_alone_is_no_easier(
+  kilograms: Size,
+  slow: Size,
+  fast: Size,
+  conditions: Conditions,
+) {
+  require slow <= fast and conditions.wind.head + fast <= Int.max_value()
+  claim watts(kilograms, slow, conditions)
+      <= watts(kilograms, fast, Conditions { ..conditions, shelter: 0 }) by {
+    drag_grows(conditions.wind.felt_at(slow), conditions.wind.felt_at(fast))
+  }
+}
+
 proof fn drag_grows(gentle: Wind, stiff: Wind) {
   require gentle.head <= stiff.head and gentle.left == stiff.left
   claim drag(gentle) <= drag(stiff)

@@ -155,6 +155,8 @@ spec fn is_a_push(before: Ride, after: Ride, pair: Pair) -> Bool {
 // A push takes over what would have come out of the friend's reserve, up to 50 watts, and her
 // helper gives just that.
 spec fn is_fairly_pushed(before: Ride, after: Ride, pair: Pair) -> Bool {
+  if max(pair.helper, pair.friend) >= club.size { return false }
+
   (helper, friend) = (after.riders[pair.helper], after.riders[pair.friend])
   most = if is_a_push(before, after, pair) { 50 } else { 0 }
   friend.received == (friend.power - friend.member.cruise_watts).clamp(0, most)
@@ -311,12 +313,76 @@ fn Ride.steer(edit self, index: Size, plan: Plan) {
 }
 
 fn Ride.pedal_and_push(edit self, on_road: [Group], plans: [Plan], given: Orders) {
-  var offers: List<Push> = List.filled(club.size, 0)
-  for pair in given.pairs { offers[pair.friend] = @offer(pair) }
+  spec start = (old self).road.spots
+  claim every index in 0..club.size { @road.spots[index].lane == start[index].lane }
+  claim every index in 0..club.size { is_fairly_sheltered(old self, self, index) }
+  claim every index in 0..club.size { pays_her_way(old self, self, index) }
+  claim road.keep_their_order(start, @road.spots)
+  claim every pair in given.pairs { is_fairly_pushed(old self, self, pair) }
+  claim every index in 0..club.size { keeps_to_pairs(self, given, index) }
 
+  offers = @offers(given)
   had = @riders
   @pedal_all(on_road, plans, offers)
-  for pair in given.pairs {
+  spec pedaled = self
+  @pay_for_pushes(given, had)
+  prove every index in 0..club.size { pays_her_way(old self, self, index) } by {
+    rider.a_push_is_paid_for(
+      @riders[index],
+      pedaled.riders[index],
+      had[index],
+      (old self).weather.conditions_at(start[index].along),
+      @road.is_at_a_wheel(index),
+    )
+  }
+}
+
+// Returns the most that a helper takes over from each rider.
+fn Ride.offers(self, given: Orders) -> List<Push> {
+  claim result.size == club.size
+  claim every pair in given.pairs {
+    result[pair.friend] == if is_a_push(self, self, pair) { 50 } else { 0 }
+  }
+
+  claim every index in 0..club.size {
+    result[index] == 0 or any pair in given.pairs { pair.friend == index }
+  }
+
+  var offers: List<Push> = List.filled(club.size, 0)
+  for pair in given.pairs { offers[pair.friend] = @offer(pair) }
+  offers
+}
+
+fn Ride.pay_for_pushes(edit self, given: Orders, had: [Rider]) {
+  proved require had.size == club.size and every index, was in had { Int(was.member) == index }
+  proved require every pair in given.pairs {
+    @riders[pair.helper].power - @riders[pair.helper].received + @riders[pair.friend].received
+      <= had[pair.helper].member.cruise_watts + had[pair.helper].reserve
+  }
+
+  claim every pair in given.pairs { @riders[pair.helper].gave == @riders[pair.friend].received }
+  claim every index in 0..club.size {
+    @riders[index] == (old self).riders[index] or any pair in given.pairs { pair.helper == index }
+  }
+
+  claim every index in 0..club.size {
+    @riders[index].has_only_paid_for_a_push((old self).riders[index], had[index])
+  }
+
+  for at, pair in given.pairs {
+    invariant every seen in given.pairs[..at] {
+      @riders[seen.helper].gave == (old self).riders[seen.friend].received
+    }
+
+    invariant every index in 0..club.size {
+      @riders[index] == (old self).riders[index]
+        or any seen in given.pairs[..at] { seen.helper == index }
+    }
+
+    invariant every index in 0..club.size {
+      @riders[index].has_only_paid_for_a_push((old self).riders[index], had[index])
+    }
+
     @riders[pair.helper].pay_for_push(had[pair.helper], @riders[pair.friend].received)
   }
 }
@@ -329,12 +395,24 @@ fn Ride.note_tiring(edit self) {
   }
 }
 
+// She took as much of the offer as she needed, has given nothing yet, and rode no harder than she
+// can.
+spec fn takes_her_push(before: Ride, after: Ride, index: Int, offer: Int) -> Bool {
+  her = after.riders[index]
+  open_road = before.weather.conditions_at(before.road.spots[index].along)
+  her.received == (her.power - her.member.cruise_watts).clamp(0, offer)
+    and her.gave == 0
+    and if before.riders[index].most_power(open_road) returns most { her.power <= most }
+}
+
 fn Ride.pedal_all(edit self, on_road: [Group], plans: [Plan], offers: [Push]) {
+  proved require offers.size == club.size
   spec start = (old self).road.spots
   claim every index in 0..club.size { @road.spots[index].lane == start[index].lane }
   claim every index in 0..club.size { is_fairly_sheltered(old self, self, index) }
   claim every index in 0..club.size { pays_her_way(old self, self, index) }
   claim road.keep_their_order(start, @road.spots)
+  claim every index in 0..club.size { takes_her_push(old self, self, index, offers[index]) }
 
   // Shelter is worked out from where everybody set off, though some have moved by then.
   claim every index in 0..club.size {
@@ -363,6 +441,10 @@ fn Ride.pedal_all(edit self, on_road: [Group], plans: [Plan], offers: [Push]) {
       if order[..at].has(other) { pays_her_way(old self, self, other) }
     }
 
+    invariant every other in 0..club.size {
+      if order[..at].has(other) { takes_her_push(old self, self, other, offers[other]) }
+    }
+
     place = on_road.find_where(group => group.has(index)) else panic("everybody has a group")
     prove not order[..at].has(index)
     prove every other in order[..at] { spots[other].along >= spots[index].along }
@@ -372,7 +454,13 @@ fn Ride.pedal_all(edit self, on_road: [Group], plans: [Plan], offers: [Push]) {
 
     // A wheel that held somebody up is ahead of her, so it has had its move, and stays where it is.
     prove every other in 0..club.size {
-      if order[..at].has(other) and earlier.road.is_at_a_wheel(other) { @road.is_at_a_wheel(other) }
+      if order[..at].has(other) {
+        earlier.road.is_at_a_wheel(other) == @road.is_at_a_wheel(other)
+      }
+    }
+
+    prove every other in 0..club.size {
+      if order[..at].has(other) { pays_her_way(old self, self, other) }
     }
   }
 
@@ -384,6 +472,7 @@ fn Ride.pedal(edit self, index: Size, plan: Plan, spots: [Spot], offer: Push) {
   claim @riders[index].shelter == air.shelter(spots, spots[index], air_felt(old self, index))
   claim road.keep_their_order((old self).road.spots, @road.spots)
   claim pays_her_way(old self, self, index)
+  claim takes_her_push(old self, self, index, offer)
   claim @road.spots[index].lane == (old self).road.spots[index].lane
   claim every other in 0..club.size {
     other == index

@@ -109,14 +109,15 @@ pub fn Rider.pedal(
   claim on.spots[Int(@member)].along == (old on).spots[Int(@member)].along + @speed
   claim @reserve + effort.watts(@member.kilograms, @speed, met) <= budget
   claim @has_paid(old self, open_road, on.is_at_a_wheel(Int(@member)))
-  claim @power <= (old self).most_power(open_road)
+  claim if (old self).most_power(open_road) returns most { @power <= most }
 
   // A push only takes over what would have come out of her reserve.
   claim @received == (@power - @member.cruise_watts).clamp(0, offer) and @gave == 0
 
   @shelter = air.shelter(spots, spots[Int(@member)], open_road.wind.felt_at(@speed))
   conditions = Conditions { ..open_road, shelter: @shelter }
-  attempt = min(wanted, @speed + max_acceleration)
+  fastest: Size = @speed + max_acceleration
+  attempt = min(wanted, fastest)
   affordable = effort.affordable_speed(@member, @reserve + offer, attempt, conditions)
   @is_spent = affordable < attempt
   @speed = on.advance(Int(@member), affordable)
@@ -124,16 +125,40 @@ pub fn Rider.pedal(
   // She pays for her own pace even if a wheel holds her up, and the brakes take the difference.
   @power = effort.watts(@member.kilograms, affordable, conditions)
   proof effort.slower_is_no_harder(@member.kilograms, @speed, affordable, conditions)
-  proof effort.slower_is_no_harder(
-    @member.kilograms,
-    affordable,
-    old @speed + max_acceleration,
-    conditions,
-  )
-  proof effort.shelter_is_no_harder(@member.kilograms, old @speed + max_acceleration, conditions)
+  prove if (old self).most_power(open_road) returns most { @power <= most } by {
+    prove effort.watts(@member.kilograms, fastest, Conditions { ..conditions, shelter: 0 })
+      == (old self).most_power(open_road)
+    effort.faster_alone_is_no_easier(@member.kilograms, affordable, fastest, conditions)
+  }
+
   @received = (@power - @member.cruise_watts).clamp(0, offer)
   @gave = 0
   @reserve = effort.reserve_after(@member, @reserve, @power - @received)
+}
+
+// Whether she's as she was once she had `pedaled`, apart from a push for which she has paid in
+// full.
+pub spec fn Rider.has_only_paid_for_a_push(self, pedaled: Rider, was: Rider) -> Bool {
+  @member == pedaled.member
+    and @speed == pedaled.speed
+    and @shelter == pedaled.shelter
+    and @is_spent == pedaled.is_spent
+    and @power == pedaled.power
+    and @received == pedaled.received
+    and (self == pedaled
+      or @reserve == effort.balance_after(@member, was.reserve, @power - @received + @gave))
+}
+
+pub proof fn a_push_is_paid_for(
+  her: Rider,
+  pedaled: Rider,
+  was: Rider,
+  open_road: Conditions,
+  is_held_up: Bool,
+) {
+  require pedaled.has_paid(was, open_road, is_held_up)
+    and her.has_only_paid_for_a_push(pedaled, was)
+  claim her.has_paid(was, open_road, is_held_up)
 }
 
 // Adds a push to the second that she has just ridden, before which she was `was`. It can't be paid
@@ -141,7 +166,7 @@ pub fn Rider.pedal(
 pub fn Rider.pay_for_push(edit self, was: Rider, joules: Push) {
   proved require was.member == @member
   proved require @power - @received + joules <= @member.cruise_watts + was.reserve
-  claim identical(self, Rider { ..old self, reserve: @reserve, gave: joules })
+  claim @gave == joules and @has_only_paid_for_a_push(old self, was)
   claim @reserve == effort.balance_after(@member, was.reserve, @power - @received + joules)
 
   @gave = joules
