@@ -1,17 +1,23 @@
 // Rides every Sunday with every set of fixed habits, since a gridlock may show in only a few.
-// It takes a couple of minutes on four cores: stet run slow/every_ride.stet
+// Then it rides each of them again with orders, which in half of the rides keep changing.
+// It takes about seven minutes on four cores: stet run slow/every_ride.stet
 import cores
+import random
+import /src/club { Member }
 import /src/course { meter }
 import /src/effort
 import /src/habits { Habits, Turn, Waiting }
+import /src/orders { Orders }
 import /src/ride { Ride }
 import /src/weather { Sunday }
 
-data Entry { sunday: Sunday, agreed: Habits }
+// With no seed, there are no orders.
+data Entry { sunday: Sunday, agreed: Habits, seed: Int? = none }
 
 Entry is Shown {
   fn text(self) -> Text {
     "Sunday {@sunday} at {@agreed.pace}, {@agreed.turn.title} turns, {@agreed.waiting.title}"
+      + (@seed.map(seed => ", orders from seed {seed}") else "")
   }
 }
 
@@ -27,13 +33,24 @@ fn every_entry() -> List<Entry> {
     }
   }
 
-  entries
+  entries + List.filled_by(entries.size, seed => Entry { ..entries[seed], seed })
+}
+
+fn give_any_order(edit given: Orders, edit rng: random.Rng) {
+  (one, other) = (Member.all[rng.below(12)], Member.all[rng.below(12)])
+  if given.is_paired(Int(one)) {
+    given.end_pair(Int(one))
+  } else if rng.below(2) == 0 {
+    given.toggle_sitting_in(one) catch _ {}
+  } else {
+    given.appoint(other, one) catch _ {}
+  }
 }
 
 // Returns how a change of speed grew down a line in this second, if one did.
 fn whiplash(before: Ride, after: Ride, habit: Waiting) -> Text? {
   for group in before.groups() {
-    leader = group.first_where(index => after.roles[index] is :leading(_)) else continue
+    leader = group.first_where(index => after.roles[index] is :leading(_) | :towing) else continue
     for index in group {
       (speed, along) = (after.riders[index].speed, after.road.spots[index].along)
       is_at_a_top = course.hilltops.any(top => (along - top).abs() < 100 * meter)
@@ -51,10 +68,19 @@ fn whiplash(before: Ride, after: Ride, habit: Waiting) -> Text? {
 // Returns what went wrong in this ride, if anything did.
 fn fault_in(entry: Entry) -> Text? {
   var today = Ride.new(weather.on(entry.sunday)), whole_at = 0, drifted_for = List.filled(12, 0)
+  var agreed = copy entry.agreed, rng = random.new(entry.seed else 0)
+  if entry.seed is not none {
+    for _ in 0..=rng.below(30) { give_any_order(edit agreed.orders, edit rng) }
+  }
+
   while not today.is_over() {
     if today.seconds > 4 * 3600 { return "they're still out after four hours" }
+    if entry.seed is some(seed) and seed % 2 == 0 and rng.below(5 + seed % 400) == 0 {
+      give_any_order(edit agreed.orders, edit rng)
+    }
+
     before = copy today
-    today.step(entry.agreed)
+    today.step(agreed)
     if whiplash(before, today, entry.agreed.waiting) is some(why) { return why }
 
     is_whole = today.groups().size == 1
@@ -63,7 +89,7 @@ fn fault_in(entry: Entry) -> Text? {
       if today.roles[index] is not :drifting_back { drifted_for[index] = 0 }
       if drifted_for[index] > 300 { return "a rider has been swinging off for five minutes" }
 
-      if today.roles[index] is not :leading(_) { continue }
+      if today.roles[index] is not :leading(_) | :towing { continue }
       if is_whole { whole_at = spot.along }
 
       has_left_early = course.hilltops.any(top => whole_at < top < spot.along - 80 * meter)
