@@ -110,7 +110,7 @@ pub fn rotate(
   is_behind: Bool,
 ) {
   pairs = helping.together(given, group, roles, riders)
-  is_towed = is_behind and helping.needs_tow(group, riders, given)
+  is_towed = is_behind and not pairs.is_empty() and helping.needs_tow(group, riders, given)
   towers = pairs.filter(_ => is_towed).map(pair => pair.helper)
   for place, index in reverse group {
     pair = pairs.first_where(each => each.has(index))
@@ -120,18 +120,19 @@ pub fn rotate(
       continue
     }
 
-    willing = behind.filter(other => is_willing(other, given, towers))
     is_done = if pair is some(both) and both.friend == index {
       helping.lets_by(both, roles, behind, riders, given)
-    } else if is_turn_up(roles[index], turn) and has_sitters(group, given) {
+    } else if roles[index] is not :leading(_) or not has_sitters(group, given) {
+      swings_off(riders[index], roles[index], behind.map(other => riders[other]), turn)
+    } else if is_turn_up(roles[index], turn) {
       // If those who swung off earlier hadn't passed the next leader, she might have only just
       // rejoined, and each time that happened the line would slow.
-      next_at = group.find(willing.first() else index) else panic("she's in this group")
+      next = behind.first_where(other => is_willing(other, given, towers)) else index
+      next_at = group.find(next) else panic("she's in this group")
       group[..next_at].all(other => roles[other] is not :drifting_back)
     } else {
       // A rider who is excused would only hand the front straight back to one who isn't.
-      is_working = roles[index] is :leading(_) and not given.is_excused(index)
-      reliefs = if is_working { willing } else { behind }
+      reliefs = behind.filter(other => given.is_excused(index) or is_willing(other, given, towers))
       swings_off(riders[index], roles[index], reliefs.map(other => riders[other]), turn)
     }
 
