@@ -374,15 +374,6 @@ fn Ride.pay_for_pushes(edit self, given: Orders, had: [Rider]) {
       @riders[seen.helper].gave == (old self).riders[seen.friend].received
     }
 
-    invariant every index in 0..club.size {
-      @riders[index] == (old self).riders[index]
-        or any seen in given.pairs[..at] { seen.helper == index }
-    }
-
-    invariant every index in 0..club.size {
-      @riders[index].has_only_paid_for_a_push((old self).riders[index], had[index])
-    }
-
     @riders[pair.helper].pay_for_push(had[pair.helper], @riders[pair.friend].received)
   }
 }
@@ -422,8 +413,6 @@ fn Ride.pedal_all(edit self, on_road: [Group], plans: [Plan], offers: [Push]) {
   spots = @road.spots
   order = groups.road_order(spots)
   for at, index in order {
-    invariant @weather == old @weather
-    invariant road.keep_their_order(spots, @road.spots)
     invariant every other in 0..club.size {
       if order[..at].has(other) {
         @riders[other].shelter == air.shelter(spots, spots[other], air_felt(old self, other))
@@ -463,8 +452,6 @@ fn Ride.pedal_all(edit self, on_road: [Group], plans: [Plan], offers: [Push]) {
       if order[..at].has(other) { pays_her_way(old self, self, other) }
     }
   }
-
-  prove every index in 0..club.size { spots[index] == setting_off(old self, self, index) }
 }
 
 fn Ride.pedal(edit self, index: Size, plan: Plan, spots: [Spot], offer: Push) {

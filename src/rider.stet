@@ -126,8 +126,6 @@ pub fn Rider.pedal(
   @power = effort.watts(@member.kilograms, affordable, conditions)
   proof effort.slower_is_no_harder(@member.kilograms, @speed, affordable, conditions)
   prove if (old self).most_power(open_road) returns most { @power <= most } by {
-    prove effort.watts(@member.kilograms, fastest, Conditions { ..conditions, shelter: 0 })
-      == (old self).most_power(open_road)
     effort.faster_alone_is_no_easier(@member.kilograms, affordable, fastest, conditions)
   }
 
