@@ -1,9 +1,9 @@
 # Notes
 
 ## Open questions
-- Does rule 6 hold for every set of orders? If only Iris, or only she and Dot, are left to take turns,
-  they have to lead, and no fixed habits that were tried beat the rain. The rule is taken to mean that
-  the player can always win, if need be by changing such orders.
+- Does rule 6 hold for every set of orders? If only the weakest are left to take turns, they have to
+  lead. With Iris alone, or she and Dot, no fixed habits that were tried beat the rain on any Sunday.
+  The rule is taken to mean that the player can always win, if need be by changing such orders.
 - Is a tow a turn? A helper is excused, yet she has to be on the front to tow. It's taken not to be, so
   she stays there when tired riders tag along. But if somebody in the group isn't excused and has half
   her reserve, that rider does the work, and the pair sits in.
