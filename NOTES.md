@@ -1,14 +1,9 @@
 # Notes
 
 ## Open questions
-- Does rule 6 hold for every set of orders? If only the weakest are left to take turns, they have to
-  lead. With Iris alone, or she and Dot, no fixed habits that were tried beat the rain on any Sunday.
-  The rule is taken to mean that the player can always win, if need be by changing such orders.
-- Is a tow a turn? A helper is excused, yet she has to be on the front to tow. It's taken not to be, so
-  she stays there when tired riders tag along. But if somebody in the group isn't excused and has half
-  her reserve, that rider does the work, and the pair sits in.
-- Does a helper who is going back stop at a hilltop? She never stands still for her friend, but "at
-  hilltops" stops every group there. It's taken to stop her too, as the cafe does.
+- Should a galloping horse take the picture away from a marked rider? They can be too far apart for one
+  screen, and then rules 8 and 11 can't both hold in full. Rule 8 is taken to come first, so in just those
+  seconds the picture stays with her, as if no horse were galloping, and has no sign.
 
 ## Rules that must always hold
 1. A rider gets shelter only from riders who are actually upwind of her.
@@ -17,14 +12,17 @@
 3. Every rider belongs to exactly one group on the road.
 4. No two riders occupy the same spot, and nobody rides through anybody.
 5. Whatever the habits and orders, everybody gets home in the end.
-6. On every Sunday, some habits bring the club home together before the rain.
+6. On every Sunday, some habits bring the club home together before the rain, so long as the player may
+   change the orders.
 7. A change of speed at the front doesn't grow into a sprint or a standstill at the back.
 8. Watching a rider never changes the ride, and the road that's shown always has her on it.
 9. A push makes no strength. Every joule that it saves is paid by a helper who is beside her friend,
    and has it to give.
 10. With no orders, every ride goes exactly as it did before there were any.
+11. A galloping horse is on the road screen, whole, unless it can't fit there with a marked rider's
+    whole bike.
 
-They hold whatever the orders, and whenever those change.
+Apart from rules 6 and 10, they hold whatever the orders, and whenever those change.
 
 ## Other rules
 - Upwind is within 45 degrees of the air that a rider feels, which is the day's wind plus the wind of
@@ -69,6 +67,13 @@ They hold whatever the orders, and whenever those change.
 - Riders who are home pull up at the cafe, within 50 meters of the line, and still count as on the road.
 - The normal playback slows down while a horse gallops. The ride waits while the route is showing, or
   the terminal is too small.
+- If a galloping horse wouldn't be whole, from nose to tail, the picture of the road moves by as few
+  columns as it takes. That changes nothing else on the screen, and nothing in the ride. It's so at
+  every playback speed and terminal size, and when paused. Once the horse stops, the picture goes back.
+- If that move leaves any of the first rider's bike off the right edge, a sign on the fence at that edge
+  says, for example, "Hana 44 m ahead →". The figure is from the horse's nose to her front wheel, in
+  whole meters, rounded down, and is 0 if they're neck and neck. The sign covers no rider and no part
+  of the horse, and needs no color. A picture that hasn't moved has no sign.
 - The commentary says that all twelve are back together once they have stayed in one group for 30
   seconds after a split. Between two such reunions, it says at most once of each rider that she loses
   the wheel.
@@ -102,6 +107,9 @@ They hold whatever the orders, and whenever those change.
 - When her friend is in a group behind, the helper eases off, whatever the habit, but keeps rolling.
   Once they're together she tows her, as fast as her friend can follow, up to the speed of any group
   that's behind. If the helper is the one dropped, her friend rides on.
+- A helper who is going back stops at a hilltop where the club waits, as she does at the cafe.
+- A tow isn't a turn, so a helper stays on the front when tired riders tag along. But if somebody in
+  the group isn't excused and has half her reserve, that rider does the work, and the pair sits in.
 - On the three hills, a helper comes alongside a friend who has under half her reserve, and pushes. As
   the second begins, they have to be in neighboring lanes, and under two meters apart along the road.
   She takes over what would have come out of her friend's reserve, up to 50 watts, on top of her own
