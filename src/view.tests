@@ -1,6 +1,8 @@
 import random
 import ./club
 import ./habits { Habits }
+import ./horse { Pasture }
+import ./sightings
 import ./weather { Sunday }
 
 const up = "\x1b[A"
@@ -390,6 +392,7 @@ test "whenever Tab is pressed, the screen shows the rider that it picked, or els
 
     screen = player.screen()
     expect screen.contains(bike_of(followed else player.state.ride.first_rider()))
+      or (followed is none and sightings.tail_column(screen) == 0)
     expect marked(screen).size <= 1 and marked(screen).first() == followed
     player.state.play()
   }
@@ -748,4 +751,43 @@ test "the README's way earns all three stars on Sunday 1" {
   player.press("{up}{up}{right}{right}ww?DhAIhK")
   expect player.state.habits.pace == 30 and player.screen().contains("Turns of 10 min")
   expect player.finish().contains("★★★  Home together")
+}
+
+test "a horse that the chasers outrun is whole in all 43 seconds of its gallop" {
+  (sunday, pasture) =
+    each((1, Pasture.mill_meadow), (1, Pasture.river_flats), (4, Pasture.river_flats))
+  var player = Player.new(sunday, brisk_ride), seconds = 0
+  player.press(" ")
+  while player.state.is_moving() {
+    player.state.play()
+    if player.state.ride.horses[Int(pasture)].is_galloping() {
+      expect sightings.tail_column(player.screen()) is not none
+      seconds += 1
+    }
+  }
+
+  expect seconds == 43
+  if sunday == 1 {
+    expect player.screen().contains("★☆☆  Home together, 6 s before the rain.")
+  }
+}
+
+test "a galloping horse is whole on every Sunday, at any playback speed and size, and when paused" {
+  set_time_limit(120s)
+  sunday = each(1..=weather.sunday_count)
+  agreed = Habits { pace: 20 + 5 * sunday % 21, waiting: habits.Waiting.all[sunday / 3 % 3] }
+  var player = Player.new(sunday, agreed)
+  player.session.resize([(80, 24), (81, 25), (80, 43), (131, 26)][sunday % 4])
+  player.press(" " + "f".repeat(sunday % 3))
+  while player.state.is_moving() {
+    player.state.play()
+    racers = player.state.ride.horses.count(racer => racer.is_galloping())
+    if racers == 0 { continue }
+
+    expect racers == 1
+    for _ in 0..2 {
+      expect sightings.tail_column(player.screen()) is not none
+      player.press(" ")
+    }
+  }
 }

@@ -27,6 +27,9 @@ const galloping = [
   ["         ▄█▙▄ ", "▄▞▜███████▘ ▀ ", "   ▚▖  ▗▞     "],
 ]
 
+// Columns from a galloping horse's tail to its nose. A blank one follows in its pictures.
+const horse_length = 13
+
 const cafe = ["   ▄▄████████▄█   ", " ▀██████████████▀ ", "  █ ▢  CAFE  ▢ █  "]
 
 table jersey(mood: Mood) -> Color {
@@ -64,8 +67,54 @@ fn Camera.following(group: Group, watched: Size?, spots: [Spot], frame: Frame) -
   Camera { left_edge, road_row: (frame.rows - road.lane_count + 4) / 2 }
 }
 
+// These say what would be whole in the frame if the camera moved `shift` columns up the road.
+spec fn Camera.shows_horse(self, racer: Horse, columns: Int, shift: Int) -> Bool {
+  14 <= @column(racer.along) - shift <= columns + 1
+}
+
+spec fn Camera.shows_bike(self, bike: Spot?, columns: Int, shift: Int) -> Bool {
+  if bike is some(spot) { 4 <= @column(spot.along) - shift <= columns } else { true }
+}
+
+// Moves by as few columns as it takes to show the whole horse, unless that would cut off the
+// watched rider.
+fn Camera.taking_in(self, racer: Horse, watched: Spot?, columns: Size) -> Camera {
+  // No horse takes the watched rider out of the picture.
+  claim if @shows_bike(watched, columns, 0) { result.shows_bike(watched, columns, 0) }
+
+  // If any move would show them both, this one does, and it goes no farther.
+  claim every shift: Int {
+    if @shows_horse(racer, columns, shift)
+        and @shows_bike(watched, columns, shift)
+        and @shows_bike(watched, columns, 0) {
+      result.shows_horse(racer, columns, 0)
+        and (result.left_edge - @left_edge).abs() <= shift.abs() * scale
+    }
+  }
+
+  // It never moves for less than the whole horse.
+  claim columns < 80 or result == self or result.shows_horse(racer, columns, 0)
+
+  tail = @column(racer.along) - horse_length - 1
+  needed = if tail < 0 { tail } else { max(tail + horse_length - columns, 0) }
+  moved = Camera { ..self, left_edge: @left_edge + needed * scale }
+  is_cut_off = watched is some(spot) and not (4 <= moved.column(spot.along) <= columns)
+  if is_cut_off { self } else { moved }
+}
+
 pub fn draw(edit frame: Frame, today: Ride, group: Group, watched: Size?) {
-  camera = Camera.following(group, watched, today.road.spots, frame)
+  usual = Camera.following(group, watched, today.road.spots, frame)
+
+  // The pastures are too far apart for two horses to gallop at once.
+  if today.horses.first_where(each => each.is_galloping()) is some(racer) {
+    camera = usual.taking_in(racer, watched.map(index => today.road.spots[index]), frame.columns)
+    draw_from(edit frame, camera, today, group)
+  } else {
+    draw_from(edit frame, usual, today, group)
+  }
+}
+
+fn draw_from(edit frame: Frame, camera: Camera, today: Ride, group: Group) {
   wind = today.weather.conditions_at(today.road.spots[group[0]].along).wind
   draw_countryside(edit frame, camera)
   draw_weather(edit frame, camera, today, wind)

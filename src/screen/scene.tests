@@ -1,4 +1,5 @@
 import ../habits { Habits }
+import ../sightings
 import ../weather
 
 // The Long Dike runs north. The wind is from the west on the first Sunday, and the east on the
@@ -77,4 +78,88 @@ test "a watched rider is drawn whole, though her group is too long for the scree
     draw(edit frame, today, group, index)
     expect 0 <= column_of(frame.text(), today, index) <= 76
   }
+}
+
+fn group_of(today: Ride, watched: Size?) -> Group {
+  index = watched else today.first_rider()
+  today.groups().first_where(group => group.has(index)) else panic("everybody has a group")
+}
+
+// The smallest terminal leaves ten rows for the road.
+fn shown(today: Ride, watched: Size? = none, columns: Size = 80) -> Frame {
+  var frame = Frame.new((columns, 10))
+  draw(edit frame, today, group_of(today, watched), watched)
+  frame
+}
+
+// Draws the road `shift` columns on from where the camera would be with no horse.
+fn shifted(today: Ride, shift: Int, watched: Size? = none, columns: Size = 80) -> Frame {
+  var frame = Frame.new((columns, 10))
+  group = group_of(today, watched)
+  usual = Camera.following(group, watched, today.road.spots, frame)
+  draw_from(edit frame, Camera { ..usual, left_edge: usual.left_edge + 50 * shift }, today, group)
+  frame
+}
+
+fn at_second(sunday: weather.Sunday, pace: habits.Pace, second: Int) -> Ride {
+  var today = Ride.new(weather.on(sunday))
+  for _ in 0..second { today.step(Habits { pace, waiting: :at_hilltops }) }
+  today
+}
+
+test "the picture moves by three columns to take in Biscuit's tail" {
+  today = at_second(1, 28, 444)
+  expect shown(today).runs() == shifted(today, -3).runs()
+  expect sightings.tail_column(shown(today).text()) == 0
+}
+
+test "the picture goes back as soon as the horse has stopped" {
+  today = at_second(1, 31, 418)
+  expect shown(today).runs() == shifted(today, 0).runs()
+}
+
+test "the picture never moves in a ride whose horses are whole anyway" {
+  set_time_limit(120s)
+  var today = Ride.new(weather.on(3))
+  while not today.is_over() {
+    today.step(Habits { pace: 31, waiting: :at_hilltops })
+    expect shown(today).runs() == shifted(today, 0).runs()
+  }
+}
+
+// Finds the shortest move that shows both the horse and the watched rider, if any does. It looks at
+// a drawing of three screens of road, and tries each stretch of it in turn.
+fn shortest_move(today: Ride, watched: Size, columns: Size) -> Int? {
+  group = group_of(today, watched)
+  usual = Camera.following(group, watched, today.road.spots, Frame.new((columns, 10)))
+  var wide = Frame.new((3 * columns, 10))
+  draw_from(edit wide, Camera { ..usual, left_edge: usual.left_edge - 50 * columns }, today, group)
+  tail = try sightings.tail_column(wide.text())
+  wheel = column_of(wide.text(), today, watched)
+  List
+    .filled_by(2 * columns + 1, start => start)
+    .filter(start => [tail, tail + 12, wheel, wheel + 3].all(at => start <= at < start + columns))
+    .map(start => start - columns)
+    .min_by(shift => shift.abs())
+}
+
+test "a watched rider shares the picture with the horse if both fit, and otherwise keeps it" {
+  set_time_limit(120s)
+  (sunday, pace, columns) = each((1, 31, 80), (4, 28, 81), (9, 31, 133))
+  var today = Ride.new(weather.on(sunday)), directions = List<Int?>()
+  while not today.is_over() {
+    today.step(Habits { pace, waiting: :at_hilltops })
+    if not today.horses.any(racer => racer.is_galloping()) { continue }
+
+    for index in 0..12 {
+      shift = shortest_move(today, index, columns)
+      directions.push_unique(shift?.sign())
+      picture = shown(today, index, columns).text()
+      expect picture == shifted(today, shift else 0, index, columns).text()
+      expect 0 <= column_of(picture, today, index) <= columns - 4
+    }
+  }
+
+  // The picture moved each way, had no need to, and couldn't.
+  expect directions.size == 4
 }

@@ -1,0 +1,18 @@
+// Finds things on a screen by how they look.
+
+const strides = [
+  ["         ▄█▙▄", "▀▚▟███████▘ ▀", " ▄▞▘    ▝▀▚▖"],
+  ["         ▄█▙▄", "▄▞▜███████▘ ▀", "   ▚▖  ▗▞"],
+]
+
+// Returns the column of a galloping horse's tail, if all of the horse is showing.
+pub fn tail_column(screen: Str) -> Int? {
+  for stride in strides {
+    if stride.all(line => screen.contains(line)) {
+      body = try screen.lines().first_where(line => line.contains(stride[1]))
+      return body.cut_text(stride[1]).0.char_count()
+    }
+  }
+
+  none
+}
