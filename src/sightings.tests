@@ -16,3 +16,9 @@ pub fn tail_column(screen: Str) -> Int? {
 
   none
 }
+
+// Returns the words of the sign that ends a line, if there is one.
+pub fn sign(screen: Str) -> Text? {
+  line = try screen.lines().first_where(each => each.ends_with(" ahead →"))
+  line.words().list().last_items(5).join(" ")
+}

@@ -391,8 +391,13 @@ test "whenever Tab is pressed, the screen shows the rider that it picked, or els
     }
 
     screen = player.screen()
-    expect screen.contains(bike_of(followed else player.state.ride.first_rider()))
-      or (followed is none and sightings.tail_column(screen) == 0)
+    first = player.state.ride.first_rider()
+    if followed is none and sightings.sign(screen) is some(sign) {
+      expect sign.starts_with(Member.all[first].title) and sightings.tail_column(screen) == 0
+    } else {
+      expect screen.contains(bike_of(followed else first))
+    }
+
     expect marked(screen).size <= 1 and marked(screen).first() == followed
     player.state.play()
   }
@@ -786,8 +791,62 @@ test "a galloping horse is whole on every Sunday, at any playback speed and size
 
     expect racers == 1
     for _ in 0..2 {
-      expect sightings.tail_column(player.screen()) is not none
+      screen = player.screen()
+      expect sightings.tail_column(screen) is not none
+      expect screen.contains(bike_of(player.state.ride.first_rider()))
+        == (sightings.sign(screen) is none)
       player.press(" ")
     }
   }
+}
+
+fn Player.at_second(sunday: Sunday, second: Int, agreed: Habits = brisk_ride) -> Player {
+  var player = Player.new(sunday, agreed)
+  player.press(" ")
+  for _ in 0..second { player.state.play() }
+  player
+}
+
+test "a sign points to the first rider only while the horse keeps her out of the picture" {
+  cases: List<(Sunday, Int, Text?)> = [
+    (1, 417, "Hana 44 m ahead →"),
+    (1, 418, none),
+    (1, 4400, none),
+    (4, 4434, "Bea 79 m ahead →"),
+  ]
+  for (sunday, second, sign) in cases {
+    var player = Player.at_second(sunday, second)
+    screen = player.screen()
+    expect sightings.sign(screen) == sign
+    expect screen.contains(bike_of(player.state.ride.first_rider())) == (sign is none)
+    expect (sightings.tail_column(screen) == 0) == (second != 418)
+  }
+}
+
+test "the sign stays while the ride is paused, and goes once the terminal is wide enough for both" {
+  var player = Player.at_second(9, 375)
+  player.press(" ")
+  player.watch(5)
+  expect sightings.tail_column(player.screen()) is not none
+  expect sightings.sign(player.screen()) == "Hana 74 m ahead →"
+
+  player.session.resize((200, 24))
+  screen = player.screen()
+  expect sightings.tail_column(screen) is not none and screen.contains("○Ha○")
+  expect sightings.sign(screen) is none
+}
+
+test "marking Hana keeps her in the picture when she's too far ahead to share it with Biscuit" {
+  var player = Player.at_second(1, 417)
+  with_biscuit = player.screen()
+  player.press("H")
+  with_hana = player.screen().replace("▸Hana", " Hana")
+  expect with_hana.contains("○Ha○") and sightings.sign(with_hana) is none
+
+  // Outside the picture, both screens are about her group.
+  expect with_hana.lines()[..5] == with_biscuit.lines()[..5]
+  expect with_hana.lines()[15..] == with_biscuit.lines()[15..]
+
+  player.press("H")
+  expect player.screen() == with_biscuit
 }

@@ -109,6 +109,7 @@ pub fn draw(edit frame: Frame, today: Ride, group: Group, watched: Size?) {
   if today.horses.first_where(each => each.is_galloping()) is some(racer) {
     camera = usual.taking_in(racer, watched.map(index => today.road.spots[index]), frame.columns)
     draw_from(edit frame, camera, today, group)
+    if camera != usual { draw_sign(edit frame, camera, today, racer) }
   } else {
     draw_from(edit frame, usual, today, group)
   }
@@ -232,4 +233,18 @@ fn draw_riders(edit frame: Frame, camera: Camera, today: Ride) {
       background: jersey(mood),
     })
   }
+}
+
+// Points to the first rider if any of her bike is off the right edge. The sign hangs on the fence,
+// where there's never a rider or a horse.
+fn draw_sign(edit frame: Frame, camera: Camera, today: Ride, racer: Horse) {
+  first = today.first_rider()
+  along = today.road.spots[first].along
+  if camera.column(along) <= frame.columns { return }
+
+  // She can be less than a column behind its nose, which comes out as 0.
+  meters = (along - racer.along) / course.meter
+  sign = " {today.riders[first].member.title} {meters} m ahead →"
+  style = Style { bold: true, reverse: true }
+  frame.put(frame.columns - sign.char_count(), camera.road_row - 1, sign, style)
 }

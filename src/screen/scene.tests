@@ -143,23 +143,46 @@ fn shortest_move(today: Ride, watched: Size, columns: Size) -> Int? {
     .min_by(shift => shift.abs())
 }
 
+// Hangs the sign on a picture that has moved, unless all of the first rider's bike is in it.
+fn add_sign(edit picture: Frame, today: Ride, racer: Horse) {
+  first = today.groups()[0][0]
+  name = today.riders[first].member.title
+  if picture.text().contains("○{name[..2]}○") { return }
+
+  sign = " {name} {max(today.road.spots[first].along - racer.along, 0).floor_div(100)} m ahead →"
+  picture.put(picture.columns - sign.char_count(), 3, sign, Style {})
+}
+
 test "a watched rider shares the picture with the horse if both fit, and otherwise keeps it" {
   set_time_limit(120s)
   (sunday, pace, columns) = each((1, 31, 80), (4, 28, 81), (9, 31, 133))
   var today = Ride.new(weather.on(sunday)), directions = List<Int?>()
   while not today.is_over() {
     today.step(Habits { pace, waiting: :at_hilltops })
-    if not today.horses.any(racer => racer.is_galloping()) { continue }
-
+    racer = today.horses.first_where(one => one.is_galloping()) else continue
     for index in 0..12 {
       shift = shortest_move(today, index, columns)
       directions.push_unique(shift?.sign())
+      var expected = shifted(today, shift else 0, index, columns)
+      if (shift else 0) != 0 { add_sign(edit expected, today, racer) }
+
       picture = shown(today, index, columns).text()
-      expect picture == shifted(today, shift else 0, index, columns).text()
+      expect picture == expected.text()
       expect 0 <= column_of(picture, today, index) <= columns - 4
     }
   }
 
   // The picture moved each way, had no need to, and couldn't.
   expect directions.size == 4
+}
+
+test "the sign says 0 m, and no less, when the first rider is neck and neck with the horse" {
+  today = at_second(6, 29, 413)
+  expect today.horses[0].along - today.road.spots[today.first_rider()].along == 15
+  expect sightings.sign(shown(today, watched: 0).text()) == "Hana 0 m ahead →"
+}
+
+test "the sign stands out on the fence without any color" {
+  sign = shown(at_second(1, 31, 417)).runs()[3].last() else panic("the fence is missing")
+  expect sign.text == " Hana 44 m ahead →" and sign.style == Style { bold: true, reverse: true }
 }
