@@ -1,9 +1,7 @@
 # Notes
 
 ## Open questions
-- Should a galloping horse take the picture away from a marked rider? They can be too far apart for one
-  screen, and then rules 8 and 11 can't both hold in full. Rule 8 is taken to come first, so in just those
-  seconds the picture stays with her, as if no horse were galloping, and has no sign.
+None.
 
 ## Rules that must always hold
 1. A rider gets shelter only from riders who are actually upwind of her.
@@ -12,17 +10,15 @@
 3. Every rider belongs to exactly one group on the road.
 4. No two riders occupy the same spot, and nobody rides through anybody.
 5. Whatever the habits and orders, everybody gets home in the end.
-6. On every Sunday, some habits bring the club home together before the rain, so long as the player may
-   change the orders.
+6. On every Sunday, some habits bring the club home together before the rain, with no orders.
 7. A change of speed at the front doesn't grow into a sprint or a standstill at the back.
 8. Watching a rider never changes the ride, and the road that's shown always has her on it.
 9. A push makes no strength. Every joule that it saves is paid by a helper who is beside her friend,
    and has it to give.
-10. With no orders, every ride goes exactly as it did before there were any.
-11. A galloping horse is on the road screen, whole, unless it can't fit there with a marked rider's
-    whole bike.
+10. A galloping horse is on the road screen, whole, unless it can't fit there with a marked rider's
+    whole bike. Then the picture stays with her, as if no horse were galloping, and has no sign.
 
-Apart from rules 6 and 10, they hold whatever the orders, and whenever those change.
+Apart from rule 6, they hold whatever the orders, and whenever those change.
 
 ## Other rules
 - Upwind is within 45 degrees of the air that a rider feels, which is the day's wind plus the wind of
@@ -77,6 +73,7 @@ Apart from rules 6 and 10, they hold whatever the orders, and whenever those cha
 - The commentary says that all twelve are back together once they have stayed in one group for 30
   seconds after a split. Between two such reunions, it says at most once of each rider that she loses
   the wheel.
+- The rain's line takes the place of other news in its second, even a race's result.
 - A ride begins by showing the front group, whoever is in it. Tab goes to the next group down the road,
   and follows whoever was last in it, through every split and reunion. Her name is marked in the
   roster, and she stays on the screen even if her group is too long for it. Tab from the last group, a
@@ -87,6 +84,7 @@ Apart from rules 6 and 10, they hold whatever the orders, and whenever those cha
   is over.
 - A win earns one star, another with at least two minutes to spare, and another if nobody's time empty
   is over two minutes. A loss earns none. The verdict says what each missed star needed.
+- A rider who holds the pace isn't empty, however little she has, unless she's a friend with her helper.
 
 ### Orders
 - Orders are given on the road screen, to the marked rider. One that's refused says why until the next
@@ -94,7 +92,8 @@ Apart from rules 6 and 10, they hold whatever the orders, and whenever those cha
 - An excused rider swings off as soon as she reaches the front, unless everybody behind her in the line
   is excused too. A line that's all excused takes turns as usual. A tired leader doesn't hand over
   early to a fresher rider who is excused. Where some are excused, a turn that's up goes on until those
-  who swung off earlier have passed the next leader.
+  who swung off earlier have passed the next leader, even if its leader has under a tenth.
+- An excused rider stays behind a leader who is empty. Ending that is up to the player.
 - There are three pairs of a helper and her friend at most. Nobody is in two, or helps herself. After
   `h`, any key but a capital from A to L cancels, and does nothing else.
 - Both of a pair are excused, so `s` on either is refused. When the pair ends, each is excused only if

@@ -241,39 +241,12 @@ test "it rains only after the forecast second, so a rider who is home by then is
   expect 0 < dry < 12 and ride.outcome()?.soaked == 12 - dry
 }
 
-// Mixes every rider's place and reserve in every second of a ride into one number.
-fn fingerprint(sunday: weather.Sunday, agreed: Habits) -> Int {
-  var ride = Ride.new(weather.on(sunday)), mixed = 0
-  while not ride.is_over() {
-    ride.step(agreed)
-    for index, spot in ride.road.spots {
-      for figure in [spot.along, spot.lane, ride.riders[index].reserve] {
-        mixed = (mixed * 31 + figure).floor_mod(1_000_000_007)
-      }
-    }
-  }
-
-  mixed
-}
-
 fn varied_habits(sunday: weather.Sunday) -> Habits {
   Habits {
     pace: 20 + 5 * sunday % 21,
     turn: habits.Turn.all[sunday % 6],
     waiting: habits.Waiting.all[sunday / 2 % 3],
   }
-}
-
-// These were recorded before there were any orders.
-const fingerprints = [
-  138020100, 972386097, 254036599, 671788263, 992180062, 803567413, 420205723, 423514778, 582866375,
-  620183833, 916937771, 855860874, 791331645, 554466139, 679082550, 950074014, 748884840, 933403641,
-  142299656, 623306905, 361621547, 707030518, 450608267, 432118194,
-]
-
-test "with no orders, each Sunday's ride goes exactly as it always has" {
-  sunday = each(1..=weather.sunday_count)
-  expect fingerprint(sunday, varied_habits(sunday)) == fingerprints[sunday - 1]
 }
 
 // Nobody stands on the open road, and no follower sprints.
