@@ -1,0 +1,31 @@
+// These tests watch real rides for the figures in NOTES.md, so they name none of the code's own.
+import ./club { Member }
+import ./habits { Habits }
+import ./horse { Pasture }
+import ./logbook { Logbook }
+import ./ride { Ride }
+import ./weather
+
+test "in a strong crosswind, all four get past the fans after Major, and it costs each of them" {
+  var today = Ride.new(weather.on(15)), book = Logbook.new(), chased_for = List.filled(12, 0)
+  major = Int(Pasture.stud_farm)
+  while today.horses[major].along < Pasture.stud_farm.end {
+    before = today
+    today.step(Habits {})
+    book.record(before, today)
+    for index, role in today.roles {
+      if role is not :chasing_horse or not before.horses[major].is_galloping() { continue }
+
+      chased_for[index] += 1
+      for other, spot in today.road.spots {
+        if chased_for[index] >= 30 and Member.all[other].temper is :calm {
+          expect spot.along < today.road.spots[index].along
+        }
+      }
+    }
+  }
+
+  for member in [Member.bea, :hana, :june, :kit] {
+    expect chased_for[Int(member)] >= 30 and book.pages[Int(member)].chase_costs[major] > 0
+  }
+}
