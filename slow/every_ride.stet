@@ -10,6 +10,7 @@ import /src/habits { Habits, Turn, Waiting }
 import /src/orders { Orders }
 import /src/ride { Ride }
 import /src/weather { Sunday }
+import /test/marshal { Marshal }
 
 // With no seed, there are no orders.
 data Entry { sunday: Sunday, agreed: Habits, seed: Int? = none }
@@ -68,7 +69,7 @@ fn whiplash(before: Ride, after: Ride, habit: Waiting) -> Text? {
 // Returns what went wrong in this ride, if anything did.
 fn fault_in(entry: Entry) -> Text? {
   var today = Ride.new(weather.on(entry.sunday)), whole_at = 0, drifted_for = List.filled(12, 0)
-  var agreed = copy entry.agreed, rng = random.new(entry.seed else 0)
+  var agreed = copy entry.agreed, rng = random.new(entry.seed else 0), seen = Marshal.new()
   if entry.seed is not none {
     for _ in 0..=rng.below(30) { give_any_order(edit agreed.orders, edit rng) }
   }
@@ -82,6 +83,7 @@ fn fault_in(entry: Entry) -> Text? {
     before = copy today
     today.step(agreed)
     if whiplash(before, today, entry.agreed.waiting) is some(why) { return why }
+    seen.watch(before, today)
 
     is_whole = today.groups().size == 1
     for index, spot in today.road.spots {
@@ -101,7 +103,7 @@ fn fault_in(entry: Entry) -> Text? {
     }
   }
 
-  none
+  seen.fault()
 }
 
 fn main() -> u8 {

@@ -281,3 +281,9 @@ test "the rules hold, and everybody gets home, whatever the orders and however o
     expect ride.riders.sum(her => her.gave - her.received) == 0
   }
 }
+
+test "whatever the wind, habits and orders, a marshal finds no limit broken" {
+  set_time_limit(120s)
+  seen = samples.any_ride(each(1..=weather.sunday_count), each(samples.Player.all))
+  expect seen.fault() == none
+}

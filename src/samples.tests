@@ -1,7 +1,11 @@
-// Orders for tests to ride with.
+// Orders and rides for tests to try.
 import random
+import /test/marshal { Marshal }
 import ./club { Member }
+import ./habits { Habits, Turn, Waiting }
 import ./orders { Orders }
+import ./ride { Ride }
+import ./weather { Sunday }
 
 // "AD I" has Ada help Dot, and excuses Iris.
 pub fn orders_from(initials: Str) -> Orders {
@@ -27,4 +31,47 @@ pub fn give_any_order(edit given: Orders, edit rng: random.Rng) {
   } else {
     given.appoint(other, one) catch _ {}
   }
+}
+
+// Returns what a marshal saw of a whole ride. `meddle` is the player, before each second.
+pub fn marshaled(sunday: Sunday, take start: Habits, meddle: fn(edit Habits)) -> Marshal {
+  var today = Ride.new(weather.on(sunday)), agreed = start, seen = Marshal.new()
+  while not today.is_over() {
+    if today.seconds > 4 * 3600 { panic("they're still out after four hours") }
+    meddle(edit agreed)
+    before = today
+    today.step(agreed)
+    seen.watch(before, today)
+  }
+
+  seen
+}
+
+pub type Player = gives_no_orders | keeps_her_orders | changes_orders | changes_everything
+
+fn any_habits(given: Orders, edit rng: random.Rng) -> Habits {
+  Habits {
+    pace: 20 + rng.below(21),
+    turn: Turn.all[rng.below(6)],
+    waiting: Waiting.all[rng.below(3)],
+    orders: given,
+  }
+}
+
+// Returns what a marshal saw of a ride whose habits and orders are drawn at random.
+pub fn any_ride(sunday: Sunday, player: Player) -> Marshal {
+  var rng = random.new(100 * sunday + Int(player)), given = Orders.new()
+  if player is not :gives_no_orders {
+    for _ in 0..=rng.below(30) { give_any_order(edit given, edit rng) }
+  }
+
+  marshaled(sunday, any_habits(given, edit rng), (edit agreed) => {
+    if player is :changes_orders | :changes_everything and rng.below(60) == 0 {
+      give_any_order(edit agreed.orders, edit rng)
+    }
+
+    if player is :changes_everything and rng.below(120) == 0 {
+      agreed = any_habits(agreed.orders, edit rng)
+    }
+  })
 }
