@@ -17,6 +17,7 @@ None.
    and has it to give.
 10. A galloping horse is on the road screen, whole, unless it can't fit there with a marked rider's
     whole bike. Then the picture stays with her, as if no horse were galloping, and has no sign.
+11. A rider who has chased for 30 seconds is ahead of everybody who stayed in the line that she left.
 
 Apart from rule 6, they hold whatever the orders, and whenever those change.
 
@@ -56,6 +57,8 @@ Apart from rule 6, they hold whatever the orders, and whenever those change.
 - Hana and Kit chase a horse down to 5% of their reserves, and Bea and June down to 35%. They need ten
   points more than that to start, and the last second's sprint can take them a few points lower.
   Afterward they sit up for the others for up to three minutes, whatever the habit.
+- Until its chasers are past, a line leaves them the leeward lane, and lets them across. They ride at
+  least 10.8 km/h over its pace to get by.
 - The chart's cost of a horse is what left her reserve during the chase, as a share of a full one.
 - The rain starts when a tireless rider at a pace of 29 km/h would finish, rounded down to a minute.
   A rider who crosses the line on that second is dry. Rain slows nobody, and the ride goes on until

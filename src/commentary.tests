@@ -42,9 +42,9 @@ test "at a hard pace, a chaser beats the horse and another is dropped on the hil
 }
 
 test "a horse that's beaten by less than a second isn't said to have won" {
-  said = remarks_to(19_900, Habits { pace: 27, turn: :one_minute }, 21)
+  said = remarks_to(19_900, Habits { pace: 26, turn: :one_minute }, 21)
   expect not said.has("Major wins by a neck, and goes back to the grass.")
-  expect said.has("Hana beats Major to the end of the field!")
+  expect said.has("Kit beats Major to the end of the field!")
 }
 
 // Returns who reached the end of a field in this second, each after the moment that they did.

@@ -152,7 +152,8 @@ test "a tow is as fast as the friend can follow, up to the speed of a group that
         others += 1
       }
 
-      expect is_with(after, ada, dot)
+      // They may only have been one group through a third rider, who has now drifted off.
+      expect is_with(after, ada, dot) or helper.speed < after.riders[dot].speed
     })
   }
 

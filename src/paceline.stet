@@ -32,19 +32,25 @@ fn lead_lane(felt: Wind) -> Lane {
   if felt.left == 0 { road.lane_count / 2 - 1 } else { return_lane(felt) + leeward(felt) }
 }
 
-// Whether the rider at `wheel` is at the edge of the road, with too little shelter behind her.
-fn ends_a_fan(wheel: Spot, felt: Wind) -> Bool {
+// Returns the next lane away from the wind, unless the line has run out of road.
+fn lee_of(here: Spot, felt: Wind, spare_lanes: Size) -> Lane? {
+  _ = try Lane.of(here.lane + (1 + spare_lanes) * leeward(felt))
+  here.lane + leeward(felt)
+}
+
+// Whether the rider at `wheel` has run out of road, with too little shelter behind her.
+fn ends_a_fan(wheel: Spot, felt: Wind, spare_lanes: Size) -> Bool {
   behind = Spot { ..wheel, along: wheel.along - wheel_gap }
-  Lane.of(wheel.lane + leeward(felt)) is none
+  lee_of(wheel, felt, spare_lanes) is none
     and air.shelter([wheel], behind, felt) < worthwhile_shelter
 }
 
 // Returns the best place from which to follow the rider at `wheel`.
-fn sheltered_spot(wheel: Spot, felt: Wind) -> Spot {
+fn sheltered_spot(wheel: Spot, felt: Wind, spare_lanes: Size = 0) -> Spot {
   behind = Spot { along: wheel.along - wheel_gap, lane: wheel.lane }
-  if ends_a_fan(wheel, felt) { return Spot { ..behind, lane: lead_lane(felt) } }
+  if ends_a_fan(wheel, felt, spare_lanes) { return Spot { ..behind, lane: lead_lane(felt) } }
 
-  lee = Lane.of(wheel.lane + leeward(felt)) else return behind
+  lee = lee_of(wheel, felt, spare_lanes) else return behind
   var best = behind
   for gap in hip_gaps {
     hip = Spot { along: wheel.along - gap, lane: lee }
@@ -55,30 +61,35 @@ fn sheltered_spot(wheel: Spot, felt: Wind) -> Spot {
 }
 
 // Returns the place in which the rider at `helper` can reach her friend, and push.
-fn beside(helper: Spot, felt: Wind) -> Spot {
-  lane = Lane.of(helper.lane + leeward(felt)) else helper.lane - leeward(felt)
+fn beside(helper: Spot, felt: Wind, spare_lanes: Size) -> Spot {
+  lane = lee_of(helper, felt, spare_lanes) else helper.lane - leeward(felt)
   Spot { along: helper.along - road.bike_length / 2, lane }
 }
 
 // Returns a place for each rider in a line, measured from its leader. Riders aim for these lanes,
 // and not for the lee of wherever their wheel happens to be, which could box that rider in.
 // `helpers` has the places of those whose friends are next, and `pushers` of those who want to
-// push.
+// push. The line leaves `spare_lanes` clear at the leeward edge of the road.
 pub fn formation(
   rider_count: Size,
   felt: Wind,
   helpers: [Size] = [],
   pushers: [Size] = [],
+  spare_lanes: Size = 0,
 ) -> List<Spot> {
   var places = List<Spot>(), next = Spot { along: 0, lane: lead_lane(felt) }
   for place in 0..rider_count {
     // A helper starts a second fan herself, so that her friend doesn't have to.
-    if helpers.has(place) and ends_a_fan(next, felt) {
+    if helpers.has(place) and ends_a_fan(next, felt, spare_lanes) {
       next = Spot { along: (places.last()?.along else 0) - wheel_gap, lane: lead_lane(felt) }
     }
 
     places.push(next)
-    next = if pushers.has(place) { beside(next, felt) } else { sheltered_spot(next, felt) }
+    next = if pushers.has(place) {
+      beside(next, felt, spare_lanes)
+    } else {
+      sheltered_spot(next, felt, spare_lanes)
+    }
   }
 
   places

@@ -52,3 +52,8 @@ test "a friend has a place in her helper's shelter, even where a fan ends" {
   places = formation(12, felt, [helper])
   expect air.shelter([places[helper]], places[helper + 1], felt) >= 20
 }
+
+test "a line keeps out of the lanes that it spares" {
+  expect formation(6, from_left, spare_lanes: 1).map(place => place.lane) == [1, 2, 3, 4, 1, 2]
+  expect formation(6, from_right, spare_lanes: 1).map(place => place.lane) == [4, 3, 2, 1, 4, 3]
+}

@@ -259,7 +259,7 @@ fn Ride.plan(self, group: Group, agreed: Habits) -> Plan {
   speed = waiting.group_speed(pace, front, straggler_speed, agreed.waiting)
   stop = waiting.next_stop(front, group.has(last), agreed.waiting)
   escorts = helping.together(agreed.orders, group, @roles, @riders).map(pair => @escort(pair))
-  Plan.new(group, @roles, pace, speed, stop, open_road.wind, escorts, agreed.orders)
+  Plan.new(group, @roles, @road.spots, pace, speed, stop, open_road.wind, escorts, agreed.orders)
 }
 
 fn Ride.escort(self, pair: Pair) -> Escort {
@@ -309,7 +309,7 @@ fn Ride.steer_all(edit self, on_road: [Group], plans: [Plan]) {
 
 fn Ride.steer(edit self, index: Size, plan: Plan) {
   lane = @road.spots[index].lane
-  @road.steer(index, lane + (plan.lane_for(index, @roles[index], @road.spots) - lane).sign())
+  @road.steer(index, lane + (plan.lane_for(index) - lane).sign())
 }
 
 fn Ride.pedal_and_push(edit self, on_road: [Group], plans: [Plan], given: Orders) {

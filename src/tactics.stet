@@ -7,6 +7,7 @@ import ./habits { Turn }
 import ./helping { Escort }
 import ./orders { Orders }
 import ./paceline
+import ./passing { Way }
 import ./rider { Rider }
 import ./road { Lane, Spot }
 import ./waiting { Stop }
@@ -23,6 +24,9 @@ const fresher_margin = 10
 const lull_seconds = 6
 const lull_percent = 90
 
+// A leader gives way to others down to this percentage of her group's speed.
+const unhindered_percent = 60
+
 // How much slower than the leader a rider goes on her way to the back.
 const drift_speed = 110
 
@@ -33,6 +37,9 @@ const pursuit_percent = 108
 const chase_percent = 145
 const sit_up_percent = 60
 const max_sit_up_seconds = 180
+
+// However slow the pace is, a chaser goes this much faster until she's past the line.
+const passing_margin = 300
 
 // `seconds` is how long she had held the role before this second.
 pub type Role =
@@ -244,11 +251,13 @@ pub type Plan {
   felt: Wind,
   escorts: List<Escort>,
   has_sitters: Bool,
+  ways: List<Way> = [],
 }
 
 pub fn Plan.new(
   group: Group,
   roles: [Role],
+  spots: [Spot],
   pace: Size,
   speed: Size,
   stop: Stop,
@@ -260,9 +269,10 @@ pub fn Plan.new(
   felt = wind.felt_at(pace)
   helpers = escorts.filter_map(each => each.place_in(line))
   pushers = escorts.filter(each => each.wants_to_push).filter_map(each => each.place_in(line))
-  Plan {
+  spare_lanes = lanes_to_spare(group, roles, spots)
+  var plan = Plan {
     line,
-    formation: paceline.formation(line.size, felt, helpers, pushers),
+    formation: paceline.formation(line.size, felt, helpers, pushers, spare_lanes),
     pace,
     speed,
     stop,
@@ -270,6 +280,18 @@ pub fn Plan.new(
     escorts,
     has_sitters: has_sitters(group, given),
   }
+
+  plan.ways = group.filter_map(index => plan.way_for(index, group, roles, spots))
+  plan
+}
+
+// A fan and a rider who is swinging off would fill the road, so a line leaves a lane for chasers.
+fn lanes_to_spare(group: Group, roles: [Role], spots: [Spot]) -> Size {
+  leader = group.first_where(index => roles[index].is_in_line()) else return 0
+  is_being_passed = group.any(
+    index => roles[index] is :chasing_horse and passing.has_yet_to_pass(spots[index], spots[leader])
+  )
+  if is_being_passed { 1 } else { 0 }
 }
 
 pub fn Plan.is_waiting(self) -> Bool { @speed < @pace }
@@ -278,20 +300,27 @@ fn Plan.place_of(self, index: Size) -> Size {
   @line.find(index) else panic("she's in her group's line")
 }
 
-pub fn Plan.lane_for(self, index: Size, role: Role, spots: [Spot]) -> Lane {
-  match role {
-    :leading(_) | :following | :towing => @formation[@place_of(index)].lane
-    :drifting_back | :sitting_up(_) | :going_back(_) => paceline.return_lane(@felt)
-    :chasing_horse => clearest_lane(spots[index], spots)
-  }
+pub fn Plan.lane_for(self, index: Size) -> Lane { @way_of(index)?.lane else @usual_lane(index) }
+
+fn Plan.usual_lane(self, index: Size) -> Lane {
+  place = @line.find(index) else return paceline.return_lane(@felt)
+  @formation[place].lane
 }
 
-// Returns the nearest of the lanes that have the fewest riders just ahead.
-fn clearest_lane(here: Spot, spots: [Spot]) -> Lane {
-  in_the_way = spots.filter(spot => 0 < spot.along - here.along <= groups.max_gap)
-  lanes: List<Lane> = List.filled_by(road.lane_count, lane => lane)
-  lanes.min_by(lane => (in_the_way.count(spot => spot.lane == lane), (lane - here.lane).abs()))
-    else panic("the road has lanes")
+fn Plan.way_of(self, index: Size) -> Way? { @ways.first_where(way => way.rider == index) }
+
+// Most riders have no right of way, and just wait for a gap.
+fn Plan.way_for(self, index: Size, group: Group, roles: [Role], spots: [Spot]) -> Way? {
+  if roles[index] is not :chasing_horse { return none }
+  Way { rider: index, lane: @chasing_lane(spots[index], group, roles, spots), overtakes: true }
+}
+
+// She goes by the lanes that the others are making for, since theirs may be about to change.
+fn Plan.chasing_lane(self, here: Spot, group: Group, roles: [Role], spots: [Spot]) -> Lane {
+  to_pass = group.filter(
+    other => roles[other] is not :chasing_horse and passing.has_yet_to_pass(here, spots[other])
+  )
+  passing.clearest_lane(here, to_pass.map(other => @usual_lane(other)), spots)
 }
 
 // The speed of whoever has this place in the line, or 0 if nobody does.
@@ -329,7 +358,21 @@ pub fn Plan.speed_for(self, index: Size, role: Role, spots: [Spot], riders: [Rid
   // A tow is no faster than its group's speed, and gathers that as gently as any leader.
   claim if role is :towing { result <= min(@speed, riders[index].speed + 30) }
 
-  min(@speed_in_role(index, role, spots, riders), max(@stop - spots[index].along, 0))
+  wanted = @speed_in_role(index, role, spots, riders)
+  eased = passing.merging_speed(index, wanted, @ways, spots, riders)
+  speed = max(eased, min(wanted, @slowest(index, role, riders)))
+  min(speed, max(@stop - spots[index].along, 0))
+}
+
+// A rider eases off no further than this for somebody else's sake.
+fn Plan.slowest(self, index: Size, role: Role, riders: [Rider]) -> Size {
+  match role {
+    :leading(_) | :towing => @speed * unhindered_percent / 100
+    :following =>
+      paceline.slowest_following(riders[@line[0]].speed, riders[@line[@place_of(index) - 1]].speed)
+    :going_back(_) if @line.is_empty() => @speed
+    :drifting_back | :chasing_horse | :sitting_up(_) | :going_back(_) => @speed / 5
+  }
 }
 
 fn Plan.speed_in_role(self, index: Size, role: Role, spots: [Spot], riders: [Rider]) -> Size {
@@ -342,10 +385,16 @@ fn Plan.speed_in_role(self, index: Size, role: Role, spots: [Spot], riders: [Rid
     :following => @following_speed(@place_of(index), spots, riders)
     :drifting_back =>
       paceline.gathering_speed(riders[@line[0]].speed, @drifting_speed(spots[index], spots, riders))
-    :chasing_horse => @pace * chase_percent / 100
+    :chasing_horse => @chasing_speed(spots[index], spots)
     :sitting_up(_) => min(@pace * sit_up_percent / 100, @speed)
     :going_back(friend) => @going_back_speed(spots[index], riders[friend], spots, riders)
   }
+}
+
+fn Plan.chasing_speed(self, here: Spot, spots: [Spot]) -> Size {
+  racing = @pace * chase_percent / 100
+  is_passing = @line.first() is some(leader) and passing.has_yet_to_pass(here, spots[leader])
+  if is_passing { max(racing, @pace + passing_margin) } else { racing }
 }
 
 // She leaves a line as any rider does, and only eases off further once she's out of its way.
@@ -376,7 +425,7 @@ fn Plan.crossing_speed(self, here: Spot, spots: [Spot], riders: [Rider]) -> Size
   line_speed = if spots[leader].along > here.along { riders[leader].speed } else { @speed }
   steady = line_speed * lull_percent / 100
   next_lane = here.lane + (paceline.return_lane(@felt) - here.lane).sign()
-  if @has_sitters and blocks(spots[leader], here, next_lane) {
+  if @has_sitters and passing.blocks(spots[leader], here, next_lane) {
     return letting_by(riders[leader], steady)
   }
 
@@ -384,12 +433,8 @@ fn Plan.crossing_speed(self, here: Spot, spots: [Spot], riders: [Rider]) -> Size
     return steady
   }
 
-  blocker = spots.find_where(spot => blocks(spot, here, next_lane)) else return steady
+  blocker = spots.find_where(spot => passing.blocks(spot, here, next_lane)) else return steady
   letting_by(riders[blocker], steady)
-}
-
-fn blocks(other: Spot, here: Spot, next_lane: Int) -> Bool {
-  other.lane == next_lane and (other.along - here.along).abs() < road.bike_length
 }
 
 fn letting_by(blocker: Rider, steady: Size) -> Size {

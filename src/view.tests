@@ -502,10 +502,10 @@ const brisk_ride = Habits { pace: 31, waiting: :at_hilltops }
 test "a narrow win that empties Dot earns one star, and the verdict names both that were missed" {
   var player = Player.new(1, brisk_ride)
   screen = player.finish()
-  expect screen.contains("★☆☆  Home together, 6 s before the rain.")
+  expect screen.contains("★☆☆  Home together, 12 s before the rain.")
   expect screen.contains("A star needed a win with at least 2 min to spare.")
-  expect screen.contains("a win with nobody empty for over 2 min. Dot was, for 23:53.")
-  expect figures(screen, "Dot")[3] == "23:53" and screen.count("A star needed") == 2
+  expect screen.contains("a win with nobody empty for over 2 min. Dot was, for 25:48.")
+  expect figures(screen, "Dot")[3] == "25:48" and screen.count("A star needed") == 2
 }
 
 test "the starting habits earn no star, and all that each needed fits on the screen" {
@@ -521,26 +521,26 @@ test "time to spare and a kind ride each earn a star" {
     (
       1,
       Habits { pace: 32, turn: :ten_minutes, waiting: :at_hilltops },
-      "★★☆  Home together, 3 min 7 s",
-      "was, for 20:43.",
+      "★★☆  Home together, 2 min 58 s",
+      "was, for 21:19.",
     ),
     (
       4,
       Habits { pace: 30, turn: :one_minute, waiting: :at_hilltops },
-      "★★☆  Home together, 1 min 8 s",
+      "★★☆  Home together, 1 min 7 s",
       "at least 2 min to spare.",
     ),
   )
   var player = Player.new(sunday, agreed)
   screen = player.finish()
   expect screen.contains(verdict) and screen.contains(missed) and screen.count("A star needed") == 1
-  if sunday == 4 { expect player.state.logbook.times_empty().max() == 44 }
+  if sunday == 4 { expect player.state.logbook.times_empty().max() == 52 }
 }
 
 test "a win that's both early and kind earns all three stars" {
-  var player = Player.new(12, Habits { pace: 30, turn: :one_minute, waiting: :at_once })
+  var player = Player.new(6, Habits { pace: 30, turn: :five_minutes, waiting: :at_once })
   screen = player.finish()
-  expect screen.contains("★★★  Home together, 2 min 1 s") and not screen.contains("needed")
+  expect screen.contains("★★★  Home together, 2 min 19 s") and not screen.contains("needed")
 }
 
 test "a capital follows and marks its rider, and the same one again goes back to the front" {
@@ -773,7 +773,7 @@ test "a horse that the chasers outrun is whole in all 43 seconds of its gallop" 
 
   expect seconds == 43
   if sunday == 1 {
-    expect player.screen().contains("★☆☆  Home together, 6 s before the rain.")
+    expect player.screen().contains("★☆☆  Home together, 12 s before the rain.")
   }
 }
 
@@ -811,8 +811,8 @@ test "a sign points to the first rider only while the horse keeps her out of the
   cases: List<(Sunday, Int, Text?)> = [
     (1, 417, "Hana 44 m ahead →"),
     (1, 418, none),
-    (1, 4400, none),
-    (4, 4434, "Bea 79 m ahead →"),
+    (1, 4394, none),
+    (4, 4459, "June 80 m ahead →"),
   ]
   for (sunday, second, sign) in cases {
     var player = Player.at_second(sunday, second)

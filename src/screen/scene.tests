@@ -108,7 +108,7 @@ fn at_second(sunday: weather.Sunday, pace: habits.Pace, second: Int) -> Ride {
 }
 
 test "the picture moves by three columns to take in Biscuit's tail" {
-  today = at_second(1, 28, 444)
+  today = at_second(1, 28, 433)
   expect shown(today).runs() == shifted(today, -3).runs()
   expect sightings.tail_column(shown(today).text()) == 0
 }

@@ -1,0 +1,87 @@
+// How a rider finds a way through others. Like the rest of the tactics, these are only wishes.
+import ./groups
+import ./rider { Rider }
+import ./road { Lane, Spot, bike_length }
+
+// A rider who has the right of way to a lane. If she `overtakes`, she would sooner get past
+// somebody who is alongside than drop in behind her.
+pub data Way { rider: Size, lane: Lane, overtakes: Bool }
+
+// Whether a rider at `here` has yet to get a whole bike ahead of one at `other`.
+pub fn has_yet_to_pass(here: Spot, other: Spot) -> Bool { here.along < other.along + bike_length }
+
+fn next_lane(here: Spot, goal: Lane) -> Lane { here.lane + (goal - here.lane).sign() }
+
+// Returns the lane that's easiest to get to, of those that aren't `taken`. If there are several,
+// it's the nearest of those that have the fewest riders just ahead.
+pub fn clearest_lane(here: Spot, taken: [Lane], spots: [Spot]) -> Lane {
+  just_ahead = spots.filter(spot => 0 < spot.along - here.along <= groups.max_gap)
+  lanes: List<Lane> = List.filled_by(road.lane_count, lane => lane)
+  lanes.min_by(lane => {
+    crowd = just_ahead.count(spot => spot.lane == lane)
+    (taken.has(lane), detour(here, lane, spots), crowd, (lane - here.lane).abs())
+  }) else panic("the road has lanes")
+}
+
+// How far a rider would have to drop back to get across to a lane.
+fn detour(here: Spot, goal: Lane, spots: [Spot]) -> Int {
+  var at = here
+  while at.lane != goal {
+    lane = next_lane(at, goal)
+    at = match spots.first_where(spot => blocks(spot, at, lane)) {
+      some(blocker) => Spot { ..at, along: blocker.along - bike_length }
+      none => Spot { ..at, lane }
+    }
+  }
+
+  here.along - at.along
+}
+
+pub fn blocks(other: Spot, here: Spot, lane: Int) -> Bool {
+  other.lane == lane and (other.along - here.along).abs() < bike_length
+}
+
+// Returns as much of `wanted` as lets every way be taken. Of a rider who is changing lanes and one
+// in her next lane, it's always the one behind who eases off, so no two wait for each other.
+pub fn merging_speed(
+  index: Size,
+  wanted: Size,
+  ways: [Way],
+  spots: [Spot],
+  riders: [Rider],
+) -> Size {
+  claim result <= wanted
+
+  here = spots[index]
+  var speed = wanted
+  for way in ways {
+    there = spots[way.rider]
+    if there.lane == way.lane { continue }
+
+    lane = next_lane(there, way.lane)
+    if here.lane == lane and here.along <= there.along {
+      speed = min(speed, tucking_in(riders[way.rider], there.along - here.along))
+    }
+
+    if way.rider != index { continue }
+    for other, spot in spots {
+      if spot.lane != lane or spot.along <= here.along { continue }
+      if way.overtakes and has_room_to_pass(here, spot, spots) { continue }
+      speed = min(speed, tucking_in(riders[other], spot.along - here.along))
+    }
+  }
+
+  speed
+}
+
+fn has_room_to_pass(here: Spot, other: Spot, spots: [Spot]) -> Bool {
+  not spots.any(
+    spot => spot.lane == here.lane and here.along < spot.along < other.along + 2 * bike_length
+  )
+}
+
+// Returns the speed that leaves a whole bike between her and a rider who is `gap` ahead, or as near
+// as she gets at half of that rider's speed.
+fn tucking_in(ahead: Rider, gap: Int) -> Size {
+  max(ahead.speed + gap - bike_length, ahead.speed / 2)
+}
