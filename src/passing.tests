@@ -1,6 +1,8 @@
 // These tests watch real rides for the figures in NOTES.md, so they name none of the code's own.
 import ./club { Member }
-import ./habits { Habits }
+import ./course
+import ./effort
+import ./habits { Habits, Turn }
 import ./horse { Pasture }
 import ./logbook { Logbook }
 import ./ride { Ride }
@@ -28,4 +30,23 @@ test "in a strong crosswind, all four get past the fans after Major, and it cost
   for member in [Member.bea, :hana, :june, :kit] {
     expect chased_for[Int(member)] >= 30 and book.pages[Int(member)].chase_costs[major] > 0
   }
+}
+
+test "a leader who is behind riders swinging off still pulls away from Beacon Hill" {
+  (sunday, pace, turn, kmh) = each((24, 38, Turn.one_minute, 18), (11, 37, :two_minutes, 16))
+  agreed = Habits { pace, turn, waiting: :at_hilltops }
+  var today = Ride.new(weather.on(sunday)), fastest = 0
+  while today.groups().size > 1 or today.road.spots.all(spot => spot.along < course.hilltops[1]) {
+    today.step(agreed)
+  }
+
+  // The last rider may lead for a moment, at the speed that she arrived with.
+  for _ in 0..10 { today.step(agreed) }
+  for _ in 10..35 {
+    today.step(agreed)
+    leader = today.roles.find_where(role => role is :leading(_)) else panic("no leader")
+    fastest = max(fastest, today.riders[leader].speed)
+  }
+
+  expect fastest >= effort.from_kmh(kmh)
 }
