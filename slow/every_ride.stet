@@ -83,7 +83,7 @@ fn fault_in(entry: Entry) -> Text? {
     before = copy today
     today.step(agreed)
     if whiplash(before, today, entry.agreed.waiting) is some(why) { return why }
-    seen.watch(before, today)
+    seen.watch(before, today, agreed)
 
     is_whole = today.groups().size == 1
     for index, spot in today.road.spots {

@@ -6,6 +6,7 @@ import ./habits { Habits, Turn }
 import ./horse { Pasture }
 import ./logbook { Logbook }
 import ./ride { Ride }
+import ./samples
 import ./weather
 
 test "in a strong crosswind, all four get past the fans after Major, and it costs each of them" {
@@ -49,4 +50,12 @@ test "a leader who is behind riders swinging off still pulls away from Beacon Hi
   }
 
   expect fastest >= effort.from_kmh(kmh)
+}
+
+test "nobody is shut in at the paces that have many riders swing off at once" {
+  set_time_limit(120s)
+  (sunday, turn) = (each(1..=weather.sunday_count), each(Turn.all))
+  pace = 34 + (sunday + Int(turn)) % 7
+  seen = samples.marshaled(sunday, Habits { pace, turn, waiting: :at_hilltops }, (edit _) => {})
+  expect seen.fault() == none
 }

@@ -41,7 +41,7 @@ pub fn marshaled(sunday: Sunday, take start: Habits, meddle: fn(edit Habits)) ->
     meddle(edit agreed)
     before = today
     today.step(agreed)
-    seen.watch(before, today)
+    seen.watch(before, today, agreed)
   }
 
   seen

@@ -355,6 +355,16 @@ pub fn Plan.speed_for(self, index: Size, role: Role, spots: [Spot], riders: [Rid
 
   claim if role is :going_back(_) and not @line.is_empty() { (result - leader_speed) * 36 <= 8000 }
 
+  // Nobody who has left the line, and is ahead of its leader in her lane, holds her under half her
+  // group's speed, unless she can gain her full 0.3 m/s.
+  claim if @line.first() is some(leader) and not role.is_in_line() and not reaches_stop {
+    if spots.get(leader) is some(there)
+        and there.lane == spots[index].lane
+        and there.along < spots[index].along {
+      result >= min(@speed / 2, leader_speed + 30)
+    }
+  }
+
   // A tow is no faster than its group's speed, and gathers that as gently as any leader.
   claim if role is :towing { result <= min(@speed, riders[index].speed + 30) }
 

@@ -1,6 +1,10 @@
 // Watches a ride from the roadside, and notes the worst that happens to anybody in it. The tests
 // and slow/every_ride.stet compare that with the limits in NOTES.md. It asks the tactics nothing.
+import /src/course { meter }
+import /src/habits { Habits }
 import /src/ride { Ride }
+import /src/road { Spot }
+import /src/waiting
 
 // `stayed` has those who are still in the line that she left.
 data Chase { seconds: Size = 0, stayed: List<Size> = [] }
@@ -8,19 +12,27 @@ data Chase { seconds: Size = 0, stayed: List<Size> = [] }
 pub type Marshal {
   // The most seconds that anybody had chased for, and still wasn't ahead of her line.
   pub readonly chaser_shut_in: Size = 0,
+  // The most seconds of one spell in which a leader was held under half her group's speed.
+  pub readonly leader_held: Size = 0,
+  // The rest have an item for each member.
   chases: List<Chase> = List.filled(12, Chase {}),
+  held_for: List<Size> = List.filled(12, 0),
 }
 
 pub fn Marshal.new() -> Marshal { Marshal {} }
 
 // It has to be given every second of a ride, in order.
-pub fn Marshal.watch(edit self, before: Ride, after: Ride) {
-  for group in before.groups() { @watch_chasers(group, before, after) }
+pub fn Marshal.watch(edit self, before: Ride, after: Ride, agreed: Habits) {
+  for group in before.groups() {
+    @watch_chasers(group, before, after)
+    @watch_leader(group, before, after, agreed)
+  }
 }
 
 // Returns a limit that the ride has broken, if it has.
 pub fn Marshal.fault(self) -> Text? {
   if @chaser_shut_in >= 30 { return "a chaser was shut in for {@chaser_shut_in} s" }
+  if @leader_held > 15 { return "a leader was held up for {@leader_held} s" }
   none
 }
 
@@ -43,4 +55,37 @@ fn Marshal.watch_chasers(edit self, group: [Size], before: Ride, after: Ride) {
       @chaser_shut_in = max(@chaser_shut_in, chase.seconds)
     }
   }
+}
+
+// All of a group carry its spell, so that a change of leader doesn't end it.
+fn Marshal.watch_leader(edit self, group: [Size], before: Ride, after: Ride, agreed: Habits) {
+  leader = group.first_where(index => after.roles[index].is_in_line()) else return
+  (her, here) = (after.riders[leader], after.road.spots[leader])
+  is_at_a_wheel = after.road.spots.has(Spot { ..here, along: here.along + 2 * meter })
+  minds_a_friend = agreed.orders.friend_of(leader) is not none and not is_at_a_wheel
+  var spell = group.map(index => @held_for[index]).max() else 0
+  if 2 * her.speed >= wanted_speed(group, leader, before, after, agreed) {
+    spell = 0
+  } else if not (her.is_spent or minds_a_friend or her.speed >= before.riders[leader].speed + 30) {
+    spell += 1
+  }
+
+  for index in group { @held_for[index] = spell }
+  @leader_held = max(@leader_held, spell)
+}
+
+// A group wants no speed once its first rider has reached its stop.
+fn wanted_speed(group: [Size], leader: Size, before: Ride, after: Ride, agreed: Habits) -> Size {
+  spots = before.road.spots
+  (along, last) = (spots[leader].along, before.last_rider())
+  stop = waiting.next_stop(along, group.has(last), agreed.waiting)
+  if spots[group[0]].along > stop - meter { return 0 }
+
+  pace = habits.speed_for(agreed.pace, before.weather.conditions_at(along))
+  is_behind = after.riders.any(
+    her => after.roles[Int(her.member)].is_in_line() and spots[Int(her.member)].along > along
+  )
+  percent = if is_behind and before.riders[leader].percent_left() >= 50 { 108 } else { 100 }
+  straggler_speed: Size? = if group.has(last) { none } else { before.riders[last].speed }
+  waiting.group_speed(pace * percent / 100, along, straggler_speed, agreed.waiting)
 }
