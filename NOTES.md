@@ -18,6 +18,9 @@ None.
 10. A galloping horse is on the road screen, whole, unless it can't fit there with a marked rider's
     whole bike. Then the picture stays with her, as if no horse were galloping, and has no sign.
 11. A rider who has chased for 30 seconds is ahead of everybody who stayed in the line that she left.
+12. Other riders never hold a leader under half the speed that her group wants for over 15 seconds in one
+    spell. Seconds in which she gains her full 0.3 m/s, or is spent, don't count. A group that has
+    reached its stop wants no speed, and a helper may still hold back for her friend.
 
 Apart from rule 6, they hold whatever the orders, and whenever those change.
 
@@ -49,6 +52,8 @@ Apart from rule 6, they hold whatever the orders, and whenever those change.
   rider skips her turn with under half her reserve, and cuts it short with under a tenth.
 - A rider who has swung off drifts to the back of the line. If she has a tenth of her reserve, she
   rejoins sooner once the line is nine meters ahead, so that she isn't dropped with its last rider.
+- Those who are ahead of their leader in her lane ride on until she's clear. If one of them has nothing
+  left, and is under 60% of the group's speed, the leader goes round her.
 - A group that's behind rides 8% faster, while its leader has at least half her reserve. It doesn't
   go after riders who are only ahead because of a horse.
 - "At hilltops" stops a group 50 meters over each of the three hills until the last rider has joined it.

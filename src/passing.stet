@@ -10,12 +10,16 @@ pub data Way { rider: Size, lane: Lane, overtakes: Bool }
 // Whether a rider at `here` has yet to get a whole bike ahead of one at `other`.
 pub fn has_yet_to_pass(here: Spot, other: Spot) -> Bool { here.along < other.along + bike_length }
 
-fn next_lane(here: Spot, goal: Lane) -> Lane { here.lane + (goal - here.lane).sign() }
+pub fn is_just_ahead(other: Spot, here: Spot) -> Bool {
+  0 < other.along - here.along <= groups.max_gap
+}
+
+pub fn next_lane(here: Spot, goal: Lane) -> Lane { here.lane + (goal - here.lane).sign() }
 
 // Returns the lane that's easiest to get to, of those that aren't `taken`. If there are several,
 // it's the nearest of those that have the fewest riders just ahead.
 pub fn clearest_lane(here: Spot, taken: [Lane], spots: [Spot]) -> Lane {
-  just_ahead = spots.filter(spot => 0 < spot.along - here.along <= groups.max_gap)
+  just_ahead = spots.filter(spot => is_just_ahead(spot, here))
   lanes: List<Lane> = List.filled_by(road.lane_count, lane => lane)
   lanes.min_by(lane => {
     crowd = just_ahead.count(spot => spot.lane == lane)

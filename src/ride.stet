@@ -259,7 +259,9 @@ fn Ride.plan(self, group: Group, agreed: Habits) -> Plan {
   speed = waiting.group_speed(pace, front, straggler_speed, agreed.waiting)
   stop = waiting.next_stop(front, group.has(last), agreed.waiting)
   escorts = helping.together(agreed.orders, group, @roles, @riders).map(pair => @escort(pair))
-  Plan.new(group, @roles, @road.spots, pace, speed, stop, open_road.wind, escorts, agreed.orders)
+  Plan.new(
+    group, @roles, @road.spots, @riders, pace, speed, stop, open_road.wind, escorts, agreed.orders,
+  )
 }
 
 fn Ride.escort(self, pair: Pair) -> Escort {

@@ -24,7 +24,7 @@ const fresher_margin = 10
 const lull_seconds = 6
 const lull_percent = 90
 
-// A leader gives way to others down to this percentage of her group's speed.
+// Others shouldn't slow a leader to less than this percentage of her group's speed.
 const unhindered_percent = 60
 
 // How much slower than the leader a rider goes on her way to the back.
@@ -251,6 +251,8 @@ pub type Plan {
   felt: Wind,
   escorts: List<Escort>,
   has_sitters: Bool,
+  // The lane in which the leader is to pass a rider who can't get out of her way.
+  way_round: Lane? = none,
   ways: List<Way> = [],
 }
 
@@ -258,6 +260,7 @@ pub fn Plan.new(
   group: Group,
   roles: [Role],
   spots: [Spot],
+  riders: [Rider],
   pace: Size,
   speed: Size,
   stop: Stop,
@@ -281,6 +284,7 @@ pub fn Plan.new(
     has_sitters: has_sitters(group, given),
   }
 
+  plan.way_round = plan.find_way_round(group, spots, riders)
   plan.ways = group.filter_map(index => plan.way_for(index, group, roles, spots))
   plan
 }
@@ -311,8 +315,36 @@ fn Plan.way_of(self, index: Size) -> Way? { @ways.first_where(way => way.rider =
 
 // Most riders have no right of way, and just wait for a gap.
 fn Plan.way_for(self, index: Size, group: Group, roles: [Role], spots: [Spot]) -> Way? {
-  if roles[index] is not :chasing_horse { return none }
-  Way { rider: index, lane: @chasing_lane(spots[index], group, roles, spots), overtakes: true }
+  lane = match roles[index] {
+    :chasing_horse => @chasing_lane(spots[index], group, roles, spots)
+    :leading(_) | :towing => try @way_round
+    :following | :drifting_back | :sitting_up(_) | :going_back(_) => return none
+  }
+
+  Way { rider: index, lane, overtakes: true }
+}
+
+// Those who are ahead of their leader ride on until she's clear, but one with nothing left can't.
+fn Plan.find_way_round(self, group: Group, spots: [Spot], riders: [Rider]) -> Lane? {
+  here = spots[try @line.first()]
+  blocked = group
+    .filter(
+      other => passing.is_just_ahead(spots[other], here) and riders[other].percent_left() == 0
+    )
+    .filter(other => riders[other].speed < @unhindered_speed())
+    .map(other => spots[other].lane)
+  if not blocked.has(here.lane) and not blocked.has(passing.next_lane(here, @formation[0].lane)) {
+    return none
+  }
+
+  passing.clearest_lane(here, blocked + [paceline.return_lane(@felt)], spots)
+}
+
+fn Plan.unhindered_speed(self) -> Size { @speed * unhindered_percent / 100 }
+
+fn Plan.is_in_leaders_way(self, here: Spot, spots: [Spot]) -> Bool {
+  leader = @line.first() else return false
+  spots[leader].lane == here.lane and spots[leader].along < here.along
 }
 
 // She goes by the lanes that the others are making for, since theirs may be about to change.
@@ -370,14 +402,18 @@ pub fn Plan.speed_for(self, index: Size, role: Role, spots: [Spot], riders: [Rid
 
   wanted = @speed_in_role(index, role, spots, riders)
   eased = passing.merging_speed(index, wanted, @ways, spots, riders)
-  speed = max(eased, min(wanted, @slowest(index, role, riders)))
+  var speed = max(eased, min(wanted, @slowest(index, role, riders)))
+  if not role.is_in_line() and @is_in_leaders_way(spots[index], spots) {
+    speed = max(speed, paceline.gathering_speed(riders[@line[0]].speed, @unhindered_speed()))
+  }
+
   min(speed, max(@stop - spots[index].along, 0))
 }
 
-// A rider eases off no further than this for somebody else's sake.
+// A rider eases off no further than this to make room, or to get some.
 fn Plan.slowest(self, index: Size, role: Role, riders: [Rider]) -> Size {
   match role {
-    :leading(_) | :towing => @speed * unhindered_percent / 100
+    :leading(_) | :towing => if @way_round is none { @unhindered_speed() } else { @speed / 5 }
     :following =>
       paceline.slowest_following(riders[@line[0]].speed, riders[@line[@place_of(index) - 1]].speed)
     :going_back(_) if @line.is_empty() => @speed
@@ -419,8 +455,7 @@ fn Plan.drifting_speed(self, here: Spot, spots: [Spot], riders: [Rider]) -> Size
   if here.lane != paceline.return_lane(@felt) { return @crossing_speed(here, spots, riders) }
 
   // A leader who is shut in behind her needs the speed to get clear of those alongside.
-  leader = spots[@line[0]]
-  if @has_sitters and leader.lane == here.lane and leader.along < here.along { return @speed }
+  if @is_in_leaders_way(here, spots) { return @speed }
 
   // She keeps rolling even if the leader doesn't, since she may be what's holding the leader up.
   (riders[@line[0]].speed - drift_speed).clamp(@speed / 4, @speed)
