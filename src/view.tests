@@ -850,3 +850,20 @@ test "marking Hana keeps her in the picture when she's too far ahead to share it
   player.press("H")
   expect player.screen() == with_biscuit
 }
+
+test "after the README's keys, Space clears the mark, and every horse is whole as it gallops" {
+  var player = Player.new(), gallops = Set<Pasture>()
+  player.press("{up}{up}{right}{right}ww?DhAIhK")
+  expect marked(player.screen()) == [Int(Member.iris)]
+
+  player.press(" ")
+  expect marked(player.screen()) == [] and pairs(player.screen()) == "Ada helps Dot, Kit helps Iris"
+  while player.state.is_moving() {
+    player.state.play()
+    racer = player.state.ride.horses.first_where(each => each.is_galloping()) else continue
+    gallops.add(racer.pasture)
+    expect sightings.tail_column(player.screen()) is not none
+  }
+
+  expect gallops.size == 3
+}
