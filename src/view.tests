@@ -867,3 +867,49 @@ test "after the README's keys, Space clears the mark, and every horse is whole a
 
   expect gallops.size == 3
 }
+
+test "the start clears only a mark that an order has been accepted for" {
+  (keys, expected) = each(
+    ("I ", "I"),
+    ("DhAI ", "I"),
+    ("IhI ", "I"),
+    ("Ihx ", "I"),
+    ("IsII ", "I"),
+    ("Is ", ""),
+    ("IshI ", ""),
+    ("DhAAh ", ""),
+    ("Is? ", ""),
+    ("  r?Is ", ""),
+  )
+  var player = Player.ordering(keys)
+  expect marked(player.screen()).map(index => Member.all[index].title[..1]).join("") == expected
+  expect excused(player.screen()).has(:iris) == keys.contains("Is")
+}
+
+test "a mark from an order given mid-ride stays, however soon the ride was paused" {
+  var player = Player.ordering(" ")
+  player.watch(each(0, 10))
+  player.press(each(" DhA ", "DhA  "))
+  expect marked(player.screen()) == [Int(Member.dot)]
+}
+
+test "whatever the keys, Space changes the mark only at a start, if the orders changed under it" {
+  var player = Player.ordering(""), rng = random.new(each(0..10))
+  var has_started = false, is_ordered = false
+  for _ in 0..300 {
+    key = [" ", " ", "A", "D", "I", "s", "h", "h", "\t", "?", "r", "r?"][rng.below(12)]
+    before = player.state
+    player.press(key)
+    now = player.state
+    is_answer = before.needs_helper is not none
+    if key == " " and not is_answer {
+      expect now.watched == if is_ordered and not has_started { none } else { before.watched }
+      expect now.habits == before.habits
+      has_started = true
+    }
+
+    if key.starts_with("r") and before.is_paused and not is_answer { has_started = false }
+    if now.watched != before.watched { is_ordered = false }
+    if now.habits.orders != before.habits.orders { is_ordered = true }
+  }
+}
