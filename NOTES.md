@@ -97,6 +97,8 @@ Apart from rule 6, they hold whatever the orders, and whenever those change.
 ### Orders
 - Orders are given on the road screen, to the marked rider. One that's refused says why until the next
   key, and changes nothing.
+- When Space starts a ride, the mark is cleared if an order has been accepted since that rider was
+  marked. Ending a pair is an order too. Any other mark stays, as does one from an order given mid-ride.
 - An excused rider swings off as soon as she reaches the front, unless everybody behind her in the line
   is excused too. A line that's all excused takes turns as usual. A tired leader doesn't hand over
   early to a fresher rider who is excused. Where some are excused, a turn that's up goes on until those

@@ -33,6 +33,10 @@ pub type App {
   pub readonly needs_helper: Member? = none,
   // The rider that the screen follows. With none, it shows the front group.
   pub readonly watched: Size? = none,
+  // An order has been accepted since that rider was marked.
+  is_marked_for_order: Bool = false,
+  // A ride can be started and paused again before its first second.
+  has_started: Bool = false,
 }
   // The ride waits while the route is showing.
   claim if @screen is :briefing { @is_paused }
@@ -93,16 +97,18 @@ pub fn App.shown_place(self) -> Size {
 
 // Follows the last rider of the next group down the road, or goes back to the front after the last.
 pub fn App.watch_next_group(edit self) {
-  claim identical(self, App { ..old self, watched: @watched })
+  claim identical(self, App { ..old self, watched: @watched, is_marked_for_order: false })
 
   @watched = @ride.groups().get(@shown_place() + 1)?.last()
+  @is_marked_for_order = false
 }
 
 // Follows a rider, or goes back to the front if she's followed already.
 pub fn App.watch(edit self, member: Member) {
-  claim identical(self, App { ..old self, watched: @watched })
+  claim identical(self, App { ..old self, watched: @watched, is_marked_for_order: false })
 
   @watched = if @watched == Int(member) { none } else { Int(member) }
+  @is_marked_for_order = false
 }
 
 pub fn App.toggle_chart(edit self) {
@@ -116,6 +122,9 @@ pub fn App.toggle_briefing(edit self) {
 }
 
 pub fn App.toggle_pause(edit self) {
+  // A rider who was only picked for an order would keep the horses out of the picture.
+  if @is_marked_for_order and not @has_started { @watched = none }
+  @has_started = true
   @is_paused = not @is_paused
   if @screen is :briefing { @screen = :road }
 }
@@ -135,18 +144,16 @@ pub fn App.cycle_waiting(edit self) {
 fn App.marked(self) -> Member { Member.all[@watched else fail Refusal.nobody_marked] }
 
 pub fn App.toggle_sitting_in(edit self) {
-  @habits.orders.toggle_sitting_in(@marked()) catch why { @refusal = why }
+  @habits.orders.toggle_sitting_in(@marked()) catch why { return @refuse(why) }
+  @is_marked_for_order = true
 }
 
 // Ends the marked rider's pair, or asks who is to help her if she isn't in one.
 pub fn App.toggle_helper(edit self) {
-  member = @marked() catch why {
-    @refusal = why
-    return
-  }
-
+  member = @marked() catch why { return @refuse(why) }
   if @habits.orders.is_paired(Int(member)) {
     @habits.orders.end_pair(Int(member))
+    @is_marked_for_order = true
   } else {
     @needs_helper = member
   }
@@ -156,8 +163,11 @@ pub fn App.toggle_helper(edit self) {
 pub fn App.choose_helper(edit self, chosen: Member?) {
   friend = @needs_helper.take() else return
   helper = chosen else return
-  @habits.orders.appoint(helper, friend) catch why { @refusal = why }
+  @habits.orders.appoint(helper, friend) catch why { return @refuse(why) }
+  @is_marked_for_order = true
 }
+
+fn App.refuse(edit self, why: Refusal) { @refusal = why }
 
 pub fn App.forget_refusal(edit self) { @refusal = none }
 
