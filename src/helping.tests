@@ -248,3 +248,22 @@ test "in any wind, a helper comes alongside a friend who needs a push" {
   // The rest is spent swinging off, and changing lanes whenever the line loses a rider.
   expect needed > 100 and pushed > needed * 3 / 4
 }
+
+test "with 15 s turns, Dot never waits over 30 seconds for Ada to come alongside" {
+  agreed = Habits { pace: 32, turn: :fifteen_seconds, waiting: :at_once, orders: orders_from("AD") }
+  var waited = 0, has_tired = false, pushed_on = Set<course.Leg>()
+  watch(each(7, 1), agreed, (before, after) => {
+    has_tired = is_on_a_hill(before, ada) and (has_tired or before.riders[ada].percent_left() < 25)
+    is_due = [ada, dot].all(index => is_on_a_hill(before, index))
+      and is_with(before, ada, dot)
+      and before.riders[dot].percent_left() < 50
+      and not has_tired
+    is_beside = (after.road.spots[ada].lane - after.road.spots[dot].lane).abs() == 1
+      and (before.road.spots[ada].along - before.road.spots[dot].along).abs() < 200
+    waited = if is_due and not is_beside { waited + 1 } else { 0 }
+    expect waited <= 30
+    if after.riders[ada].gave > 0 { pushed_on.add(course.leg_at(before.road.spots[ada].along)) }
+  })
+
+  expect pushed_on.size == 3
+}
