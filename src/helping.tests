@@ -267,3 +267,16 @@ test "with 15 s turns, Dot never waits over 30 seconds for Ada to come alongside
 
   expect pushed_on.size == 3
 }
+
+test "on every Sunday, with any turns, the helper of a lone pair is alongside within 30 seconds" {
+  set_time_limit(120s)
+  (sunday, turn) = (each(1..=weather.sunday_count), each(habits.Turn.all))
+  agreed = Habits {
+    pace: 30 + (sunday + Int(turn)) % 11,
+    turn,
+    waiting: habits.Waiting.all[sunday / 3 % 3],
+    orders: orders_from(["AD", "HI", "LK", "CF", "EG"][sunday % 5]),
+  }
+
+  expect samples.marshaled(sunday, agreed, (edit _) => {}).push_delayed <= 30
+}

@@ -2,6 +2,7 @@
 // and slow/every_ride.stet compare that with the limits in NOTES.md. It asks the tactics nothing.
 import /src/course { meter }
 import /src/habits { Habits }
+import /src/orders { Pair }
 import /src/ride { Ride }
 import /src/road { Spot }
 import /src/waiting
@@ -14,9 +15,13 @@ pub type Marshal {
   pub readonly chaser_shut_in: Size = 0,
   // The most seconds of one spell in which a leader was held under half her group's speed.
   pub readonly leader_held: Size = 0,
+  // The most seconds on end in which all that a push lacked was the pair's places.
+  pub readonly push_delayed: Size = 0,
+  delays: Map<Pair, Size> = Map(),
   // The rest have an item for each member.
   chases: List<Chase> = List.filled(12, Chase {}),
   held_for: List<Size> = List.filled(12, 0),
+  has_tired: List<Bool> = List.filled(12, false),
 }
 
 pub fn Marshal.new() -> Marshal { Marshal {} }
@@ -27,12 +32,15 @@ pub fn Marshal.watch(edit self, before: Ride, after: Ride, agreed: Habits) {
     @watch_chasers(group, before, after)
     @watch_leader(group, before, after, agreed)
   }
+
+  @watch_pairs(before, after, agreed.orders.pairs)
 }
 
 // Returns a limit that the ride has broken, if it has.
 pub fn Marshal.fault(self) -> Text? {
   if @chaser_shut_in >= 30 { return "a chaser was shut in for {@chaser_shut_in} s" }
   if @leader_held > 15 { return "a leader was held up for {@leader_held} s" }
+  if @push_delayed > 60 { return "a friend waited {@push_delayed} s for a push" }
   none
 }
 
@@ -88,4 +96,36 @@ fn wanted_speed(group: [Size], leader: Size, before: Ride, after: Ride, agreed: 
   percent = if is_behind and before.riders[leader].percent_left() >= 50 { 108 } else { 100 }
   straggler_speed: Size? = if group.has(last) { none } else { before.riders[last].speed }
   waiting.group_speed(pace * percent / 100, along, straggler_speed, agreed.waiting)
+}
+
+fn Marshal.watch_pairs(edit self, before: Ride, after: Ride, pairs: [Pair]) {
+  spots = before.road.spots
+  is_climbing = spots.map(spot => is_on_a_hill(spot.along))
+  for index, her in before.riders {
+    @has_tired[index] = is_climbing[index] and (@has_tired[index] or her.percent_left() < 25)
+  }
+
+  earlier = replace(edit @delays, Map())
+  for pair in pairs {
+    Pair { helper, friend } = pair
+    is_due = is_climbing[helper]
+      and is_climbing[friend]
+      and not @has_tired[helper]
+      and before.riders[friend].percent_left() < 50
+      and after.roles[friend] is not :chasing_horse
+      and before.groups().any(group => group.has(helper) and group.has(friend))
+    is_beside = (after.road.spots[helper].lane - after.road.spots[friend].lane).abs() == 1
+      and (spots[helper].along - spots[friend].along).abs() < 2 * meter
+    if is_due and not is_beside {
+      delay = (earlier.get(pair) else 0) + 1
+      @delays[pair] = delay
+      @push_delayed = max(@push_delayed, delay)
+    }
+  }
+}
+
+fn is_on_a_hill(along: Int) -> Bool {
+  [(5000, 6500), (20_000, 22_000), (31_000, 32_000)].any(
+    ((foot, top)) => foot * meter <= along < top * meter
+  )
 }
