@@ -123,6 +123,10 @@ Apart from rule 6, they hold whatever the orders, and whenever those change.
   the second begins, they have to be in neighboring lanes, and under two meters apart along the road.
   She takes over what would have come out of her friend's reserve, up to 50 watts, on top of her own
   riding. Once she has been under a quarter of her own reserve on a hill, she pushes no more on it.
+- While the two are in one group, and all that a push lacks is their places, the helper is alongside within
+  30 seconds, even if they're swinging off. README.md gives the limit for a crowded road. A friend who is
+  chasing a horse is excepted. Out of the line, the pair has the two leeward lanes, which the line leaves
+  clear.
 - A helper ignores horses, and gives up a chase when she's appointed. She lets her friend chase one.
 - The commentary says that a helper goes back at most once between two reunions.
 - The chart's figure for pushes is all that a rider gave, as a share of her full reserve.

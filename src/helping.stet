@@ -75,7 +75,8 @@ pub fn needs_tow(group: Group, riders: [Rider], given: Orders) -> Bool {
   )
 }
 
-// A pair that's riding as one. `limit` is the most speed that the friend can pay for.
+// A pair that's riding as one, or is due a push. `limit` is the most speed that the friend can pay
+// for.
 pub data Escort { pair: Pair, limit: Size, wants_to_push: Bool }
 
 // Returns the helper's place in a line, if her friend is next.

@@ -7,6 +7,10 @@ pub data Pair { helper: Size, friend: Size }
 
 pub fn Pair.has(self, index: Size) -> Bool { @helper == index or @friend == index }
 
+pub fn Pair.partner_of(self, index: Size) -> Size {
+  if index == @helper { @friend } else { @helper }
+}
+
 pub type Orders { sitting_in: Set<Size> = Set(), pub readonly pairs: List<Pair> = [] }
   // There are three pairs at most. Nobody helps herself, or is in two.
   claim @pairs.size <= 3

@@ -6,6 +6,7 @@ import ./road { Lane, Spot }
 // From one front wheel to the next, in centimeters.
 pub const wheel_gap = road.bike_length + 50
 const hip_gaps = [100, 150, 200]
+pub const pushing_gap = road.bike_length / 2
 
 // With less shelter than this at the edge of the road, a rider starts a second fan.
 const worthwhile_shelter = 20
@@ -15,7 +16,7 @@ const worthwhile_shelter = 20
 const leader_acceleration = 30
 
 // How much faster than her leader a follower will ride to close a gap.
-const max_catch_up = 200
+pub const max_catch_up = 200
 
 // Returns the step from one lane to the next that leads away from the wind.
 fn leeward(felt: Wind) -> Int {
@@ -25,6 +26,11 @@ fn leeward(felt: Wind) -> Int {
 // The line keeps this lane clear, for those who are on their way to its back.
 pub fn return_lane(felt: Wind) -> Lane {
   if leeward(felt) == 1 { 0 } else { road.lane_count - 1 }
+}
+
+// Returns one of the lanes that a line can spare, counting from the leeward edge of the road.
+pub fn spare_lane(felt: Wind, from_edge: Size) -> Lane {
+  return_lane(felt) + (road.lane_count - 1 - from_edge) * leeward(felt)
 }
 
 // In a crosswind, the leader leaves as much road as she can for the others to fan out on.
@@ -63,7 +69,7 @@ fn sheltered_spot(wheel: Spot, felt: Wind, spare_lanes: Size = 0) -> Spot {
 // Returns the place in which the rider at `helper` can reach her friend, and push.
 fn beside(helper: Spot, felt: Wind, spare_lanes: Size) -> Spot {
   lane = lee_of(helper, felt, spare_lanes) else helper.lane - leeward(felt)
-  Spot { along: helper.along - road.bike_length / 2, lane }
+  Spot { along: helper.along - pushing_gap, lane }
 }
 
 // Returns a place for each rider in a line, measured from its leader. Riders aim for these lanes,

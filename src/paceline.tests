@@ -57,3 +57,9 @@ test "a line keeps out of the lanes that it spares" {
   expect formation(6, from_left, spare_lanes: 1).map(place => place.lane) == [1, 2, 3, 4, 1, 2]
   expect formation(6, from_right, spare_lanes: 1).map(place => place.lane) == [4, 3, 2, 1, 4, 3]
 }
+
+test "a line that spares two lanes keeps its own pairs out of them too" {
+  (felt, pusher) = (each(from_ahead, from_left, from_right), each(0..11))
+  kept_clear = [return_lane(felt), spare_lane(felt, 0), spare_lane(felt, 1)]
+  expect formation(12, felt, [pusher], [pusher], 2).all(place => not kept_clear.has(place.lane))
+}

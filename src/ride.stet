@@ -258,10 +258,25 @@ fn Ride.plan(self, group: Group, agreed: Habits) -> Plan {
   straggler_speed: Size? = if group.has(last) { none } else { @riders[last].speed }
   speed = waiting.group_speed(pace, front, straggler_speed, agreed.waiting)
   stop = waiting.next_stop(front, group.has(last), agreed.waiting)
-  escorts = helping.together(agreed.orders, group, @roles, @riders).map(pair => @escort(pair))
+  escorts = @escorts(group, agreed.orders)
   Plan.new(
     group, @roles, @road.spots, @riders, pace, speed, stop, open_road.wind, escorts, agreed.orders,
   )
+}
+
+// A pair that's sitting up doesn't ride as one, but it still gets together for a push.
+fn Ride.escorts(self, group: Group, given: Orders) -> List<Escort> {
+  together = helping.together(given, group, @roles, @riders)
+  given.pairs
+    .filter(pair => together.has(pair) or @is_push_due(pair, group))
+    .map(pair => @escort(pair))
+}
+
+fn Ride.is_push_due(self, pair: Pair, group: Group) -> Bool {
+  group.has(pair.helper)
+    and group.has(pair.friend)
+    and @roles[pair.friend] is not :chasing_horse
+    and @wants_to_push(pair)
 }
 
 fn Ride.escort(self, pair: Pair) -> Escort {

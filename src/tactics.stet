@@ -5,7 +5,7 @@ import ./club { Member }
 import ./groups { Group }
 import ./habits { Turn }
 import ./helping { Escort }
-import ./orders { Orders }
+import ./orders { Orders, Pair }
 import ./paceline
 import ./passing { Way }
 import ./rider { Rider }
@@ -272,7 +272,7 @@ pub fn Plan.new(
   felt = wind.felt_at(pace)
   helpers = escorts.filter_map(each => each.place_in(line))
   pushers = escorts.filter(each => each.wants_to_push).filter_map(each => each.place_in(line))
-  spare_lanes = lanes_to_spare(group, roles, spots)
+  spare_lanes = lanes_to_spare(group, roles, spots, escorts)
   var plan = Plan {
     line,
     formation: paceline.formation(line.size, felt, helpers, pushers, spare_lanes),
@@ -289,8 +289,14 @@ pub fn Plan.new(
   plan
 }
 
-// A fan and a rider who is swinging off would fill the road, so a line leaves a lane for chasers.
-fn lanes_to_spare(group: Group, roles: [Role], spots: [Spot]) -> Size {
+// A fan and a rider who is swinging off would fill the road. So a line leaves a lane for chasers,
+// and two for a pair that's out of it when a push is due.
+fn lanes_to_spare(group: Group, roles: [Role], spots: [Spot], escorts: [Escort]) -> Size {
+  for each in escorts {
+    is_in_line = roles[each.pair.helper].is_in_line() and roles[each.pair.friend].is_in_line()
+    if each.wants_to_push and not is_in_line { return 2 }
+  }
+
   leader = group.first_where(index => roles[index].is_in_line()) else return 0
   is_being_passed = group.any(
     index => roles[index] is :chasing_horse and passing.has_yet_to_pass(spots[index], spots[leader])
@@ -313,15 +319,37 @@ fn Plan.usual_lane(self, index: Size) -> Lane {
 
 fn Plan.way_of(self, index: Size) -> Way? { @ways.first_where(way => way.rider == index) }
 
-// Most riders have no right of way, and just wait for a gap.
+// Most riders have no right of way, and just wait for a gap. But that can keep a pair apart, so
+// while a push is due they all have one.
 fn Plan.way_for(self, index: Size, group: Group, roles: [Role], spots: [Spot]) -> Way? {
-  lane = match roles[index] {
-    :chasing_horse => @chasing_lane(spots[index], group, roles, spots)
-    :leading(_) | :towing => try @way_round
-    :following | :drifting_back | :sitting_up(_) | :going_back(_) => return none
+  role = roles[index]
+  lane = if role is :chasing_horse {
+    @chasing_lane(spots[index], group, roles, spots)
+  } else if @line.first() == index and @way_round is some(clear) {
+    clear
+  } else if not role.is_in_line() and @push_for(index) is some(escort) {
+    @pushing_lane(index, escort.pair, spots)
+  } else if @escorts.any(each => each.wants_to_push) {
+    @usual_lane(index)
+  } else {
+    return none
   }
 
-  Way { rider: index, lane, overtakes: true }
+  Way { rider: index, lane, overtakes: role is :chasing_horse | :leading(_) | :towing }
+}
+
+// Returns a rider's pair, if it's due a push.
+fn Plan.push_for(self, index: Size) -> Escort? {
+  @escorts.first_where(each => each.wants_to_push and each.pair.has(index))
+}
+
+// The friend has the more sheltered of the two spare lanes, unless the pair would have to cross.
+fn Plan.pushing_lane(self, index: Size, pair: Pair, spots: [Spot]) -> Lane {
+  edge = paceline.spare_lane(@felt, 0)
+  is_swapped = not @line.any(other => pair.has(other))
+    and (spots[pair.helper].lane - edge).abs() < (spots[pair.friend].lane - edge).abs()
+  outside = if is_swapped { pair.helper } else { pair.friend }
+  if index == outside { edge } else { paceline.spare_lane(@felt, 1) }
 }
 
 // Those who are ahead of their leader ride on until she's clear, but one with nothing left can't.
@@ -401,7 +429,8 @@ pub fn Plan.speed_for(self, index: Size, role: Role, spots: [Spot], riders: [Rid
   claim if role is :towing { result <= min(@speed, riders[index].speed + 30) }
 
   wanted = @speed_in_role(index, role, spots, riders)
-  eased = passing.merging_speed(index, wanted, @ways, spots, riders)
+  paired = @meeting_speed(index, role, wanted, spots, riders)
+  eased = passing.merging_speed(index, paired, @ways, spots, riders)
   var speed = max(eased, min(wanted, @slowest(index, role, riders)))
   if not role.is_in_line() and @is_in_leaders_way(spots[index], spots) {
     speed = max(speed, paceline.gathering_speed(riders[@line[0]].speed, @unhindered_speed()))
@@ -429,12 +458,83 @@ fn Plan.speed_in_role(self, index: Size, role: Role, spots: [Spot], riders: [Rid
     }
     :towing => paceline.gathering_speed(riders[index].speed, @minding_friend(0, @speed, spots))
     :following => @following_speed(@place_of(index), spots, riders)
-    :drifting_back =>
-      paceline.gathering_speed(riders[@line[0]].speed, @drifting_speed(spots[index], spots, riders))
+    :drifting_back => @drifting_speed(index, spots, riders)
     :chasing_horse => @chasing_speed(spots[index], spots)
     :sitting_up(_) => min(@pace * sit_up_percent / 100, @speed)
-    :going_back(friend) => @going_back_speed(spots[index], riders[friend], spots, riders)
+    :going_back(friend) => @going_back_speed(index, riders[friend], spots, riders)
   }
+}
+
+// Returns the speed that brings a rider alongside her partner for a push, and keeps her there. A
+// leader keeps her speed, and her friend comes up to her.
+fn Plan.meeting_speed(
+  self,
+  index: Size,
+  role: Role,
+  wanted: Size,
+  spots: [Spot],
+  riders: [Rider],
+) -> Size {
+  escort = @push_for(index) else return wanted
+  speed = match role {
+    :following => @meeting_in_line(index, escort, wanted, spots, riders)
+    :drifting_back | :sitting_up(_) => @meeting_out_of_line(index, escort, wanted, spots, riders)
+    :leading(_) | :towing | :chasing_horse | :going_back(_) => return wanted
+  }
+
+  fastest = if @line.first() is some(leader) {
+    riders[leader].speed + paceline.max_catch_up
+  } else {
+    @pace
+  }
+
+  speed.clamp(0, max(fastest, wanted))
+}
+
+fn Plan.meeting_in_line(
+  self,
+  index: Size,
+  escort: Escort,
+  wanted: Size,
+  spots: [Spot],
+  riders: [Rider],
+) -> Int {
+  place = escort.place_in(@line) else return wanted
+  closing = min(@slack(place + 1, spots) / 2, paceline.max_catch_up)
+  if closing <= 0 { return wanted }
+
+  helper = escort.pair.helper
+  if index == helper { wanted - closing } else { max(wanted, riders[helper].speed + closing) }
+}
+
+fn Plan.meeting_out_of_line(
+  self,
+  index: Size,
+  escort: Escort,
+  wanted: Size,
+  spots: [Spot],
+  riders: [Rider],
+) -> Int {
+  partner = escort.pair.partner_of(index)
+  (here, there) = (spots[index], spots[partner])
+  gap = (here.along - there.along).abs()
+  (is_level, closing) = (gap < road.bike_length, (gap - paceline.pushing_gap) / 2)
+
+  // If they're neck and neck, the one who moves second keeps to the other's speed.
+  if (here.along, partner) < (there.along, index) {
+    matched = riders[partner].speed + closing
+    return if is_level { matched } else { max(matched, wanted) }
+  }
+
+  if is_level { return min(wanted, escort.limit) }
+
+  // She only waits where that doesn't hold up her partner, or the line.
+  is_in_the_way = here.lane != @lane_for(index)
+    or (@line + [partner]).any(
+      other => spots[other].lane == here.lane
+        and 0 < here.along - spots[other].along < 3 * road.bike_length
+    )
+  if is_in_the_way { wanted } else { min(riders[partner].speed - closing, wanted) }
 }
 
 fn Plan.chasing_speed(self, here: Spot, spots: [Spot]) -> Size {
@@ -444,16 +544,25 @@ fn Plan.chasing_speed(self, here: Spot, spots: [Spot]) -> Size {
 }
 
 // She leaves a line as any rider does, and only eases off further once she's out of its way.
-fn Plan.going_back_speed(self, here: Spot, friend: Rider, spots: [Spot], riders: [Rider]) -> Size {
+fn Plan.going_back_speed(self, index: Size, friend: Rider, spots: [Spot], riders: [Rider]) -> Size {
   eased = waiting.soft_pedal(friend.speed)
-  leader = @line.first() else return min(eased, @speed)
-  drifting = paceline.gathering_speed(riders[leader].speed, @drifting_speed(here, spots, riders))
-  if here.lane == paceline.return_lane(@felt) { min(eased, drifting) } else { drifting }
+  if @line.is_empty() { return min(eased, @speed) }
+
+  drifting = @drifting_speed(index, spots, riders)
+  if spots[index].lane == paceline.return_lane(@felt) { min(eased, drifting) } else { drifting }
 }
 
-fn Plan.drifting_speed(self, here: Spot, spots: [Spot], riders: [Rider]) -> Size {
-  if here.lane != paceline.return_lane(@felt) { return @crossing_speed(here, spots, riders) }
+fn Plan.drifting_speed(self, index: Size, spots: [Spot], riders: [Rider]) -> Size {
+  wanted = if spots[index].lane == @lane_for(index) {
+    @returning_speed(spots[index], spots, riders)
+  } else {
+    @crossing_speed(index, spots, riders)
+  }
 
+  paceline.gathering_speed(riders[@line[0]].speed, wanted)
+}
+
+fn Plan.returning_speed(self, here: Spot, spots: [Spot], riders: [Rider]) -> Size {
   // A leader who is shut in behind her needs the speed to get clear of those alongside.
   if @is_in_leaders_way(here, spots) { return @speed }
 
@@ -461,15 +570,18 @@ fn Plan.drifting_speed(self, here: Spot, spots: [Spot], riders: [Rider]) -> Size
   (riders[@line[0]].speed - drift_speed).clamp(@speed / 4, @speed)
 }
 
-// On her way across the road a rider hardly eases off, or she'd slow the whole line. If somebody
-// alongside blocks her, and none of the line is behind her, she lets that rider by.
-fn Plan.crossing_speed(self, here: Spot, spots: [Spot], riders: [Rider]) -> Size {
+// On her way across the road a rider hardly eases off, or she'd slow the whole line. If she has no
+// right of way, somebody alongside blocks her, and none of the line is behind her, she lets that
+// rider by.
+fn Plan.crossing_speed(self, index: Size, spots: [Spot], riders: [Rider]) -> Size {
   // A leader who is gathering speed is short of the group's, and keeping level with her line would
   // leave this rider boxed in. But one who is still behind may only be slow because of this rider.
-  leader = @line[0]
+  (here, leader) = (spots[index], @line[0])
   line_speed = if spots[leader].along > here.along { riders[leader].speed } else { @speed }
   steady = line_speed * lull_percent / 100
-  next_lane = here.lane + (paceline.return_lane(@felt) - here.lane).sign()
+  if @way_of(index) is not none { return steady }
+
+  next_lane = passing.next_lane(here, paceline.return_lane(@felt))
   if @has_sitters and passing.blocks(spots[leader], here, next_lane) {
     return letting_by(riders[leader], steady)
   }
