@@ -1,4 +1,5 @@
 // These tests watch real rides for the figures in NOTES.md, so they name none of the code's own.
+import random
 import ./course
 import ./habits { Habits }
 import ./orders { Orders }
@@ -37,4 +38,41 @@ test "nor does ending one just after the wait on Beacon Hill" {
   }
 
   expect_a_gentle_minute(edit today, agreed, 12)
+}
+
+test "the start is gentle whenever the orders change, and whatever they change to" {
+  set_time_limit(120s)
+  sunday = each(1..=weather.sunday_count)
+  var rng = random.new(sunday)
+  for _ in 0..100 {
+    var today = Ride.new(weather.on(sunday))
+    var agreed = Habits { pace: 31, turn: habits.Turn.all[rng.below(6)] }
+    for second in 0..60 {
+      if second == 0 or rng.below(20) == 0 {
+        agreed.orders = Orders.new()
+        for _ in 0..rng.below(4) { samples.give_any_order(edit agreed.orders, edit rng) }
+      }
+
+      today.step(agreed)
+      expect today.riders.all(her => her.percent_left() >= 90)
+    }
+  }
+}
+
+test "so is the minute after each wait, with orders that come and go or with none" {
+  set_time_limit(120s)
+  (sunday, has_orders) = (each(1..=weather.sunday_count), each(false, true))
+  start = Habits {
+    pace: 31,
+    turn: each(habits.Turn.five_minutes, :ten_minutes),
+    waiting: each(habits.Waiting.at_hilltops, :at_once),
+  }
+
+  var rng = random.new(sunday)
+  seen = samples.marshaled(sunday, start, (edit agreed) => {
+    if rng.below(40) == 0 { agreed.orders = Orders.new() }
+    if has_orders and rng.below(20) == 0 { samples.give_any_order(edit agreed.orders, edit rng) }
+  })
+
+  expect seen.fault() == none
 }

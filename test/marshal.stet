@@ -1,6 +1,8 @@
 // Watches a ride from the roadside, and notes the worst that happens to anybody in it. The tests
-// and slow/every_ride.stet compare that with the limits in NOTES.md. It asks the tactics nothing.
+// and slow/every_ride.stet compare that with the limits in NOTES.md. It works out its own figures,
+// so that a slip in the tactics can't hide itself.
 import /src/course { meter }
+import /src/effort
 import /src/habits { Habits }
 import /src/orders { Pair }
 import /src/ride { Ride }
@@ -10,6 +12,9 @@ import /src/waiting
 // `stayed` has those who are still in the line that she left.
 data Chase { seconds: Size = 0, stayed: List<Size> = [] }
 
+// The minute after the start or a wait, and the joules that it has cost each member.
+data Minute { ends_at: Size, lost: List<Int> = List.filled(12, 0) }
+
 pub type Marshal {
   // The most seconds that anybody had chased for, and still wasn't ahead of her line.
   pub readonly chaser_shut_in: Size = 0,
@@ -17,6 +22,9 @@ pub type Marshal {
   pub readonly leader_held: Size = 0,
   // The most seconds on end in which all that a push lacked was the pair's places.
   pub readonly push_delayed: Size = 0,
+  // The most that pulling away cost anybody, as a percentage of her full reserve, rounded up.
+  pub readonly worst_loss: Int = 0,
+  minutes: List<Minute> = [Minute { ends_at: 60 }],
   delays: Map<Pair, Size> = Map(),
   // The rest have an item for each member.
   chases: List<Chase> = List.filled(12, Chase {}),
@@ -34,6 +42,7 @@ pub fn Marshal.watch(edit self, before: Ride, after: Ride, agreed: Habits) {
   }
 
   @watch_pairs(before, after, agreed.orders.pairs)
+  @watch_pulling_away(before, after, agreed)
 }
 
 // Returns a limit that the ride has broken, if it has.
@@ -41,6 +50,7 @@ pub fn Marshal.fault(self) -> Text? {
   if @chaser_shut_in >= 30 { return "a chaser was shut in for {@chaser_shut_in} s" }
   if @leader_held > 15 { return "a leader was held up for {@leader_held} s" }
   if @push_delayed > 60 { return "a friend waited {@push_delayed} s for a push" }
+  if @worst_loss > 10 { return "pulling away cost a rider {@worst_loss}%" }
   none
 }
 
@@ -128,4 +138,32 @@ fn is_on_a_hill(along: Int) -> Bool {
   [(5000, 6500), (20_000, 22_000), (31_000, 32_000)].any(
     ((foot, top)) => foot * meter <= along < top * meter
   )
+}
+
+fn Marshal.watch_pulling_away(edit self, before: Ride, after: Ride, agreed: Habits) {
+  @minutes.retain(minute => agreed.pace <= 31 and after.seconds <= minute.ends_at)
+  for edit minute in @minutes {
+    for index, her in after.riders {
+      minute.lost[index] += counted_loss(index, before, after, agreed)
+      @worst_loss = max(@worst_loss, (100 * minute.lost[index]).ceil_div(her.member.full_reserve))
+    }
+  }
+
+  has_joined = before.groups().size > 1 and after.groups().size == 1
+  if has_joined and before.is_waiting(before.first_rider(), agreed) {
+    @minutes.push(Minute { ends_at: after.seconds + 60 })
+  }
+}
+
+// What a second took from a rider's reserve, less what a horse, a push or a hill would have anyway.
+fn counted_loss(index: Size, before: Ride, after: Ride, agreed: Habits) -> Int {
+  if after.roles[index] is :chasing_horse { return 0 }
+
+  (her, along) = (after.riders[index], before.road.spots[index].along)
+  lost = before.riders[index].reserve - her.reserve - her.gave
+  if agreed.waiting is :at_hilltops or not is_on_a_hill(along) { return lost }
+
+  slope = before.weather.conditions_at(along)
+  alone = effort.watts(her.member.kilograms, habits.speed_for(agreed.pace, slope), slope)
+  lost - max(alone - her.member.cruise_watts, 0)
 }
