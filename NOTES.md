@@ -21,6 +21,9 @@ None.
 12. Other riders never hold a leader under half the speed that her group wants for over 15 seconds in one
     spell. Seconds in which she gains her full 0.3 m/s, or is spent, don't count. A group that has
     reached its stop wants no speed, and a helper may still hold back for her friend.
+13. At a pace of 31 or less, the minute after the start or a wait costs nobody over 10% of a full reserve.
+    A wait "at once" can end halfway up a hill, so on the hill the 10% is on top of what the pace would
+    cost her alone. After a hilltop it's 10% in all. Neither a horse nor what a push costs counts.
 
 Apart from rule 6, they hold whatever the orders, and whenever those change.
 
@@ -37,12 +40,10 @@ Apart from rule 6, they hold whatever the orders, and whenever those change.
 - A leader gains at most 0.3 m/s each second, wherever she speeds up. A follower rides at most 7.2 km/h
   faster than her leader. To make room, she eases off to no less than half her leader's speed, unless
   her wheel is slower still.
-- At a pace of 31 or less, nobody goes more than 8 km/h faster than the leader in the first minute, or
-  loses more than 10% of her reserve. Pulling away after a wait is as gentle. A wait "at once" can end
-  halfway up a hill, so there the 10% is on top of what the pace would cost her alone. After a hilltop
-  it's 10% in all. Neither a horse nor what a push costs counts toward it. Orders can leave a
-  weak rider in the wind, so with them, and off the hills, a group rides 15% slower in that minute
-  while one of its riders is 7% down.
+- At a pace of 31 or less, nobody goes more than 8 km/h faster than the leader in the minute after the
+  start or a wait. In that minute a group goes no faster than keeps each of its riders within rule 13's
+  10%, even if she had no shelter. Orders can leave a weak rider in the wind, so with them, and off the
+  hills, it also rides 15% slower while one of its riders is 7% down.
 - A rider in the line keeps rolling while the wheel that she follows does, unless somebody else is in
   her way or she has reached her group's stop.
 - A rider's shelter is the best that any one rider gives her. Wakes don't add up. It's worked out

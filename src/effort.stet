@@ -10,6 +10,9 @@ const rolling_grade = 5
 // It takes this many spare joules to put one back in a reserve.
 const recovery_ratio = 4
 
+// Nobody tries for this much, so as a limit it holds nobody back.
+pub const flat_out = from_kmh(100)
+
 pub data Conditions { grade: Grade, wind: Wind, shelter: Shelter = 0 }
 
 pub fn from_kmh(kmh: Size) -> Size { kmh * 1000 / 36 }

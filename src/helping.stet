@@ -5,9 +5,6 @@ import ./orders { Orders, Pair }
 import ./rider { Push, Rider }
 import ./tactics { Role }
 
-// Nobody tries for this much, so a friend who could pay for it holds her helper to no limit.
-const flat_out = effort.from_kmh(100)
-
 // Returns the pairs that ride as one in this group.
 pub fn together(given: Orders, group: Group, roles: [Role], riders: [Rider]) -> List<Pair> {
   given.pairs.filter(pair => is_together(pair, group, roles, riders))
@@ -87,5 +84,5 @@ pub fn Escort.place_in(self, line: [Size]) -> Size? {
 
 pub fn speed_limit(friend: Rider, offer: Push, open_road: Conditions) -> Size {
   met = Conditions { ..open_road, shelter: friend.shelter }
-  effort.affordable_speed(friend.member, friend.reserve + offer, flat_out, met)
+  effort.affordable_speed(friend.member, friend.reserve + offer, effort.flat_out, met)
 }

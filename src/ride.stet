@@ -2,6 +2,7 @@
 import ./air
 import ./club { Member }
 import ./course
+import ./effort
 import ./groups { Group }
 import ./habits { Habits }
 import ./helping { Escort }
@@ -205,12 +206,14 @@ pub fn Ride.step(edit self, agreed: Habits) {
   on_road = @groups()
   for group in on_road { @choose_roles(group, agreed) }
   plans = on_road.map(group => @plan(group, agreed))
+  had = @riders
 
   // Riders move from first to last, so that each can react to the one in front.
   @steer_all(on_road, plans)
   @pedal_and_push(on_road, plans, agreed.orders)
   @note_tiring()
-  @pulling_away.note(plans.any(plan => plan.is_waiting()), @riders)
+  if @pulling_away.is_gentle(agreed.pace) { @charge_pulling_away(had, agreed) }
+  @pulling_away.note(plans.any(plan => plan.is_waiting()))
 
   front = @road.spots[@first_rider()].along
   for edit each in @horses { each.race(front) }
@@ -248,10 +251,15 @@ fn Ride.plan(self, group: Group, agreed: Habits) -> Plan {
     @has_line_beyond(front),
   )
 
-  // A hill costs what it would have anyway, and so does a horse.
-  if tactics.has_sitters(group, agreed.orders) and not course.leg_at(front).is_hill() {
-    with_the_line = group.filter(index => not @roles[index].is_away()).map(index => @riders[index])
-    pace = @pulling_away.gentle_speed(pace, agreed.pace, with_the_line)
+  var top_speed = effort.flat_out
+  if @pulling_away.is_gentle(agreed.pace) {
+    top_speed = @gentle_speed(group, agreed)
+    if tactics.has_sitters(group, agreed.orders) and not course.leg_at(front).is_hill() {
+      with_the_line = group.filter(index => not @roles[index].is_away())
+      pace = @pulling_away.eased_speed(pace, with_the_line.map(index => @riders[index]))
+    }
+
+    pace = min(pace, top_speed)
   }
 
   last = @last_rider()
@@ -260,8 +268,42 @@ fn Ride.plan(self, group: Group, agreed: Habits) -> Plan {
   stop = waiting.next_stop(front, group.has(last), agreed.waiting)
   escorts = @escorts(group, agreed.orders)
   Plan.new(
-    group, @roles, @road.spots, @riders, pace, speed, stop, open_road.wind, escorts, agreed.orders,
+    group, @roles, @road.spots, @riders, pace, speed, top_speed, stop, open_road.wind, escorts,
+    agreed.orders,
   )
+}
+
+// The most speed at which a group can pull away without costing any of its riders too much.
+fn Ride.gentle_speed(self, group: Group, agreed: Habits) -> Size {
+  var speed = effort.flat_out
+  for index in group {
+    if @roles[index] is :chasing_horse { continue }
+
+    (member, along) = (@riders[index].member, @road.spots[index].along)
+    excused = @cost_of_hill(member, along, agreed)
+    speed = min(speed, @pulling_away.top_speed(member, excused, @weather.conditions_at(along)))
+  }
+
+  speed
+}
+
+// A wait can end halfway up a hill. This is what a second there would have cost her anyway.
+fn Ride.cost_of_hill(self, member: Member, along: Int, agreed: Habits) -> Size {
+  if agreed.waiting is :at_hilltops or not course.leg_at(along).is_hill() { return 0 }
+
+  slope = @weather.conditions_at(along)
+  alone = effort.watts(member.kilograms, habits.speed_for(agreed.pace, slope), slope)
+  max(alone - member.cruise_watts, 0)
+}
+
+// Neither a horse nor a push counts toward what pulling away costs.
+fn Ride.charge_pulling_away(edit self, had: [Rider], agreed: Habits) {
+  for index, her in @riders {
+    if @roles[index] is :chasing_horse { continue }
+
+    excused = her.gave + @cost_of_hill(her.member, @road.spots[index].along - her.speed, agreed)
+    @pulling_away.charge(her.member, had[index].reserve - her.reserve - excused)
+  }
 }
 
 // A pair that's sitting up doesn't ride as one, but it still gets together for a push.

@@ -247,6 +247,8 @@ pub type Plan {
   // `speed` is less than `pace` while the group is waiting.
   pace: Size,
   speed: Size,
+  // Only a chaser goes faster than this, even to close a gap.
+  top_speed: Size,
   stop: Stop,
   felt: Wind,
   escorts: List<Escort>,
@@ -263,6 +265,7 @@ pub fn Plan.new(
   riders: [Rider],
   pace: Size,
   speed: Size,
+  top_speed: Size,
   stop: Stop,
   wind: Wind,
   escorts: [Escort],
@@ -278,6 +281,7 @@ pub fn Plan.new(
     formation: paceline.formation(line.size, felt, helpers, pushers, spare_lanes),
     pace,
     speed,
+    top_speed,
     stop,
     felt,
     escorts,
@@ -430,7 +434,8 @@ pub fn Plan.speed_for(self, index: Size, role: Role, spots: [Spot], riders: [Rid
 
   wanted = @speed_in_role(index, role, spots, riders)
   paired = @meeting_speed(index, role, wanted, spots, riders)
-  eased = passing.merging_speed(index, paired, @ways, spots, riders)
+  gentle = if role is :chasing_horse { paired } else { min(paired, @top_speed) }
+  eased = passing.merging_speed(index, gentle, @ways, spots, riders)
   var speed = max(eased, min(wanted, @slowest(index, role, riders)))
   if not role.is_in_line() and @is_in_leaders_way(spots[index], spots) {
     speed = max(speed, paceline.gathering_speed(riders[@line[0]].speed, @unhindered_speed()))
