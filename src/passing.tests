@@ -59,3 +59,9 @@ test "nobody is shut in at the paces that have many riders swing off at once" {
   seen = samples.marshaled(sunday, Habits { pace, turn, waiting: :at_hilltops }, (edit _) => {})
   expect seen.fault() == none
 }
+
+test "a chaser doesn't sit behind a rider who is waiting to cross" {
+  seen =
+    samples.searched_ride(6, Habits { pace: 29, turn: :ten_minutes }, 83_715, :changes_everything)
+  expect seen.fault() == none
+}

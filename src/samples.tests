@@ -75,3 +75,16 @@ pub fn any_ride(sunday: Sunday, player: Player) -> Marshal {
     }
   })
 }
+
+// Replays a ride from a larger search, whose orders, and perhaps habits, changed as its seed said.
+pub fn searched_ride(sunday: Sunday, take start: Habits, seed: Int, player: Player) -> Marshal {
+  var rng = random.new(seed)
+  for _ in 0..=rng.below(30) { give_any_order(edit start.orders, edit rng) }
+  patience = [3, 10, 30, 100, 300][rng.below(5)]
+  marshaled(sunday, start, (edit agreed) => {
+    if rng.below(patience) == 0 { give_any_order(edit agreed.orders, edit rng) }
+    if player is :changes_everything and rng.below(2 * patience) == 0 {
+      agreed = any_habits(agreed.orders, edit rng)
+    }
+  })
+}

@@ -379,12 +379,14 @@ fn Plan.is_in_leaders_way(self, here: Spot, spots: [Spot]) -> Bool {
   spots[leader].lane == here.lane and spots[leader].along < here.along
 }
 
-// She goes by the lanes that the others are making for, since theirs may be about to change.
+// She avoids the lanes that the others are making for, and any that a slower rider has yet to
+// leave.
 fn Plan.chasing_lane(self, here: Spot, group: Group, roles: [Role], spots: [Spot]) -> Lane {
   to_pass = group.filter(
     other => roles[other] is not :chasing_horse and passing.has_yet_to_pass(here, spots[other])
   )
-  passing.clearest_lane(here, to_pass.map(other => @usual_lane(other)), spots)
+  slowed = to_pass.filter(other => not roles[other].is_in_line()).map(other => spots[other].lane)
+  passing.clearest_lane(here, to_pass.map(other => @usual_lane(other)) + slowed, spots)
 }
 
 // The speed of whoever has this place in the line, or 0 if nobody does.

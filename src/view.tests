@@ -521,8 +521,8 @@ test "time to spare and a kind ride each earn a star" {
     (
       1,
       Habits { pace: 32, turn: :ten_minutes, waiting: :at_hilltops },
-      "★★☆  Home together, 2 min 58 s",
-      "was, for 21:19.",
+      "★★☆  Home together, 3 min 11 s",
+      "was, for 21:27.",
     ),
     (
       4,
