@@ -280,3 +280,8 @@ test "on every Sunday, with any turns, the helper of a lone pair is alongside wi
 
   expect samples.marshaled(sunday, agreed, (edit _) => {}).push_delayed <= 30
 }
+
+test "a pair that's ahead of a spent leader still gets together for a push" {
+  agreed = Habits { pace: 40, turn: :half_minute, orders: orders_from("FB HC A G I K") }
+  expect samples.marshaled(1, agreed, (edit _) => {}).push_delayed <= 30
+}

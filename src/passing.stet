@@ -50,11 +50,12 @@ pub fn blocks(other: Spot, here: Spot, lane: Int) -> Bool {
 pub fn merging_speed(
   index: Size,
   wanted: Size,
+  slowest: Size,
   ways: [Way],
   spots: [Spot],
   riders: [Rider],
 ) -> Size {
-  claim result <= wanted
+  claim slowest <= result <= max(wanted, slowest)
 
   here = spots[index]
   var speed = wanted
@@ -64,18 +65,18 @@ pub fn merging_speed(
 
     lane = next_lane(there, way.lane)
     if here.lane == lane and here.along <= there.along {
-      speed = min(speed, tucking_in(riders[way.rider], there.along - here.along))
+      speed = tucking_in(speed, slowest, riders[way.rider], there.along - here.along)
     }
 
     if way.rider != index { continue }
     for other, spot in spots {
       if spot.lane != lane or spot.along <= here.along { continue }
       if way.overtakes and has_room_to_pass(here, spot, spots) { continue }
-      speed = min(speed, tucking_in(riders[other], spot.along - here.along))
+      speed = tucking_in(speed, slowest, riders[other], spot.along - here.along)
     }
   }
 
-  speed
+  max(speed, slowest)
 }
 
 fn has_room_to_pass(here: Spot, other: Spot, spots: [Spot]) -> Bool {
@@ -84,8 +85,11 @@ fn has_room_to_pass(here: Spot, other: Spot, spots: [Spot]) -> Bool {
   )
 }
 
-// Returns the speed that leaves a whole bike between her and a rider who is `gap` ahead, or as near
-// as she gets at half of that rider's speed.
-fn tucking_in(ahead: Rider, gap: Int) -> Size {
-  max(ahead.speed + gap - bike_length, ahead.speed / 2)
+// Returns as much of `wanted` as leaves a whole bike between her and a rider who is `gap` ahead, or
+// as near as she gets at half of that rider's speed.
+fn tucking_in(wanted: Size, slowest: Size, ahead: Rider, gap: Int) -> Size {
+  // If she can hardly go any slower than one who is alongside, easing off would only keep her
+  // there.
+  if gap < bike_length and slowest * 10 > ahead.speed * 9 { return wanted }
+  min(wanted, max(ahead.speed + gap - bike_length, ahead.speed / 2))
 }

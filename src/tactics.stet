@@ -422,12 +422,12 @@ pub fn Plan.speed_for(self, index: Size, role: Role, spots: [Spot], riders: [Rid
   claim if role is :going_back(_) and not @line.is_empty() { (result - leader_speed) * 36 <= 8000 }
 
   // Nobody who has left the line, and is ahead of its leader in her lane, holds her under half her
-  // group's speed, unless she can gain her full 0.3 m/s.
+  // group's speed, unless she can gain her full 0.3 m/s or is spent.
   claim if @line.first() is some(leader) and not role.is_in_line() and not reaches_stop {
     if spots.get(leader) is some(there)
         and there.lane == spots[index].lane
         and there.along < spots[index].along {
-      result >= min(@speed / 2, leader_speed + 30)
+      result >= min(@speed / 2, leader_speed + 30) or riders.get(leader)?.is_spent == true
     }
   }
 
@@ -437,9 +437,11 @@ pub fn Plan.speed_for(self, index: Size, role: Role, spots: [Spot], riders: [Rid
   wanted = @speed_in_role(index, role, spots, riders)
   paired = @meeting_speed(index, role, wanted, spots, riders)
   gentle = if role is :chasing_horse { paired } else { min(paired, @top_speed) }
-  eased = passing.merging_speed(index, gentle, @ways, spots, riders)
-  var speed = max(eased, min(wanted, @slowest(index, role, riders)))
-  if not role.is_in_line() and @is_in_leaders_way(spots[index], spots) {
+  slowest = min(wanted, @slowest(index, role, riders))
+  var speed = passing.merging_speed(index, gentle, slowest, @ways, spots, riders)
+  if not role.is_in_line()
+      and @is_in_leaders_way(spots[index], spots)
+      and not riders[@line[0]].is_spent {
     speed = max(speed, paceline.gathering_speed(riders[@line[0]].speed, @unhindered_speed()))
   }
 

@@ -385,6 +385,7 @@ test "the line keeps moving when many swing off at once, or a rider is boxed in 
     (12, 39, :at_once, "A C E F G H I J"),
     (17, 37, :for_nobody, "EC D H L"),
     (20, 39, :for_nobody, "HB FA D"),
+    (15, 36, :for_nobody, "FK LG"),
   )
   agreed = Habits { pace, turn: :fifteen_seconds, waiting, orders: samples.orders_from(initials) }
   expect longest_drift(sunday, agreed) <= 180
