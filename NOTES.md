@@ -127,7 +127,7 @@ Apart from rule 6, they hold whatever the orders, and whenever those change.
 - While the two are in one group, and all that a push lacks is their places, the helper is alongside within
   30 seconds, even if they're swinging off. README.md gives the limit for a crowded road. A friend who is
   chasing a horse is excepted. Out of the line, the pair has the two leeward lanes, which the line leaves
-  clear.
+  clear. A helper who is following, over six meters ahead of her friend, swings off to get to her.
 - A helper ignores horses, and gives up a chase when she's appointed. She lets her friend chase one.
 - The commentary says that a helper goes back at most once between two reunions.
 - The chart's figure for pushes is all that a rider gave, as a share of her full reserve.

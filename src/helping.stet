@@ -3,6 +3,7 @@ import ./effort { Conditions }
 import ./groups { Group }
 import ./orders { Orders, Pair }
 import ./rider { Push, Rider }
+import ./road { Spot }
 import ./tactics { Role }
 
 // Returns the pairs that ride as one in this group.
@@ -39,6 +40,14 @@ pub fn close_up(edit roles: [Role], pair: Pair, group: Group) {
   } else if roles[pair.helper].is_in_line() or roles[pair.friend].is_in_line() {
     rejoin(edit roles[pair.helper])
     rejoin(edit roles[pair.friend])
+  }
+}
+
+// A follower keeps half her leader's speed, so a helper who is well ahead leaves the line to push.
+pub fn drop_back_to_push(edit roles: [Role], pair: Pair, spots: [Spot]) {
+  lead = spots[pair.helper].along - spots[pair.friend].along
+  if roles[pair.helper] is :following and lead > 3 * road.bike_length {
+    roles[pair.helper] = :drifting_back
   }
 }
 

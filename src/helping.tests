@@ -285,3 +285,8 @@ test "a pair that's ahead of a spent leader still gets together for a push" {
   agreed = Habits { pace: 40, turn: :half_minute, orders: orders_from("FB HC A G I K") }
   expect samples.marshaled(1, agreed, (edit _) => {}).push_delayed <= 30
 }
+
+test "a helper who is far up the line leaves it, to get to an empty friend" {
+  start = Habits { pace: 34, turn: :ten_minutes, waiting: :at_once }
+  expect samples.searched_ride(9, start, 21_437, :changes_orders).push_delayed <= 30
+}

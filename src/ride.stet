@@ -232,6 +232,9 @@ fn Ride.choose_roles(edit self, group: Group, agreed: Habits) {
 
   is_behind = @has_line_beyond(@road.spots[group[0]].along)
   tactics.rotate(edit @roles, group, @road.spots, @riders, agreed.turn, agreed.orders, is_behind)
+  for pair in agreed.orders.pairs {
+    if @is_push_due(pair, group) { helping.drop_back_to_push(edit @roles, pair, @road.spots) }
+  }
 }
 
 // Returns a helper's friend, if she's in a group behind. There's no going back from the finish.
