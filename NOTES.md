@@ -1,7 +1,9 @@
 # Notes
 
 ## Open questions
-None.
+- After a wait "at once", is the 10% on top of what the pace would cost her alone off the hills too? Rule 13
+  takes it to be only on a hill. So on the flat, a weak leader can slow her group a little in that minute,
+  even with no orders.
 
 ## Rules that must always hold
 1. A rider gets shelter only from riders who are actually upwind of her.
