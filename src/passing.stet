@@ -45,8 +45,9 @@ pub fn blocks(other: Spot, here: Spot, lane: Int) -> Bool {
   other.lane == lane and (other.along - here.along).abs() < bike_length
 }
 
-// Returns as much of `wanted` as lets every way be taken. Of a rider who is changing lanes and one
-// in her next lane, it's always the one behind who eases off, so no two wait for each other.
+// Returns as much of `wanted` as lets every way be taken, and at least `slowest`. Of a rider who is
+// changing lanes and one in her next lane, it's always the one behind who eases off, so no two wait
+// for each other.
 pub fn merging_speed(
   index: Size,
   wanted: Size,

@@ -112,6 +112,10 @@ test "very short turns cost the club minutes" {
   expect fussy.margin < outcome_of(westerly, Habits {}).margin - 120
 }
 
+test "the starting habits lose on every Sunday" {
+  expect not outcome_of(weather.on(each(1..=weather.sunday_count)), Habits {}).is_won()
+}
+
 test "every Sunday can be won" {
   today = weather.on(each(1..=weather.sunday_count))
   paces: List<habits.Pace> = [30, 31, 32]
