@@ -1,10 +1,5 @@
 # Notes
 
-## Open questions
-- After a wait "at once", is the 10% on top of what the pace would cost her alone off the hills too? Rule 13
-  takes it to be only on a hill. So on the flat, a weak leader can slow her group a little in that minute,
-  even with no orders.
-
 ## Rules that must always hold
 1. A rider gets shelter only from riders who are actually upwind of her.
 2. Nobody spends strength that she doesn't have. A rider holds the pace while she can pay for it,
@@ -25,7 +20,7 @@
     reached its stop wants no speed, and a helper may still hold back for her friend.
 13. At a pace of 31 or less, the minute after the start or a wait costs nobody over 10% of a full reserve.
     A wait "at once" can end halfway up a hill, so on the hill the 10% is on top of what the pace would
-    cost her alone. After a hilltop it's 10% in all. Neither a horse nor what a push costs counts.
+    cost her alone. Anywhere else it's 10% in all. Neither a horse nor what a push costs counts.
 
 Apart from rule 6, they hold whatever the orders, and whenever those change.
 
