@@ -152,8 +152,7 @@ test "a tow is as fast as the friend can follow, up to the speed of a group that
         others += 1
       }
 
-      // They may only have been one group through a third rider, who has now drifted off.
-      expect is_with(after, ada, dot) or helper.speed < after.riders[dot].speed
+      expect is_with(after, ada, dot)
     })
   }
 
