@@ -42,7 +42,7 @@ fn give_any_order(edit given: Orders, edit rng: random.Rng) {
   if given.is_paired(Int(one)) {
     given.end_pair(Int(one))
   } else if rng.below(2) == 0 {
-    given.toggle_sitting_in(one) catch _ {}
+    given.toggle_excused(one) catch _ {}
   } else {
     given.appoint(other, one) catch _ {}
   }

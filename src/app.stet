@@ -32,7 +32,7 @@ pub type App {
   // The rider whose helper the next key is to name.
   pub readonly needs_helper: Member? = none,
   // The rider that the screen follows. With none, it shows the front group.
-  pub readonly watched: Size? = none,
+  pub readonly marked: Size? = none,
   // An order has been accepted since that rider was marked.
   is_marked_for_order: Bool = false,
   // A ride can be started and paused again before its first second.
@@ -49,8 +49,8 @@ pub fn App.new(sunday: Sunday, take agreed: Habits = Habits {}) -> App {
 pub fn App.play(edit self) {
   claim if old @is_paused { @ride == old @ride }
 
-  // No split or reunion changes who is followed.
-  claim @watched == old @watched
+  // No split or reunion changes who is marked.
+  claim @marked == old @marked
 
   for _ in 0..@playback().seconds_per_beat {
     if @is_moving() { @ride_one_second() }
@@ -84,30 +84,30 @@ pub fn App.cycle_playback(edit self) {
 }
 
 pub fn App.shown_group(self) -> Group {
-  claim if @watched is some(index) { result.has(index) } else { result == @ride.groups()[0] }
+  claim if @marked is some(index) { result.has(index) } else { result == @ride.groups()[0] }
 
   @ride.groups()[@shown_place()]
 }
 
 // Which group is on the screen, counting from the front.
 pub fn App.shown_place(self) -> Size {
-  index = @watched else return 0
+  index = @marked else return 0
   @ride.groups().find_where(group => group.has(index)) else panic("everybody has a group")
 }
 
-// Follows the last rider of the next group down the road, or goes back to the front after the last.
-pub fn App.watch_next_group(edit self) {
-  claim identical(self, App { ..old self, watched: @watched, is_marked_for_order: false })
+// Marks the last rider of the next group down the road, or goes back to the front after the last.
+pub fn App.mark_next_group(edit self) {
+  claim identical(self, App { ..old self, marked: @marked, is_marked_for_order: false })
 
-  @watched = @ride.groups().get(@shown_place() + 1)?.last()
+  @marked = @ride.groups().get(@shown_place() + 1)?.last()
   @is_marked_for_order = false
 }
 
-// Follows a rider, or goes back to the front if she's followed already.
-pub fn App.watch(edit self, member: Member) {
-  claim identical(self, App { ..old self, watched: @watched, is_marked_for_order: false })
+// Marks a rider, or goes back to the front if she's marked already.
+pub fn App.toggle_mark(edit self, member: Member) {
+  claim identical(self, App { ..old self, marked: @marked, is_marked_for_order: false })
 
-  @watched = if @watched == Int(member) { none } else { Int(member) }
+  @marked = if @marked == Int(member) { none } else { Int(member) }
   @is_marked_for_order = false
 }
 
@@ -123,7 +123,7 @@ pub fn App.toggle_briefing(edit self) {
 
 pub fn App.toggle_pause(edit self) {
   // A rider who was only picked for an order would keep the horses out of the picture.
-  if @is_marked_for_order and not @has_started { @watched = none }
+  if @is_marked_for_order and not @has_started { @marked = none }
   @has_started = true
   @is_paused = not @is_paused
   if @screen is :briefing { @screen = :road }
@@ -141,16 +141,16 @@ pub fn App.cycle_waiting(edit self) {
   @habits.waiting = Waiting.all[(Int(@habits.waiting) + 1) % Waiting.all.size]
 }
 
-fn App.marked(self) -> Member { Member.all[@watched else fail Refusal.nobody_marked] }
+fn App.marked_member(self) -> Member { Member.all[@marked else fail Refusal.nobody_marked] }
 
-pub fn App.toggle_sitting_in(edit self) {
-  @habits.orders.toggle_sitting_in(@marked()) catch why { return @refuse(why) }
+pub fn App.toggle_excused(edit self) {
+  @habits.orders.toggle_excused(@marked_member()) catch why { return @refuse(why) }
   @is_marked_for_order = true
 }
 
 // Ends the marked rider's pair, or asks who is to help her if she isn't in one.
 pub fn App.toggle_helper(edit self) {
-  member = @marked() catch why { return @refuse(why) }
+  member = @marked_member() catch why { return @refuse(why) }
   if @habits.orders.is_paired(Int(member)) {
     @habits.orders.end_pair(Int(member))
     @is_marked_for_order = true

@@ -62,7 +62,7 @@ test "a pair takes no turn while somebody who isn't excused is in its line" {
 test "in a line that's all excused, a helper takes her turn, and her friend swings off with her" {
   var given = orders_from("AD"), leaders = Set<Int>()
   for member in Member.all {
-    given.toggle_sitting_in(member) catch _ {}
+    given.toggle_excused(member) catch _ {}
   }
 
   watch(1, Habits { pace: 24, turn: :half_minute, orders: given }, (_, after) => {

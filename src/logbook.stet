@@ -15,8 +15,8 @@ pub data Page {
   stretches: List<Stretch>,
   // The joules that her reserve lost while she chased each pasture's horse.
   chase_costs: List<Int>,
-  // How long she rode with too little left to hold the pace.
-  seconds_spent: Size,
+  // Her time empty, as `Ride.was_empty` counts it.
+  seconds_empty: Size,
   // The joules that she gave in pushes.
   gave: Size = 0,
 }
@@ -27,7 +27,7 @@ pub type Logbook { pub readonly pages: List<Page> }
   claim every page in @pages { page.chase_costs.size == Pasture.all.size }
 
 pub fn Logbook.new() -> Logbook {
-  blank = Page { stretches: [], chase_costs: List.filled(Pasture.all.size, 0), seconds_spent: 0 }
+  blank = Page { stretches: [], chase_costs: List.filled(Pasture.all.size, 0), seconds_empty: 0 }
   Logbook { pages: List.filled(club.size, blank) }
 }
 
@@ -45,7 +45,7 @@ spec fn Logbook.cost(self, index: Int, pasture: Pasture) -> Int {
 }
 
 // Records one second of a ride.
-pub fn Logbook.record(edit self, before: Ride, after: Ride, given: Orders = Orders.new()) {
+pub fn Logbook.record(edit self, before: Ride, after: Ride, given: Orders) {
   // A horse is blamed for all that a chase at its own pasture takes, and for nothing else.
   claim every index in 0..club.size {
     every pasture: Pasture {
@@ -69,7 +69,7 @@ pub fn Logbook.record(edit self, before: Ride, after: Ride, given: Orders = Orde
     edit page = @pages[index]
     chased = after.roles[index] is :chasing_horse
     page.note(along, Stretch { lowest_percent: her.percent_left(), chased })
-    if after.was_empty(index, before, given) { page.seconds_spent += 1 }
+    if after.was_empty(index, before, given) { page.seconds_empty += 1 }
     page.gave += her.gave
     if chased {
       pasture = before.horses.find_where(each => each.tempts(before.road.spots[index].along))
@@ -79,7 +79,7 @@ pub fn Logbook.record(edit self, before: Ride, after: Ride, given: Orders = Orde
   }
 }
 
-pub fn Logbook.times_empty(self) -> List<Size> { @pages.map(page => page.seconds_spent) }
+pub fn Logbook.times_empty(self) -> List<Size> { @pages.map(page => page.seconds_empty) }
 
 // Nobody is fast enough to skip a stretch.
 fn Page.note(edit self, along: Int, moment: Stretch) {

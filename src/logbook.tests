@@ -31,8 +31,8 @@ test "a chase costs what it took from her reserve, and is put down to the right 
 test "Kit pays for the horse on the hill, where Gwen, who ignored it, holds on" {
   var today = Ride.new(weather.on(1)), book = Logbook.new()
   ride_to(edit today, edit book, 6500, Habits { pace: 31 })
-  expect book.pages[Int(Member.kit)].seconds_spent > 60
-  expect book.pages[Int(Member.gwen)].seconds_spent == 0
+  expect book.pages[Int(Member.kit)].seconds_empty > 60
+  expect book.pages[Int(Member.gwen)].seconds_empty == 0
 }
 
 test "a friend who is towed with nothing left counts as empty, though she's never dropped" {

@@ -11,7 +11,8 @@ pub fn Pair.partner_of(self, index: Size) -> Size {
   if index == @helper { @friend } else { @helper }
 }
 
-pub type Orders { sitting_in: Set<Size> = Set(), pub readonly pairs: List<Pair> = [] }
+// `excused` has those who were excused by name. They stay so when a pair ends.
+pub type Orders { excused: Set<Size> = Set(), pub readonly pairs: List<Pair> = [] }
   // There are three pairs at most. Nobody helps herself, or is in two.
   claim @pairs.size <= 3
   claim every pair in @pairs {
@@ -55,10 +56,10 @@ pub fn Orders.is_excused(self, index: Size) -> Bool {
     if pair.helper == index or pair.friend == index { result }
   }
 
-  @sitting_in.has(index) or @is_paired(index)
+  @excused.has(index) or @is_paired(index)
 }
 
-pub fn Orders.toggle_sitting_in(edit self, member: Member) {
+pub fn Orders.toggle_excused(edit self, member: Member) {
   claim fails == (old self).is_paired(Int(member))
   claim if fails { identical(self, old self) }
   claim if succeeds {
@@ -69,7 +70,7 @@ pub fn Orders.toggle_sitting_in(edit self, member: Member) {
 
   index = Int(member)
   if @is_paired(index) { fail Refusal.excused_by_pair(member) }
-  if @sitting_in.has(index) { _ = @sitting_in.swap_remove(index) } else { @sitting_in.add(index) }
+  if @excused.has(index) { _ = @excused.swap_remove(index) } else { @excused.add(index) }
 }
 
 pub fn Orders.appoint(edit self, helper: Member, friend: Member) {

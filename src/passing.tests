@@ -15,7 +15,7 @@ test "in a strong crosswind, all four get past the fans after Major, and it cost
   while today.horses[major].along < Pasture.stud_farm.end {
     before = today
     today.step(Habits {})
-    book.record(before, today)
+    book.record(before, today, Habits {}.orders)
     for index, role in today.roles {
       if role is not :chasing_horse or not before.horses[major].is_galloping() { continue }
 

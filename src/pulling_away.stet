@@ -52,17 +52,17 @@ pub fn PullingAway.eased_speed(self, speed: Size, riders: [Rider]) -> Size {
 }
 
 // Returns the most speed that keeps a member within her limit for another second, even with no
-// shelter. `excused` is how many of that second's joules won't count.
-pub fn PullingAway.top_speed(self, member: Member, excused: Size, open_road: Conditions) -> Size {
+// shelter. `uncounted` is how many of that second's joules won't count.
+pub fn PullingAway.top_speed(self, member: Member, uncounted: Size, open_road: Conditions) -> Size {
   // It takes nothing from a rider who has lost a tenth in any of the minutes, and takes nobody past
   // that.
   claim every minute in @minutes {
     if minute.lost.get(Int(member)) is some(lost) {
-      effort.watts(member.kilograms, result, open_road) - member.cruise_watts - excused
+      effort.watts(member.kilograms, result, open_road) - member.cruise_watts - uncounted
         <= max(member.full_reserve / 10 - lost, 0)
     }
   }
 
   left = max(member.full_reserve * max_loss / 100 - @lost(member), 0)
-  effort.affordable_speed(member, left + excused, effort.flat_out, open_road)
+  effort.affordable_speed(member, left + uncounted, effort.flat_out, open_road)
 }

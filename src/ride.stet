@@ -257,7 +257,7 @@ fn Ride.plan(self, group: Group, agreed: Habits) -> Plan {
   var top_speed = effort.flat_out
   if @pulling_away.is_gentle(agreed.pace) {
     top_speed = @gentle_speed(group, agreed)
-    if tactics.has_sitters(group, agreed.orders) and not course.leg_at(front).is_hill() {
+    if tactics.is_under_orders(group, agreed.orders) and not course.leg_at(front).is_hill() {
       with_the_line = group.filter(index => not @roles[index].is_away())
       pace = @pulling_away.eased_speed(pace, with_the_line.map(index => @riders[index]))
     }
@@ -283,8 +283,8 @@ fn Ride.gentle_speed(self, group: Group, agreed: Habits) -> Size {
     if @roles[index] is :chasing_horse { continue }
 
     (member, along) = (@riders[index].member, @road.spots[index].along)
-    excused = @cost_of_hill(member, along, agreed)
-    speed = min(speed, @pulling_away.top_speed(member, excused, @weather.conditions_at(along)))
+    uncounted = @cost_of_hill(member, along, agreed)
+    speed = min(speed, @pulling_away.top_speed(member, uncounted, @weather.conditions_at(along)))
   }
 
   speed
@@ -304,8 +304,8 @@ fn Ride.charge_pulling_away(edit self, had: [Rider], agreed: Habits) {
   for index, her in @riders {
     if @roles[index] is :chasing_horse { continue }
 
-    excused = her.gave + @cost_of_hill(her.member, @road.spots[index].along - her.speed, agreed)
-    @pulling_away.charge(her.member, had[index].reserve - her.reserve - excused)
+    uncounted = her.gave + @cost_of_hill(her.member, @road.spots[index].along - her.speed, agreed)
+    @pulling_away.charge(her.member, had[index].reserve - her.reserve - uncounted)
   }
 }
 

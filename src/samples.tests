@@ -12,7 +12,7 @@ pub fn orders_from(initials: Str) -> Orders {
   var given = Orders.new()
   for word in initials.words() {
     match word.bytes.map(letter => Member.all[letter - 'A']) {
-      [member] => given.toggle_sitting_in(member) catch _ { panic("{word} was refused") }
+      [member] => given.toggle_excused(member) catch _ { panic("{word} was refused") }
       [helper, friend] => given.appoint(helper, friend) catch _ { panic("{word} was refused") }
       else => panic("{word} isn't an order")
     }
@@ -27,7 +27,7 @@ pub fn give_any_order(edit given: Orders, edit rng: random.Rng) {
   if given.is_paired(Int(one)) {
     given.end_pair(Int(one))
   } else if rng.below(2) == 0 {
-    given.toggle_sitting_in(one) catch _ {}
+    given.toggle_excused(one) catch _ {}
   } else {
     given.appoint(other, one) catch _ {}
   }

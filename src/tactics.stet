@@ -129,7 +129,7 @@ pub fn rotate(
 
     is_done = if pair is some(both) and both.friend == index {
       helping.lets_by(both, roles, behind, riders, given)
-    } else if roles[index] is not :leading(_) or not has_sitters(group, given) {
+    } else if roles[index] is not :leading(_) or not is_under_orders(group, given) {
       swings_off(riders[index], roles[index], behind.map(other => riders[other]), turn)
     } else if is_turn_up(roles[index], turn) {
       // If those who swung off earlier hadn't passed the next leader, she might have only just
@@ -171,7 +171,7 @@ fn is_turn_up(role: Role, turn: Turn) -> Bool {
 
 // Whether orders change who leads in a group, which they don't if all are simply excused. If so,
 // many can swing off at once, and they have to take more care of a leader who is behind them.
-pub fn has_sitters(group: Group, given: Orders) -> Bool {
+pub fn is_under_orders(group: Group, given: Orders) -> Bool {
   group.any(
     index => given.is_paired(index) or given.is_excused(index) != given.is_excused(group[0])
   )
@@ -252,7 +252,7 @@ pub type Plan {
   stop: Stop,
   felt: Wind,
   escorts: List<Escort>,
-  has_sitters: Bool,
+  is_under_orders: Bool,
   // The lane in which the leader is to pass a rider who can't get out of her way.
   way_round: Lane? = none,
   ways: List<Way> = [],
@@ -285,7 +285,7 @@ pub fn Plan.new(
     stop,
     felt,
     escorts,
-    has_sitters: has_sitters(group, given),
+    is_under_orders: is_under_orders(group, given),
   }
 
   plan.way_round = plan.find_way_round(group, spots, riders)
@@ -591,7 +591,7 @@ fn Plan.crossing_speed(self, index: Size, spots: [Spot], riders: [Rider]) -> Siz
   if @way_of(index) is not none { return steady }
 
   next_lane = passing.next_lane(here, paceline.return_lane(@felt))
-  if @has_sitters and passing.blocks(spots[leader], here, next_lane) {
+  if @is_under_orders and passing.blocks(spots[leader], here, next_lane) {
     return letting_by(riders[leader], steady)
   }
 

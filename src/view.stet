@@ -85,12 +85,12 @@ fn handle_keys(edit state: App) {
 }
 
 fn handle_road_keys(edit state: App) {
-  if ui.is_pressed(:tab, help: "group") { state.watch_next_group() }
+  if ui.is_pressed(:tab, help: "group") { state.mark_next_group() }
   for member in Member.all {
-    if ui.is_pressed(:char(member.initial())) { state.watch(member) }
+    if ui.is_pressed(:char(member.initial())) { state.toggle_mark(member) }
   }
 
-  if ui.is_pressed(:char('s')) { state.toggle_sitting_in() }
+  if ui.is_pressed(:char('s')) { state.toggle_excused() }
   if ui.is_pressed(:char('h')) { state.toggle_helper() }
 }
 
@@ -136,12 +136,12 @@ fn road_page(state: App, rows: Size) {
     }
   })
 
-  ui.canvas((edit frame) => scene.draw(edit frame, state.ride, group, state.watched))
+  ui.canvas((edit frame) => scene.draw(edit frame, state.ride, group, state.marked))
   ui.label(state.remark, style: Style { italic: true }, align: :center)
   groups_bar(state)
   ui.canvas(
     height: :fixed(roster.rows),
-    (edit frame) => roster.draw(edit frame, state.ride, state.habits, state.watched),
+    (edit frame) => roster.draw(edit frame, state.ride, state.habits, state.marked),
   )
 }
 

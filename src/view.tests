@@ -26,7 +26,7 @@ fn Player.press(edit self, keys: Str) {
   _ = @screen()
 }
 
-fn Player.watch(edit self, beats: Int) {
+fn Player.let_beats_pass(edit self, beats: Int) {
   for _ in 0..beats {
     @session.advance(50ms)
     _ = @screen()
@@ -54,7 +54,7 @@ test "Space starts and pauses the ride, and f speeds it up" {
   var player = Player.new()
   for (keys, seconds) in [("", 0), (" ", 10), (" ", 10), (" f", 60)] {
     player.press(keys)
-    player.watch(10)
+    player.let_beats_pass(10)
     expect player.state.ride.seconds == seconds
   }
 
@@ -64,7 +64,7 @@ test "Space starts and pauses the ride, and f speeds it up" {
 test "a ride is only thrown away once it's paused, and the habits are kept" {
   var player = Player.new()
   player.press("{up} ")
-  player.watch(3)
+  player.let_beats_pass(3)
   player.press("rn")
   expect player.state.ride.seconds == 3
 
@@ -84,7 +84,7 @@ test "the ride waits while the terminal is too small" {
   var player = Player.new()
   player.session.resize(each((79, 24), (80, 23)))
   player.press(" ")
-  player.watch(5)
+  player.let_beats_pass(5)
   expect player.state.ride.seconds == 0 and player.screen().contains("at least 80 by 24")
 }
 
@@ -124,7 +124,7 @@ test "Tab looks back down the road, and stays with its rider when the groups mer
 
   picked = player.state.ride.groups()[1].last()
   player.ride_to(8000)
-  expect player.state.shown_place() == 0 and player.state.watched == picked
+  expect player.state.shown_place() == 0 and player.state.marked == picked
 }
 
 test "the roster shows that a wheel saves a lot on the flat, and little uphill" {
@@ -182,7 +182,7 @@ test "any keys can be pressed, on a screen of any size" (columns: u8, rows: u8, 
   for choice in choices.first_items(20) {
     events = player.session.active_events()
     player.session.send_event(events[choice % events.size])
-    player.watch(1)
+    player.let_beats_pass(1)
     expect player.state.shown_place() < player.state.ride.groups().size
   }
 }
@@ -204,7 +204,7 @@ test "riders who are shuffling into place on a hilltop are shown as waiting" {
   var player = Player.new()
   player.press("w" + up.repeat(4))
   player.ride_to(22_049)
-  player.watch(16)  // The last of the front group takes this long to roll up.
+  player.let_beats_pass(16)  // The last of the front group takes this long to roll up.
   expect player.screen().count("waiting") == player.state.ride.groups()[0].size
 }
 
@@ -367,11 +367,11 @@ fn marked(screen: Str) -> List<Size> {
   club.Member.all.filter(member => screen.contains("▸{member.title}")).map(member => Int(member))
 }
 
-// Returns who NOTES.md says is followed after a press of Tab.
-fn after_tab(followed: Size?, today: Ride) -> Size? {
+// Returns who NOTES.md says is marked after a press of Tab.
+fn after_tab(mark: Size?, today: Ride) -> Size? {
   on_road = today.groups()
   for place in 1..on_road.size {
-    if on_road[place - 1].has(followed else on_road[0][0]) { return on_road[place].last() }
+    if on_road[place - 1].has(mark else on_road[0][0]) { return on_road[place].last() }
   }
 
   none
@@ -381,24 +381,24 @@ test "whenever Tab is pressed, the screen shows the rider that it picked, or els
   set_time_limit(120s)
   sunday = each(1..=12)
   agreed = Habits { pace: 28 + sunday, waiting: habits.Waiting.all[sunday % 3] }
-  var player = Player.new(sunday, agreed), rng = random.new(sunday), followed: Size? = none
+  var player = Player.new(sunday, agreed), rng = random.new(sunday), mark: Size? = none
   player.session.resize((80 + sunday / 7 * 45, 24))
   player.press(" f")
   while player.state.is_moving() {
     if rng.below(20) == 0 {
-      followed = after_tab(followed, player.state.ride)
+      mark = after_tab(mark, player.state.ride)
       player.press("\t")
     }
 
     screen = player.screen()
     first = player.state.ride.first_rider()
-    if followed is none and sightings.sign(screen) is some(sign) {
+    if mark is none and sightings.sign(screen) is some(sign) {
       expect sign.starts_with(Member.all[first].title) and sightings.tail_column(screen) == 0
     } else {
-      expect screen.contains(bike_of(followed else first))
+      expect screen.contains(bike_of(mark else first))
     }
 
-    expect marked(screen).size <= 1 and marked(screen).first() == followed
+    expect marked(screen).size <= 1 and marked(screen).first() == mark
     player.state.play()
   }
 }
@@ -561,7 +561,7 @@ test "a capital follows and marks its rider, and the same one again goes back to
 test "a capital picks nobody on the route or the chart" {
   var player = Player.new()
   player.press("{each("", "c")}D")
-  expect player.state.watched is none
+  expect player.state.marked is none
 }
 
 // Starts on the road screen, paused before the start, and presses these keys.
@@ -826,7 +826,7 @@ test "a sign points to the first rider only while the horse keeps her out of the
 test "the sign stays while the ride is paused, and goes once the terminal is wide enough for both" {
   var player = Player.at_second(9, 375)
   player.press(" ")
-  player.watch(5)
+  player.let_beats_pass(5)
   expect sightings.tail_column(player.screen()) is not none
   expect sightings.sign(player.screen()) == "Hana 74 m ahead →"
 
@@ -888,7 +888,7 @@ test "the start clears only a mark that an order has been accepted for" {
 
 test "a mark from an order given mid-ride stays, however soon the ride was paused" {
   var player = Player.ordering(" ")
-  player.watch(each(0, 10))
+  player.let_beats_pass(each(0, 10))
   player.press(each(" DhA ", "DhA  "))
   expect marked(player.screen()) == [Int(Member.dot)]
 }
@@ -903,13 +903,13 @@ test "whatever the keys, Space changes the mark only at a start, if the orders c
     now = player.state
     is_answer = before.needs_helper is not none
     if key == " " and not is_answer {
-      expect now.watched == if is_ordered and not has_started { none } else { before.watched }
+      expect now.marked == if is_ordered and not has_started { none } else { before.marked }
       expect now.habits == before.habits
       has_started = true
     }
 
     if key.starts_with("r") and before.is_paused and not is_answer { has_started = false }
-    if now.watched != before.watched { is_ordered = false }
+    if now.marked != before.marked { is_ordered = false }
     if now.habits.orders != before.habits.orders { is_ordered = true }
   }
 }

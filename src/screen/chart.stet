@@ -39,7 +39,7 @@ pub fn draw(edit frame: Frame, today: Ride, book: Logbook) {
       append_figure(edit frame, cost > 0, share(cost, member), :excited)
     }
 
-    append_figure(edit frame, page.seconds_spent > 0, words.stopwatch(page.seconds_spent), :empty)
+    append_figure(edit frame, page.seconds_empty > 0, words.stopwatch(page.seconds_empty), :empty)
     append_figure(edit frame, page.gave > 0, share(page.gave, member), :fresh)
   }
 

@@ -7,7 +7,7 @@ import ../weather
 data Second { along: Int, lost: Int, percent_left: Int, is_chasing: Bool, is_spent: Bool }
 
 // Returns a finished ride, and each rider's seconds between the start line and the finish.
-fn watched(sunday: weather.Sunday, agreed: Habits) -> (App, List<List<Second>>) {
+fn ride_with_diaries(sunday: weather.Sunday, agreed: Habits) -> (App, List<List<Second>>) {
   var state = App.new(sunday, agreed), diaries = List.filled(12, List<Second>())
   state.toggle_pause()
   while state.is_moving() {
@@ -51,7 +51,7 @@ fn time_figure(diary: [Second]) -> Text {
 
 test "each horse's cost is under its name, as a share of that rider's own reserve" {
   (sunday, pace) = each((1, 24), (2, 30), (9, 38))
-  (state, diaries) = watched(sunday, Habits { pace, waiting: :at_hilltops })
+  (state, diaries) = ride_with_diaries(sunday, Habits { pace, waiting: :at_hilltops })
   picture = drawn(state, 80).text()
   lines = picture.lines()
   expect last_five_words(lines[2]) == ["Biscuit", "Major", "Clover", "empty", "pushes"]
@@ -78,7 +78,7 @@ fn expected_bar(seconds: [Second]) -> (Char, tui.Color) {
 }
 
 test "each bar shows the worst of its own stretch of the road" {
-  (state, diaries) = watched(1, Habits { pace: 33 })
+  (state, diaries) = ride_with_diaries(1, Habits { pace: 33 })
   for bar_count in [68, 340] {
     rows_drawn = drawn(state, bar_count + 47).runs()
     for index, diary in diaries {

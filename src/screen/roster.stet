@@ -26,12 +26,12 @@ pub fn mood(percent_left: Int, is_chasing: Bool) -> Mood {
   if percent_left >= 50 { :fresh } else if percent_left >= 15 { :tiring } else { :empty }
 }
 
-pub fn draw(edit frame: Frame, today: Ride, agreed: Habits, watched: Size?) {
+pub fn draw(edit frame: Frame, today: Ride, agreed: Habits, marked: Size?) {
   for index, her in today.riders {
     (left, row) = (1 + index / rider_rows * (frame.columns / columns), index % rider_rows)
     color = mood(her.percent_left(), today.roles[index] is :chasing_horse).color
-    if watched == index { frame.put(left - 1, row, "▸", Style { bold: true }) }
-    frame.put(left, row, her.member.title, Style { color, bold: true, reverse: watched == index })
+    if marked == index { frame.put(left - 1, row, "▸", Style { bold: true }) }
+    frame.put(left, row, her.member.title, Style { color, bold: true, reverse: marked == index })
     if agreed.orders.is_excused(index) { frame.append("*", Style { bold: true }) }
     frame.put(left + 5, row, "·".repeat(gauge_cells), Style { dim: true })
     frame.put(left + 5, row, gauge(her.percent_left()), Style { color })

@@ -50,17 +50,17 @@ fn Camera.ink(self, row: Int, color: u8) -> Style {
 }
 
 // Centers the group, unless that would hide its front or the horse that's just ahead of it. Showing
-// the watched rider comes before all of those.
-fn Camera.following(group: Group, watched: Size?, spots: [Spot], frame: Frame) -> Camera {
+// the marked rider comes before all of those.
+fn Camera.following(group: Group, marked: Size?, spots: [Spot], frame: Frame) -> Camera {
   // Her whole bike is in the frame, however far she is behind the front of her group.
-  claim if watched is some(index) and spots[index].along <= spots[group[0]].along {
+  claim if marked is some(index) and spots[index].along <= spots[group[0]].along {
     frame.columns < 80 or 4 <= result.column(spots[index].along) <= frame.columns
   }
 
   middle = group.sum(index => spots[index].along) / group.size
   width = frame.columns * scale
   var left_edge = max(middle - width / 2, spots[group[0]].along + 7 * course.meter - width)
-  if watched is some(index) {
+  if marked is some(index) {
     left_edge = min(left_edge, spots[index].along - 2 * road.bike_length)
   }
 
@@ -77,16 +77,16 @@ spec fn Camera.shows_bike(self, bike: Spot?, columns: Int, shift: Int) -> Bool {
 }
 
 // Moves by as few columns as it takes to show the whole horse, unless that would cut off the
-// watched rider.
-fn Camera.taking_in(self, racer: Horse, watched: Spot?, columns: Size) -> Camera {
-  // No horse takes the watched rider out of the picture.
-  claim if @shows_bike(watched, columns, 0) { result.shows_bike(watched, columns, 0) }
+// marked rider.
+fn Camera.taking_in(self, racer: Horse, marked: Spot?, columns: Size) -> Camera {
+  // No horse takes the marked rider out of the picture.
+  claim if @shows_bike(marked, columns, 0) { result.shows_bike(marked, columns, 0) }
 
   // If any move would show them both, this one does, and it goes no farther.
   claim every shift: Int {
     if @shows_horse(racer, columns, shift)
-        and @shows_bike(watched, columns, shift)
-        and @shows_bike(watched, columns, 0) {
+        and @shows_bike(marked, columns, shift)
+        and @shows_bike(marked, columns, 0) {
       result.shows_horse(racer, columns, 0)
         and (result.left_edge - @left_edge).abs() <= shift.abs() * scale
     }
@@ -98,16 +98,16 @@ fn Camera.taking_in(self, racer: Horse, watched: Spot?, columns: Size) -> Camera
   tail = @column(racer.along) - horse_length - 1
   needed = if tail < 0 { tail } else { max(tail + horse_length - columns, 0) }
   moved = Camera { ..self, left_edge: @left_edge + needed * scale }
-  is_cut_off = watched is some(spot) and not (4 <= moved.column(spot.along) <= columns)
+  is_cut_off = marked is some(spot) and not (4 <= moved.column(spot.along) <= columns)
   if is_cut_off { self } else { moved }
 }
 
-pub fn draw(edit frame: Frame, today: Ride, group: Group, watched: Size?) {
-  usual = Camera.following(group, watched, today.road.spots, frame)
+pub fn draw(edit frame: Frame, today: Ride, group: Group, marked: Size?) {
+  usual = Camera.following(group, marked, today.road.spots, frame)
 
   // The pastures are too far apart for two horses to gallop at once.
   if today.horses.first_where(each => each.is_galloping()) is some(racer) {
-    camera = usual.taking_in(racer, watched.map(index => today.road.spots[index]), frame.columns)
+    camera = usual.taking_in(racer, marked.map(index => today.road.spots[index]), frame.columns)
     draw_from(edit frame, camera, today, group)
     if camera != usual { draw_sign(edit frame, camera, today, racer) }
   } else {

@@ -65,7 +65,7 @@ test "in a crosswind, the shelter is shaded in a rider's lee, level with her or 
   }
 }
 
-test "a watched rider is drawn whole, though her group is too long for the screen" {
+test "a marked rider is drawn whole, though her group is too long for the screen" {
   var today = Ride.new(weather.on(1)), group = today.groups()[0]
   while today.road.spots[group[0]].along - today.road.spots[group[group.size - 1]].along < 4500 {
     expect not today.is_over()
@@ -80,23 +80,23 @@ test "a watched rider is drawn whole, though her group is too long for the scree
   }
 }
 
-fn group_of(today: Ride, watched: Size?) -> Group {
-  index = watched else today.first_rider()
+fn group_of(today: Ride, marked: Size?) -> Group {
+  index = marked else today.first_rider()
   today.groups().first_where(group => group.has(index)) else panic("everybody has a group")
 }
 
 // The smallest terminal leaves ten rows for the road.
-fn shown(today: Ride, watched: Size? = none, columns: Size = 80) -> Frame {
+fn shown(today: Ride, marked: Size? = none, columns: Size = 80) -> Frame {
   var frame = Frame.new((columns, 10))
-  draw(edit frame, today, group_of(today, watched), watched)
+  draw(edit frame, today, group_of(today, marked), marked)
   frame
 }
 
 // Draws the road `shift` columns on from where the camera would be with no horse.
-fn shifted(today: Ride, shift: Int, watched: Size? = none, columns: Size = 80) -> Frame {
+fn shifted(today: Ride, shift: Int, marked: Size? = none, columns: Size = 80) -> Frame {
   var frame = Frame.new((columns, 10))
-  group = group_of(today, watched)
-  usual = Camera.following(group, watched, today.road.spots, frame)
+  group = group_of(today, marked)
+  usual = Camera.following(group, marked, today.road.spots, frame)
   draw_from(edit frame, Camera { ..usual, left_edge: usual.left_edge + 50 * shift }, today, group)
   frame
 }
@@ -127,15 +127,15 @@ test "the picture never moves in a ride whose horses are whole anyway" {
   }
 }
 
-// Finds the shortest move that shows both the horse and the watched rider, if any does. It looks at
+// Finds the shortest move that shows both the horse and the marked rider, if any does. It looks at
 // a drawing of three screens of road, and tries each stretch of it in turn.
-fn shortest_move(today: Ride, watched: Size, columns: Size) -> Int? {
-  group = group_of(today, watched)
-  usual = Camera.following(group, watched, today.road.spots, Frame.new((columns, 10)))
+fn shortest_move(today: Ride, marked: Size, columns: Size) -> Int? {
+  group = group_of(today, marked)
+  usual = Camera.following(group, marked, today.road.spots, Frame.new((columns, 10)))
   var wide = Frame.new((3 * columns, 10))
   draw_from(edit wide, Camera { ..usual, left_edge: usual.left_edge - 50 * columns }, today, group)
   tail = try sightings.tail_column(wide.text())
-  wheel = column_of(wide.text(), today, watched)
+  wheel = column_of(wide.text(), today, marked)
   List
     .filled_by(2 * columns + 1, start => start)
     .filter(start => [tail, tail + 12, wheel, wheel + 3].all(at => start <= at < start + columns))
@@ -153,7 +153,7 @@ fn add_sign(edit picture: Frame, today: Ride, racer: Horse) {
   picture.put(picture.columns - sign.char_count(), 3, sign, Style {})
 }
 
-test "a watched rider shares the picture with the horse if both fit, and otherwise keeps it" {
+test "a marked rider shares the picture with the horse if both fit, and otherwise keeps it" {
   set_time_limit(120s)
   (sunday, pace, columns) = each((1, 31, 80), (4, 28, 81), (9, 31, 133))
   var today = Ride.new(weather.on(sunday)), directions = List<Int?>()
@@ -179,7 +179,7 @@ test "a watched rider shares the picture with the horse if both fit, and otherwi
 test "the sign says 0 m, and no less, when the first rider is neck and neck with the horse" {
   today = at_second(6, 29, 413)
   expect today.horses[0].along - today.road.spots[today.first_rider()].along == 15
-  expect sightings.sign(shown(today, watched: 0).text()) == "Hana 0 m ahead →"
+  expect sightings.sign(shown(today, marked: 0).text()) == "Hana 0 m ahead →"
 }
 
 test "the sign stands out on the fence without any color" {
