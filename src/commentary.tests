@@ -1,3 +1,4 @@
+import /test/rides
 import ./habits { Habits }
 import ./horse { Pasture }
 import ./orders { Orders }
@@ -6,12 +7,13 @@ import ./weather
 // Passes `hear` the ride before and after each of its seconds, and whatever was said of that
 // second.
 fn listen(sunday: weather.Sunday, agreed: Habits, meters: Int, hear: fn(Ride, Ride, Text?)) {
-  var today = Ride.new(weather.on(sunday)), speaker = Commentary.new()
-  while not today.is_over() and today.road.spots.all(spot => spot.along < meters * course.meter) {
-    before = today
-    today.step(agreed)
-    hear(before, today, speaker.remark(before, today))
-  }
+  var speaker = Commentary.new()
+  rides.watch(
+    sunday,
+    agreed,
+    (before, after) => hear(before, after, speaker.remark(before, after)),
+    meters,
+  )
 }
 
 fn remarks_to(meters: Int, agreed: Habits, sunday: weather.Sunday = 1) -> List<Text> {

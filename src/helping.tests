@@ -1,5 +1,6 @@
 // These tests watch real rides for what the ticket and NOTES.md say, so they name none of the
 // code's figures.
+import /test/rides
 import ./club { Member }
 import ./course { meter }
 import ./habits { Habits }
@@ -7,17 +8,6 @@ import ./ride { Ride }
 import ./road
 import ./samples { orders_from }
 import ./weather { Sunday }
-
-// Passes `look` the ride before and after each of its seconds.
-fn watch(sunday: Sunday, agreed: Habits, look: fn(Ride, Ride)) {
-  var today = Ride.new(weather.on(sunday))
-  while not today.is_over() {
-    if today.seconds > 4 * 3600 { panic("they're still out after four hours") }
-    before = today
-    today.step(agreed)
-    look(before, today)
-  }
-}
 
 // Returns the riders in a rider's own line, from its front.
 fn line_with(index: Size, before: Ride, after: Ride) -> List<Size> {
@@ -29,7 +19,7 @@ test "wherever they start, a helper rides just ahead of her friend, and shelters
   (helper, friend) = each((Member.ada, Member.dot), (:ada, :iris), (:lou, :cleo), (:fern, :edie))
   agreed = Habits { pace: 26, orders: orders_from("{helper.initial()}{friend.initial()}") }
   var in_line = 0, sheltered = 0, seconds = 0
-  watch(each(1, 2, 6), agreed, (before, after) => {
+  rides.watch(each(1, 2, 6), agreed, (before, after) => {
     // A slow climb can have the wind behind it, and then there's no shelter to give.
     if is_on_a_hill(before, Int(friend)) { return }
 
@@ -49,14 +39,18 @@ test "wherever they start, a helper rides just ahead of her friend, and shelters
 
 test "a pair takes no turn while somebody who isn't excused is in its line" {
   given = orders_from("AD HK CI")
-  watch(each(1, 9), Habits { pace: 24, turn: :half_minute, orders: given }, (before, after) => {
-    for index, role in after.roles {
-      if role is :leading(_) {
-        expect not given.is_paired(index)
-          or line_with(index, before, after).all(other => given.is_paired(other))
+  rides.watch(
+    each(1, 9),
+    Habits { pace: 24, turn: :half_minute, orders: given },
+    (before, after) => {
+      for index, role in after.roles {
+        if role is :leading(_) {
+          expect not given.is_paired(index)
+            or line_with(index, before, after).all(other => given.is_paired(other))
+        }
       }
-    }
-  })
+    },
+  )
 }
 
 test "in a line that's all excused, a helper takes her turn, and her friend swings off with her" {
@@ -65,7 +59,7 @@ test "in a line that's all excused, a helper takes her turn, and her friend swin
     given.toggle_excused(member) catch _ {}
   }
 
-  watch(1, Habits { pace: 24, turn: :half_minute, orders: given }, (_, after) => {
+  rides.watch(1, Habits { pace: 24, turn: :half_minute, orders: given }, (_, after) => {
     if after.seconds > 60 {
       leaders.extend(
         after.roles.find_where(role => role is :leading(_)).map(index => [index]) else []
@@ -78,7 +72,9 @@ test "in a line that's all excused, a helper takes her turn, and her friend swin
 
 test "if the helper is the one dropped, her friend rides on" {
   var times = List<Size?>()
-  watch(1, Habits { pace: 34, orders: orders_from("IA") }, (_, after) => { times = after.home_at })
+  rides.watch(1, Habits { pace: 34, orders: orders_from("IA") }, (_, after) => {
+    times = after.home_at
+  })
 
   expect (times[Int(Member.ada)] else 0) + 120 < (times[Int(Member.iris)] else 0)
 }
@@ -136,7 +132,7 @@ test "a tow is as fast as the friend can follow, up to the speed of a group that
   agreed = Habits { pace: each(33, 36, 38), orders: orders_from("AD") }
   var at_the_pace = 0, at_her_limit = 0, others = 0
   for sunday in [1, 2, 9] {
-    watch(sunday, agreed, (before, after) => {
+    rides.watch(sunday, agreed, (before, after) => {
       (helper, along) = (after.riders[ada], before.road.spots[ada].along)
       if after.roles[ada] is not :towing { return }
 
@@ -192,7 +188,7 @@ test "in each second, a friend is saved just what her helper pays, when the tick
   sunday = each(1..=8)
   given = orders_from("AD CK GI")
   var has_tired = List.filled(12, false), saved = 0, seconds_too_tired = 0
-  watch(
+  rides.watch(
     sunday,
     Habits { pace: 30 + sunday, waiting: :at_hilltops, orders: given },
     (before, after) => {
@@ -234,7 +230,7 @@ test "in each second, a friend is saved just what her helper pays, when the tick
 test "in any wind, a helper comes alongside a friend who needs a push" {
   var needed = 0, pushed = 0, has_tired = false
   agreed = Habits { pace: 33, waiting: :at_hilltops, orders: orders_from("AD") }
-  watch(each(1..=8), agreed, (before, after) => {
+  rides.watch(each(1..=8), agreed, (before, after) => {
     has_tired = is_on_a_hill(before, ada) and (has_tired or before.riders[ada].percent_left() < 25)
     if has_tired or not is_on_a_hill(before, dot) or before.riders[dot].percent_left() >= 50 {
       return
@@ -251,7 +247,7 @@ test "in any wind, a helper comes alongside a friend who needs a push" {
 test "with 15 s turns, Dot never waits over 30 seconds for Ada to come alongside" {
   agreed = Habits { pace: 32, turn: :fifteen_seconds, waiting: :at_once, orders: orders_from("AD") }
   var waited = 0, has_tired = false, pushed_on = Set<course.Leg>()
-  watch(each(7, 1), agreed, (before, after) => {
+  rides.watch(each(7, 1), agreed, (before, after) => {
     has_tired = is_on_a_hill(before, ada) and (has_tired or before.riders[ada].percent_left() < 25)
     is_due = [ada, dot].all(index => is_on_a_hill(before, index))
       and is_with(before, ada, dot)

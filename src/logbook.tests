@@ -1,22 +1,26 @@
+import /test/rides
 import ./club { Member }
 import ./habits { Habits }
 import ./samples
-import ./weather
 
-fn ride_to(edit today: Ride, edit book: Logbook, meters: Int, agreed: Habits) {
-  while today.road.spots.all(spot => spot.along < meters * meter) {
-    before = today
-    today.step(agreed)
-    book.record(before, today, agreed.orders)
-  }
+// Returns Sunday 1 and its logbook, once the first rider has done this many meters.
+fn logged_to(meters: Int, agreed: Habits) -> (Ride, Logbook) {
+  var book = Logbook.new()
+  today = rides.play(
+    1,
+    agreed,
+    (edit _) => {},
+    (before, after, _) => book.record(before, after, agreed.orders),
+    meters,
+  )
+  (today, book)
 }
 
 test "a chase costs what it took from her reserve, and is put down to the right horse" {
-  var today = Ride.new(weather.on(1)), book = Logbook.new()
   kit = Int(Member.kit)
-  ride_to(edit today, edit book, 4090, Habits {})
-  had = today.riders[kit].reserve
-  ride_to(edit today, edit book, 4600, Habits {})
+  (earlier, _) = logged_to(4090, Habits {})
+  had = earlier.riders[kit].reserve
+  (today, book) = logged_to(4600, Habits {})
 
   expect book.pages[kit].chase_costs == [had - today.riders[kit].reserve, 0, 0]
   expect book.pages[kit].worst_between(0, 4000 * meter)?.chased == false
@@ -29,23 +33,22 @@ test "a chase costs what it took from her reserve, and is put down to the right 
 }
 
 test "Kit pays for the horse on the hill, where Gwen, who ignored it, holds on" {
-  var today = Ride.new(weather.on(1)), book = Logbook.new()
-  ride_to(edit today, edit book, 6500, Habits { pace: 31 })
+  (today, book) = logged_to(6500, Habits { pace: 31 })
   expect book.pages[Int(Member.kit)].seconds_empty > 60
   expect book.pages[Int(Member.gwen)].seconds_empty == 0
 }
 
 test "a friend who is towed with nothing left counts as empty, though she's never dropped" {
-  var today = Ride.new(weather.on(1)), book = Logbook.new(), with_nothing = 0, spent = 0
+  var book = Logbook.new(), with_nothing = 0, spent = 0
   agreed = Habits { pace: 36, orders: samples.orders_from("AD") }
   dot = Int(Member.dot)
-  while today.home_at[dot] is none {
-    before = today
-    today.step(agreed)
-    book.record(before, today, agreed.orders)
-    if today.riders[dot].percent_left() == 0 { with_nothing += 1 }
-    if today.riders[dot].is_spent { spent += 1 }
-  }
+  rides.watch(1, agreed, (before, after) => {
+    if before.home_at[dot] is not none { return }
+
+    book.record(before, after, agreed.orders)
+    if after.riders[dot].percent_left() == 0 { with_nothing += 1 }
+    if after.riders[dot].is_spent { spent += 1 }
+  })
 
   expect spent < 60 and with_nothing > 120
   expect with_nothing * 3 / 4 < book.times_empty()[dot] <= with_nothing

@@ -1,47 +1,29 @@
 import random
+import /test/rides
 import ./course { kilometer }
 import ./samples
-
-const westerly = Weather { wind_from: :west, strength: :fresh }
-
-// Rides until the first rider has passed this place.
-fn ridden_to(along: Int, agreed: Habits) -> Ride {
-  var ride = Ride.new(westerly)
-  while ride.road.spots.all(spot => spot.along < along) { ride.step(agreed) }
-  ride
-}
-
-fn ridden_home(today: Weather, agreed: Habits) -> Ride {
-  var ride = Ride.new(today)
-  while not ride.is_over() {
-    if ride.seconds > 4 * 3600 { panic("they're still out after four hours") }
-    ride.step(agreed)
-  }
-
-  ride
-}
 
 fn Ride.lanes_in_use(self) -> Int { Set.of(@road.spots.map(spot => spot.lane)).size }
 
 test "with the wind behind, the club rides in a line, and most of it is sheltered" {
-  ride = ridden_to(kilometer, Habits {})
+  ride = rides.ridden(1, Habits {}, meters: 1000)
   expect ride.lanes_in_use() <= 2
   expect ride.riders.count(each => each.shelter >= 38) >= 10
 }
 
 test "in a crosswind, the club fans out across the road" {
-  ride = ridden_to(12_700 * course.meter, Habits { pace: 24 })  // This is in the middle of a turn.
+  ride = rides.ridden(1, Habits { pace: 24 }, meters: 12_700)  // This is in the middle of a turn.
   expect ride.lanes_in_use() >= 5
   expect ride.riders.count(each => each.shelter >= 38) >= 8
 }
 
 test "at a gentle pace, the club comes home as one group" {
-  expect ridden_home(westerly, Habits { pace: 22 }).groups().size == 1
+  expect rides.ridden(1, Habits { pace: 22 }).groups().size == 1
 }
 
 test "the lead passes down the line as each turn ends" {
   (turn, expected) = each((habits.Turn.half_minute, 6), (:one_minute, 3), (:five_minutes, 1))
-  var ride = Ride.new(westerly), leaders = List<Int>()
+  var ride = Ride.new(weather.on(1)), leaders = List<Int>()
   for _ in 0..180 {
     ride.step(Habits { turn })
     expect ride.roles.count(role => role is :leading(_)) == 1
@@ -52,31 +34,31 @@ test "the lead passes down the line as each turn ends" {
 }
 
 test "in a long turn, a leader hands over only when she's nearly empty" {
-  var ride = Ride.new(westerly)
+  var ride = Ride.new(weather.on(1))
   while ride.roles[0] is not :drifting_back { ride.step(Habits { pace: 38, turn: :ten_minutes }) }
   expect ride.seconds < 600
   expect ride.riders[0].percent_left() == 9
 }
 
 test "at a hard pace, the club reaches the first hill together and splits on it" {
-  expect ridden_to(5 * kilometer, Habits { pace: 34 }).groups().size == 1
+  expect rides.ridden(1, Habits { pace: 34 }, meters: 5000).groups().size == 1
 
-  ride = ridden_to(course.hilltops[0], Habits { pace: 34 })
+  ride = rides.ridden(1, Habits { pace: 34 }, meters: 6500)
   expect ride.groups()[0].has(Int(Member.ada))
   expect not ride.groups()[0].has(Int(Member.dot))
 }
 
 test "a club that waits is back together after the hill, and one that doesn't isn't" {
   habit = each(habits.Waiting.all)
-  ride = ridden_to(course.hilltops[0] + kilometer / 2, Habits { pace: 33, waiting: habit })
+  ride = rides.ridden(1, Habits { pace: 33, waiting: habit }, meters: 7000)
   expect (ride.groups().size == 1) == (habit is not :for_nobody)
 }
 
 test "only the excitable riders chase the horse, and they reach the hill the worse for it" {
-  chasers = ridden_to(4500 * course.meter, Habits {}).groups()[0].sorted()
+  chasers = rides.ridden(1, Habits {}, meters: 4500).groups()[0].sorted()
   expect chasers.map(index => Member.all[index].name) == ["bea", "hana", "june", "kit"]
 
-  ride = ridden_to(Pasture.mill_meadow.end, Habits {})
+  ride = rides.ridden(1, Habits {}, meters: 4700)
   expect ride.riders[Int(Member.kit)].percent_left() < 60
 
   // Bea is only keen, so she has given up while she still has something left.
@@ -85,41 +67,41 @@ test "only the excitable riders chase the horse, and they reach the hill the wor
 }
 
 test "the chasers sit up afterward, even in a club that waits for nobody" {
-  expect ridden_to(5200 * course.meter, Habits { pace: 24 }).groups().size == 1
+  expect rides.ridden(1, Habits { pace: 24 }, meters: 5200).groups().size == 1
 }
 
 test "a leader who is caught behind a drifting rider gets going again" {
-  expect ridden_home(weather.on(1), Habits { pace: 34, turn: :fifteen_seconds }).is_over()
-  expect ridden_home(weather.on(3), Habits { pace: 24, turn: :one_minute }).is_over()
+  expect rides.ridden(1, Habits { pace: 34, turn: :fifteen_seconds }).is_over()
+  expect rides.ridden(3, Habits { pace: 24, turn: :one_minute }).is_over()
 }
 
 test "riders who drift over the finish line don't stop their leader short of it" {
-  expect ridden_home(weather.on(1), Habits { pace: 36, turn: :two_minutes }).is_over()
+  expect rides.ridden(1, Habits { pace: 36, turn: :two_minutes }).is_over()
 }
 
-fn outcome_of(today: Weather, agreed: Habits) -> Outcome {
-  ridden_home(today, agreed).outcome() else panic("a ride that's over has an outcome")
+fn outcome_of(sunday: weather.Sunday, agreed: Habits) -> Outcome {
+  rides.ridden(sunday, agreed).outcome() else panic("a ride that's over has an outcome")
 }
 
 test "dawdling gets everybody wet, racing scatters them, and racing and waiting is slow too" {
-  expect outcome_of(westerly, Habits { pace: 26 }).soaked == 12
-  expect not outcome_of(westerly, Habits { pace: 36 }).is_together()
-  expect outcome_of(westerly, Habits { pace: 40, waiting: :at_hilltops }).soaked == 12
+  expect outcome_of(1, Habits { pace: 26 }).soaked == 12
+  expect not outcome_of(1, Habits { pace: 36 }).is_together()
+  expect outcome_of(1, Habits { pace: 40, waiting: :at_hilltops }).soaked == 12
 }
 
 test "very short turns cost the club minutes" {
-  fussy = outcome_of(westerly, Habits { turn: :fifteen_seconds })
-  expect fussy.margin < outcome_of(westerly, Habits {}).margin - 120
+  fussy = outcome_of(1, Habits { turn: :fifteen_seconds })
+  expect fussy.margin < outcome_of(1, Habits {}).margin - 120
 }
 
 test "the starting habits lose on every Sunday" {
-  expect not outcome_of(weather.on(each(1..=weather.sunday_count)), Habits {}).is_won()
+  expect not outcome_of(each(1..=weather.sunday_count), Habits {}).is_won()
 }
 
 test "every Sunday can be won" {
-  today = weather.on(each(1..=weather.sunday_count))
+  sunday = each(1..=weather.sunday_count)
   paces: List<habits.Pace> = [30, 31, 32]
-  expect paces.any(pace => outcome_of(today, Habits { pace, waiting: :at_hilltops }).is_won())
+  expect paces.any(pace => outcome_of(sunday, Habits { pace, waiting: :at_hilltops }).is_won())
 }
 
 // Checks the spec's rules from the outside, on one second of a ride.
@@ -169,26 +151,22 @@ fn has_rider_upwind(before: Ride, after: Ride, index: Size) -> Bool {
 test "the rules hold, and everybody gets home, however often the habits change" {
   set_time_limit(120s)
   sunday = each(1..=weather.sunday_count)
-  var ride = Ride.new(weather.on(sunday)), rng = random.new(sunday), agreed = Habits {}
-  while not ride.is_over() {
-    expect ride.seconds < 4 * 3600
-    if rng.below(10 * sunday) == 0 {
-      agreed = Habits {
-        pace: 20 + rng.below(21),
-        turn: habits.Turn.all[rng.below(6)],
-        waiting: habits.Waiting.all[rng.below(3)],
-      }
-    }
-
-    before = ride
-    ride.step(agreed)
-    expect_lawful(before, ride)
-    expect_stops_kept(before, ride, agreed.waiting)
-  }
+  var rng = random.new(sunday)
+  _ = rides.play(
+    sunday,
+    Habits {},
+    (edit agreed) => {
+      if rng.below(10 * sunday) == 0 { agreed = samples.any_habits(agreed.orders, edit rng) }
+    },
+    (before, after, agreed) => {
+      expect_lawful(before, after)
+      expect_stops_kept(before, after, agreed.waiting)
+    },
+  )
 }
 
 test "fresh riders who lose the wheel over a crest ride back to it" {
-  expect ridden_to(9 * kilometer, Habits {}).groups().size == 1
+  expect rides.ridden(1, Habits {}, meters: 9000).groups().size == 1
 }
 
 // The power that a bike takes, from the textbook, and from the course's table alone.
@@ -211,11 +189,7 @@ fn textbook_watts(her: Rider, along: Int, today: Weather) -> F64 {
 
 test "all around the loop, a reserve changes by what the textbook says that road costs" {
   sunday = each(1..=8)  // These have every direction and strength of wind.
-  var ride = Ride.new(weather.on(sunday))
-  while not ride.is_over() {
-    expect ride.seconds < 4 * 3600
-    before = ride
-    ride.step(Habits { pace: 27 + sunday })
+  rides.watch(sunday, Habits { pace: 27 + sunday }, (before, ride) => {
     for index, her in ride.riders {
       here = ride.road.spots[index]
       power = textbook_watts(her, before.road.spots[index].along, ride.weather)
@@ -229,11 +203,11 @@ test "all around the loop, a reserve changes by what the textbook says that road
       expect F64(her.reserve) <= expected + rounding
       expect has_braked or F64(her.reserve) >= expected - rounding
     }
-  }
+  })
 }
 
 test "it rains only after the forecast second, so a rider who is home by then is dry" {
-  var ride = Ride.new(westerly), dry = 0
+  var ride = Ride.new(weather.on(1)), dry = 0
   while not ride.is_over() {
     ride.step(Habits { pace: 34 })
     expect ride.is_raining() == (ride.seconds > 83 * 60)
@@ -271,19 +245,21 @@ fn expect_no_whiplash(before: Ride, after: Ride, habit: habits.Waiting) {
 test "the rules hold, and everybody gets home, whatever the orders and however often they change" {
   set_time_limit(120s)
   sunday = each(1..=weather.sunday_count)
-  var ride = Ride.new(weather.on(sunday)), rng = random.new(sunday), agreed = varied_habits(sunday)
-  for _ in 0..sunday { samples.give_any_order(edit agreed.orders, edit rng) }
-  while not ride.is_over() {
-    expect ride.seconds < 4 * 3600
-    if rng.below(sunday * sunday) == 0 { samples.give_any_order(edit agreed.orders, edit rng) }
-
-    before = ride
-    ride.step(agreed)
-    expect_lawful(before, ride)
-    expect_stops_kept(before, ride, agreed.waiting)
-    expect_no_whiplash(before, ride, agreed.waiting)
-    expect ride.riders.sum(her => her.gave - her.received) == 0
-  }
+  var rng = random.new(sunday), start = varied_habits(sunday)
+  for _ in 0..sunday { samples.give_any_order(edit start.orders, edit rng) }
+  _ = rides.play(
+    sunday,
+    start,
+    (edit agreed) => {
+      if rng.below(sunday * sunday) == 0 { samples.give_any_order(edit agreed.orders, edit rng) }
+    },
+    (before, after, agreed) => {
+      expect_lawful(before, after)
+      expect_stops_kept(before, after, agreed.waiting)
+      expect_no_whiplash(before, after, agreed.waiting)
+      expect after.riders.sum(her => her.gave - her.received) == 0
+    },
+  )
 }
 
 test "whatever the wind, habits and orders, a marshal finds no limit broken" {

@@ -1,10 +1,10 @@
 // Orders and rides for tests to try.
 import random
 import /test/marshal { Marshal }
+import /test/rides
 import ./club { Member }
 import ./habits { Habits, Turn, Waiting }
 import ./orders { Orders }
-import ./ride { Ride }
 import ./weather { Sunday }
 
 // "AD I" has Ada help Dot, and excuses Iris.
@@ -34,22 +34,20 @@ pub fn give_any_order(edit given: Orders, edit rng: random.Rng) {
 }
 
 // Returns what a marshal saw of a whole ride. `meddle` is the player, before each second.
-pub fn marshaled(sunday: Sunday, take start: Habits, meddle: fn(edit Habits)) -> Marshal {
-  var today = Ride.new(weather.on(sunday)), agreed = start, seen = Marshal.new()
-  while not today.is_over() {
-    if today.seconds > 4 * 3600 { panic("they're still out after four hours") }
-    meddle(edit agreed)
-    before = today
-    today.step(agreed)
-    seen.watch(before, today, agreed)
-  }
-
+pub fn marshaled(sunday: Sunday, start: Habits, meddle: fn(edit Habits)) -> Marshal {
+  var seen = Marshal.new()
+  _ = rides.play(
+    sunday,
+    start,
+    meddle,
+    (before, after, agreed) => seen.watch(before, after, agreed),
+  )
   seen
 }
 
 pub type Player = gives_no_orders | keeps_her_orders | changes_orders | changes_everything
 
-fn any_habits(given: Orders, edit rng: random.Rng) -> Habits {
+pub fn any_habits(given: Orders, edit rng: random.Rng) -> Habits {
   Habits {
     pace: 20 + rng.below(21),
     turn: Turn.all[rng.below(6)],

@@ -1,4 +1,5 @@
 // These tests watch real rides for the figures in NOTES.md, so they name none of the code's own.
+import /test/rides
 import ./course
 import ./effort
 import ./habits { Habits }
@@ -6,21 +7,10 @@ import ./ride { Ride }
 import ./samples
 import ./weather { Sunday }
 
-// Passes `look` the ride before and after each of its seconds.
-fn watch(sunday: Sunday, agreed: Habits, look: fn(Ride, Ride)) {
-  var today = Ride.new(weather.on(sunday))
-  while not today.is_over() {
-    if today.seconds > 4 * 3600 { panic("they're still out after four hours") }
-    before = today
-    today.step(agreed)
-    look(before, today)
-  }
-}
-
 test "Hana and Kit give up a chase once they're down to 5%, and Bea and June to 35%" {
   var gave_up = Set<Member>()
   for (sunday, pace) in [(1, 30), (9, 34)] {
-    watch(sunday, Habits { pace, waiting: :at_hilltops }, (before, after) => {
+    rides.watch(sunday, Habits { pace, waiting: :at_hilltops }, (before, after) => {
       for index, her in before.riders {
         is_tempted = before.horses.any(horse => horse.tempts(before.road.spots[index].along))
         if not (is_tempted and before.roles[index] is :chasing_horse) { continue }
@@ -37,7 +27,7 @@ test "Hana and Kit give up a chase once they're down to 5%, and Bea and June to 
 
 test "a chaser who is far ahead sits up for three minutes, and no longer" {
   var sat_for = List.filled(12, 0), longest = 0
-  watch(9, Habits { pace: 20, turn: :fifteen_seconds }, (_, after) => {
+  rides.watch(9, Habits { pace: 20, turn: :fifteen_seconds }, (_, after) => {
     for index, role in after.roles {
       sat_for[index] = if role is :sitting_up(_) { sat_for[index] + 1 } else { 0 }
       longest = max(longest, sat_for[index])
@@ -74,7 +64,7 @@ fn drifted_off(today: Ride, index: Size) -> Int {
 }
 
 test "in a club that waits for nobody, Ada doesn't drop back with a rider who is spent" {
-  watch(9, Habits { pace: 32, turn: :fifteen_seconds }, (_, after) => {
+  rides.watch(9, Habits { pace: 32, turn: :fifteen_seconds }, (_, after) => {
     if after.riders[0].percent_left() >= 50 { expect drifted_off(after, 0) < 40 * course.meter }
   })
 }
@@ -89,7 +79,7 @@ test "nobody with a tenth of her reserve keeps drifting once the line is 15 mete
   }
 
   var adrift_for = List.filled(12, 0)
-  watch(sunday, agreed, (_, after) => {
+  rides.watch(sunday, agreed, (_, after) => {
     for index, her in after.riders {
       is_adrift = her.percent_left() >= 10 and drifted_off(after, index) > 15 * course.meter
       adrift_for[index] = if is_adrift { adrift_for[index] + 1 } else { 0 }
@@ -103,7 +93,7 @@ test "nobody with a tenth of her reserve keeps drifting once the line is 15 mete
 // Returns the most seconds of riding that it took anybody to get to the back of her line.
 fn longest_drift(sunday: Sunday, agreed: Habits) -> Int {
   var drifted_for = List.filled(12, 0), longest = 0
-  watch(sunday, agreed, (_, after) => {
+  rides.watch(sunday, agreed, (_, after) => {
     for index, her in after.riders {
       if her.speed > 0 { drifted_for[index] += 1 }
       if after.roles[index] is not :drifting_back { drifted_for[index] = 0 }
@@ -156,7 +146,7 @@ test "a leader finds the pace in six seconds, adds 8% when she's behind, and wai
   (sunday, pace) = each((1, 33), (6, 38))
   agreed = Habits { pace, turn: :one_minute, waiting: each(habits.Waiting.all) }
   var led_for = List.filled(12, 0)
-  watch(sunday, agreed, (before, after) => {
+  rides.watch(sunday, agreed, (before, after) => {
     for index, her in after.riders {
       if after.roles[index] is not :leading(_) { continue }
 
@@ -177,24 +167,29 @@ test "a leader finds the pace in six seconds, adds 8% when she's behind, and wai
 test "a club that waits at hilltops leaves none of the three until it's whole" {
   (sunday, pace) = each((1, 33), (7, 34), (13, 40))
   var whole_at = 0, tops_left = List<Int>()
-  watch(sunday, Habits { pace, turn: :half_minute, waiting: :at_hilltops }, (before, after) => {
-    leader = before.groups()[0].first_where(index => after.roles[index] is :leading(_)) else return
-    meters = after.road.spots[leader].along / course.meter
-    if after.groups().size == 1 { whole_at = meters }
-    for top in [6500, 22_000, 32_000] {
-      if meters > top + 80 and not tops_left.has(top) {
-        expect whole_at >= top
-        tops_left.push(top)
+  rides.watch(
+    sunday,
+    Habits { pace, turn: :half_minute, waiting: :at_hilltops },
+    (before, after) => {
+      leader =
+        before.groups()[0].first_where(index => after.roles[index] is :leading(_)) else return
+      meters = after.road.spots[leader].along / course.meter
+      if after.groups().size == 1 { whole_at = meters }
+      for top in [6500, 22_000, 32_000] {
+        if meters > top + 80 and not tops_left.has(top) {
+          expect whole_at >= top
+          tops_left.push(top)
+        }
       }
-    }
-  })
+    },
+  )
 
   expect tops_left.size == 3
 }
 
 test "Ada, who gets there first, stays at the hilltop or the cafe as the others come in" {
   (waiting, stop) = each((habits.Waiting.at_hilltops, 6550), (:for_nobody, 34_050))
-  watch(14, Habits { pace: 38, turn: :half_minute, waiting }, (_, after) => {
+  rides.watch(14, Habits { pace: 38, turn: :half_minute, waiting }, (_, after) => {
     meters = after.road.spots.map(spot => spot.along / course.meter)
     if meters.any(along => along < stop - 50) and after.groups().size > 1 {
       expect meters[0] <= stop
@@ -219,7 +214,7 @@ test "a rider keeps rolling while her wheel does, and nobody stands on the open 
   sunday = each(1..=weather.sunday_count)
   waiting = each(habits.Waiting.all)
   pace = 20 + (sunday + 7 * Int(waiting)) % 21
-  watch(sunday, Habits { pace, turn: Turn.all[sunday % 5], waiting }, (before, after) => {
+  rides.watch(sunday, Habits { pace, turn: Turn.all[sunday % 5], waiting }, (before, after) => {
     for index, her in after.riders {
       expect her.speed > 0 or is_near_a_stop(after.road.spots[index].along, waiting)
     }
@@ -288,7 +283,7 @@ fn checked_waits(sundays: [Sunday], agreed: Habits) -> Int {
   var waits = 0
   for sunday in sundays {
     var seconds_left = 0, allowance = List<Int>()
-    watch(sunday, agreed, (before, after) => {
+    rides.watch(sunday, agreed, (before, after) => {
       if seconds_left > 0 {
         seconds_left -= 1
         expect_no_sprint(before, after)
@@ -351,18 +346,22 @@ test "with orders that leave a weak rider in the wind, the start is as gentle" {
 test "a rider who is excused never leads a line that has somebody in it who isn't" {
   given = samples.orders_from(each("I", "A B C", "A B C D E F G H I J K"))
   var turns_skipped = 0
-  watch(each(1, 9), Habits { pace: 31, waiting: :at_hilltops, orders: given }, (before, after) => {
-    for group in before.groups() {
-      line = rode_in_line(group, after)
-      if line.any(index => not given.is_excused(index)) { expect not given.is_excused(line[0]) }
+  rides.watch(
+    each(1, 9),
+    Habits { pace: 31, waiting: :at_hilltops, orders: given },
+    (before, after) => {
+      for group in before.groups() {
+        line = rode_in_line(group, after)
+        if line.any(index => not given.is_excused(index)) { expect not given.is_excused(line[0]) }
 
-      turns_skipped += group.count(
-        index => before.roles[index] is :following
-          and after.roles[index] is :drifting_back
-          and not before.riders[index].is_spent
-      )
-    }
-  })
+        turns_skipped += group.count(
+          index => before.roles[index] is :following
+            and after.roles[index] is :drifting_back
+            and not before.riders[index].is_spent
+        )
+      }
+    },
+  )
 
   expect turns_skipped > 0
 }

@@ -1,14 +1,11 @@
+import /test/rides
 import ../habits { Habits }
 import ../sightings
 import ../weather
 
-// The Long Dike runs north. The wind is from the west on the first Sunday, and the east on the
-// 13th.
-fn ridden_to(sunday: weather.Sunday, meters: Int) -> Ride {
-  var today = Ride.new(weather.on(sunday))
-  while today.road.spots.all(spot => spot.along < meters * 100) { today.step(Habits { pace: 24 }) }
-  today
-}
+// At this pace the club stays whole. It's on the Long Dike at 13,000 meters, which runs north. The
+// wind is from the west on the first Sunday, and the east on the 13th.
+const gentle = Habits { pace: 24 }
 
 // The fence is in row 3, with the six lanes below it.
 fn drawn(today: Ride) -> Text {
@@ -26,7 +23,7 @@ fn column_of(picture: Str, today: Ride, index: Size) -> Int {
 }
 
 test "each rider is drawn in her own lane, at half a meter to a column" {
-  today = ridden_to(each(1, 13), each(1000, 13_000))
+  today = rides.ridden(each(1, 13), gentle, meters: each(1000, 13_000))
   (picture, spots) = (drawn(today), today.road.spots)
   for index, spot in spots {
     columns_apart = column_of(picture, today, index) - column_of(picture, today, 0)
@@ -45,13 +42,13 @@ test "the arrows point the way that the wind blows" {
     (1, 15_000, '↙'),
     (13, 15_000, '↗'),
   )
-  picture = drawn(ridden_to(sunday, meters))
+  picture = drawn(rides.ridden(sunday, gentle, meters))
   expect "←↖↑↗→↘↓↙".char_list().filter(symbol => picture.contains("{symbol}")) == [expected]
 }
 
 test "in a crosswind, the shelter is shaded in a rider's lee, level with her or behind" {
   (sunday, leeward) = each((1, 1), (13, -1))
-  today = ridden_to(sunday, 13_000)
+  today = rides.ridden(sunday, gentle, meters: 13_000)
   picture = drawn(today)
   expect picture.contains("░")
 
