@@ -3,14 +3,14 @@
 // It takes about ten minutes on four cores: stet run slow/every_ride.stet
 import cores
 import random
-import /src/club { Member }
 import /src/course { meter }
 import /src/effort
 import /src/habits { Habits, Turn, Waiting }
-import /src/orders { Orders }
 import /src/ride { Ride }
 import /src/weather { Sunday }
 import /test/marshal { Marshal }
+import /test/roadside
+import /test/samples { give_any_order }
 
 // With no seed, there are no orders.
 data Entry { sunday: Sunday, agreed: Habits, seed: Int? = none }
@@ -37,35 +37,6 @@ fn every_entry() -> List<Entry> {
   entries + List.filled_by(entries.size, seed => Entry { ..entries[seed], seed })
 }
 
-fn give_any_order(edit given: Orders, edit rng: random.Rng) {
-  (one, other) = (Member.all[rng.below(12)], Member.all[rng.below(12)])
-  if given.is_paired(Int(one)) {
-    given.end_pair(Int(one))
-  } else if rng.below(2) == 0 {
-    given.toggle_excused(one) catch _ {}
-  } else {
-    given.appoint(other, one) catch _ {}
-  }
-}
-
-// Returns how a change of speed grew down a line in this second, if one did.
-fn whiplash(before: Ride, after: Ride, habit: Waiting) -> Text? {
-  for group in before.groups() {
-    leader = group.first_where(index => after.roles[index] is :leading(_) | :towing) else continue
-    for index in group {
-      (speed, along) = (after.riders[index].speed, after.road.spots[index].along)
-      is_at_a_top = course.hilltops.any(top => (along - top).abs() < 100 * meter)
-      may_stand = along > course.length - 100 * meter or (is_at_a_top and habit is :at_hilltops)
-      if speed == 0 and not may_stand { return "a rider stood still on the open road" }
-
-      is_sprinting = speed > after.riders[leader].speed + effort.from_kmh(8)
-      if is_sprinting and after.roles[index] is :following { return "a follower had to sprint" }
-    }
-  }
-
-  none
-}
-
 // Returns what went wrong in this ride, if anything did.
 fn fault_in(entry: Entry) -> Text? {
   var today = Ride.new(weather.on(entry.sunday)), whole_at = 0, drifted_for = List.filled(12, 0)
@@ -82,7 +53,7 @@ fn fault_in(entry: Entry) -> Text? {
 
     before = copy today
     today.step(agreed)
-    if whiplash(before, today, entry.agreed.waiting) is some(why) { return why }
+    if roadside.whiplash(before, today, entry.agreed.waiting) is some(why) { return why }
     seen.watch(before, today, agreed)
 
     is_whole = today.groups().size == 1

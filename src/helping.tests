@@ -1,12 +1,11 @@
-// These tests watch real rides for what the ticket and NOTES.md say, so they name none of the
-// code's figures.
+// These tests watch real rides for the figures in NOTES.md, so they name none of the code's own.
 import /test/rides
+import /test/roadside { is_at_a_wheel, is_on_a_hill, is_with }
+import /test/samples { orders_from }
 import ./club { Member }
 import ./course { meter }
 import ./habits { Habits }
 import ./ride { Ride }
-import ./road
-import ./samples { orders_from }
 import ./weather { Sunday }
 
 // Returns the riders in a rider's own line, from its front.
@@ -81,10 +80,6 @@ test "if the helper is the one dropped, her friend rides on" {
 
 const ada = Int(Member.ada)
 const dot = Int(Member.dot)
-
-fn is_with(today: Ride, one: Size, other: Size) -> Bool {
-  today.groups().any(group => group.has(one) and group.has(other))
-}
 
 // Rides Sunday 1 with no orders, until Dot has been dropped by 100 meters.
 fn with_dot_dropped(pace: habits.Pace) -> Ride {
@@ -169,21 +164,7 @@ fn reserve_with(extra: Int, before: Ride, after: Ride, index: Size) -> Int {
   )
 }
 
-fn is_on_a_hill(today: Ride, index: Size) -> Bool {
-  along = today.road.spots[index].along
-  [(5000, 6500), (20_000, 22_000), (31_000, 32_000)].any(
-    ((foot, top)) => foot * meter <= along < top * meter
-  )
-}
-
-fn has_braked(today: Ride, index: Size) -> Bool {
-  today.road.spots.has(road.Spot {
-    ..today.road.spots[index],
-    along: today.road.spots[index].along + 200,
-  })
-}
-
-test "in each second, a friend is saved just what her helper pays, when the ticket says and only then" {
+test "a friend is saved just what her helper pays, exactly when a push is due and they're alongside" {
   set_time_limit(120s)
   sunday = each(1..=8)
   given = orders_from("AD CK GI")
@@ -200,13 +181,12 @@ test "in each second, a friend is saved just what her helper pays, when the tick
         is_needed = is_on_a_hill(before, helper)
           and is_on_a_hill(before, friend)
           and 2 * other.reserve < other.member.full_reserve
-        is_beside = (after.road.spots[helper].lane - after.road.spots[friend].lane).abs() == 1
-          and (before.road.spots[helper].along - before.road.spots[friend].along).abs() < 200
+        is_beside = roadside.is_alongside(before, after, Pair { helper, friend })
         if is_needed and has_tired[helper] { seconds_too_tired += 1 }
         if not (is_needed and is_beside) or has_tired[helper] { continue }
 
         push = (other.reserve - reserve_with(0, before, after, friend)).clamp(0, 50)
-        extras[helper] = if has_braked(after, friend) {
+        extras[helper] = if is_at_a_wheel(after, friend) {
           after.riders[friend].received
         } else {
           push
@@ -218,7 +198,7 @@ test "in each second, a friend is saved just what her helper pays, when the tick
 
       for index, her in after.riders {
         expected = reserve_with(extras[index], before, after, index)
-        expect her.reserve == expected or (has_braked(after, index) and her.reserve < expected)
+        expect her.reserve == expected or (is_at_a_wheel(after, index) and her.reserve < expected)
         expect her.gave - her.received == extras[index]
       }
     },
@@ -253,8 +233,7 @@ test "with 15 s turns, Dot never waits over 30 seconds for Ada to come alongside
       and is_with(before, ada, dot)
       and before.riders[dot].percent_left() < 50
       and not has_tired
-    is_beside = (after.road.spots[ada].lane - after.road.spots[dot].lane).abs() == 1
-      and (before.road.spots[ada].along - before.road.spots[dot].along).abs() < 200
+    is_beside = roadside.is_alongside(before, after, Pair { helper: ada, friend: dot })
     waited = if is_due and not is_beside { waited + 1 } else { 0 }
     expect waited <= 30
     if after.riders[ada].gave > 0 { pushed_on.add(course.leg_at(before.road.spots[ada].along)) }

@@ -1,7 +1,7 @@
 import /test/rides
+import /test/samples
 import ./club { Member }
 import ./habits { Habits }
-import ./samples
 
 // Returns Sunday 1 and its logbook, once the first rider has done this many meters.
 fn logged_to(meters: Int, agreed: Habits) -> (Ride, Logbook) {

@@ -1,4 +1,5 @@
 // These tests watch real rides for the figures in NOTES.md, so they name none of the code's own.
+import /test/samples
 import ./club { Member }
 import ./course
 import ./effort
@@ -6,7 +7,6 @@ import ./habits { Habits, Turn }
 import ./horse { Pasture }
 import ./logbook { Logbook }
 import ./ride { Ride }
-import ./samples
 import ./weather
 
 test "in a strong crosswind, all four get past the fans after Major, and it costs each of them" {

@@ -1,10 +1,10 @@
 // These tests watch real rides for the figures in NOTES.md, so they name none of the code's own.
 import random
+import /test/samples { orders_from }
 import ./course
 import ./habits { Habits }
 import ./orders { Orders }
 import ./ride { Ride }
-import ./samples { orders_from }
 import ./weather
 
 // Rides a minute, in which all orders end after `seconds`.

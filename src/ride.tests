@@ -1,7 +1,8 @@
 import random
 import /test/rides
+import /test/roadside
+import /test/samples
 import ./course { kilometer }
-import ./samples
 
 fn Ride.lanes_in_use(self) -> Int { Set.of(@road.spots.map(spot => spot.lane)).size }
 
@@ -191,7 +192,6 @@ test "all around the loop, a reserve changes by what the textbook says that road
   sunday = each(1..=8)  // These have every direction and strength of wind.
   rides.watch(sunday, Habits { pace: 27 + sunday }, (before, ride) => {
     for index, her in ride.riders {
-      here = ride.road.spots[index]
       power = textbook_watts(her, before.road.spots[index].along, ride.weather)
       spare = F64(her.member.cruise_watts) - power
       gain = if spare > 0.0 { spare / 4.0 } else { spare }
@@ -199,9 +199,8 @@ test "all around the loop, a reserve changes by what the textbook says that road
 
       // The ride rounds watts, and the wind's speed, down to whole numbers.
       rounding = 1.0 + power / 100.0
-      has_braked = ride.road.spots.has(Spot { ..here, along: here.along + 200 })
       expect F64(her.reserve) <= expected + rounding
-      expect has_braked or F64(her.reserve) >= expected - rounding
+      expect roadside.is_at_a_wheel(ride, index) or F64(her.reserve) >= expected - rounding
     }
   })
 }
@@ -227,21 +226,6 @@ fn varied_habits(sunday: weather.Sunday) -> Habits {
   }
 }
 
-// Nobody stands on the open road, and no follower sprints.
-fn expect_no_whiplash(before: Ride, after: Ride, habit: habits.Waiting) {
-  for group in before.groups() {
-    leader = group.first_where(index => after.roles[index] is :leading(_) | :towing)
-    for index in group {
-      (speed, meters) = (after.riders[index].speed, after.road.spots[index].along / course.meter)
-      is_at_a_top = [6550, 22_050, 32_050].any(stop => (meters - stop).abs() < 100)
-      expect speed > 0 or meters > 33_900 or (is_at_a_top and habit is :at_hilltops)
-      if after.roles[index] is :following {
-        expect leader is some(her) and (speed - after.riders[her].speed) * 36 <= 8000
-      }
-    }
-  }
-}
-
 test "the rules hold, and everybody gets home, whatever the orders and however often they change" {
   set_time_limit(120s)
   sunday = each(1..=weather.sunday_count)
@@ -256,7 +240,7 @@ test "the rules hold, and everybody gets home, whatever the orders and however o
     (before, after, agreed) => {
       expect_lawful(before, after)
       expect_stops_kept(before, after, agreed.waiting)
-      expect_no_whiplash(before, after, agreed.waiting)
+      expect roadside.whiplash(before, after, agreed.waiting) == none
       expect after.riders.sum(her => her.gave - her.received) == 0
     },
   )

@@ -1,10 +1,11 @@
 // These tests watch real rides for the figures in NOTES.md, so they name none of the code's own.
 import /test/rides
+import /test/roadside { is_at_a_wheel, is_near_a_stop, rode_in_line }
+import /test/samples
 import ./course
 import ./effort
 import ./habits { Habits }
 import ./ride { Ride }
-import ./samples
 import ./weather { Sunday }
 
 test "Hana and Kit give up a chase once they're down to 5%, and Bea and June to 35%" {
@@ -137,11 +138,6 @@ fn leading_speed(before: Ride, after: Ride, index: Size, agreed: Habits, led_for
   if led_for < 6 { speed * 90 / 100 } else { speed }
 }
 
-fn is_near_a_stop(along: Int, habit: habits.Waiting) -> Bool {
-  is_at_a_top = [650_000, 2_200_000, 3_200_000].any(top => (along - top).abs() < 10_000)
-  along > 3_390_000 or (habit is :at_hilltops and is_at_a_top)
-}
-
 test "a leader finds the pace in six seconds, adds 8% when she's behind, and waits at 60%" {
   (sunday, pace) = each((1, 33), (6, 38))
   agreed = Habits { pace, turn: :one_minute, waiting: each(habits.Waiting.all) }
@@ -154,9 +150,8 @@ test "a leader finds the pace in six seconds, adds 8% when she's behind, and wai
       if had_speed > 0 { led_for[index] += 1 }
       if before.roles[index] is not :leading(_) { led_for[index] = 0 }
 
-      here = after.road.spots[index]
-      is_held_up = after.road.spots.has(Spot { ..here, along: here.along + 200 })
-      if her.is_spent or is_held_up or is_near_a_stop(here.along, agreed.waiting) { continue }
+      is_held_up = is_at_a_wheel(after, index) or is_near_a_stop(after, index, agreed.waiting)
+      if her.is_spent or is_held_up { continue }
 
       wanted = leading_speed(before, after, index, agreed, led_for[index])
       expect her.speed == min(wanted, had_speed + 30)
@@ -197,16 +192,11 @@ test "Ada, who gets there first, stays at the hilltop or the cafe as the others 
   })
 }
 
-// Returns those of a group who rode this second in its line, starting with their leader.
-fn rode_in_line(group: Group, after: Ride) -> List<Size> {
-  group.filter(index => after.roles[index] is :leading(_) | :following | :towing)
-}
-
 // Whether a rider has reached a stop, or somebody other than her wheel is in her way.
 fn has_cause_to_stand(today: Ride, index: Size, wheel: Size) -> Bool {
   here = today.road.spots[index]
   [6550, 22_050, 32_050, 34_050].any(stop => 0 <= here.along - stop * course.meter <= 3000)
-    or (today.road.spots.find(Spot { ..here, along: here.along + 200 }) else wheel) != wheel
+    or (roadside.wheel_ahead(today, index) else wheel) != wheel
 }
 
 test "a rider keeps rolling while her wheel does, and nobody stands on the open road" {
@@ -216,7 +206,7 @@ test "a rider keeps rolling while her wheel does, and nobody stands on the open 
   pace = 20 + (sunday + 7 * Int(waiting)) % 21
   rides.watch(sunday, Habits { pace, turn: Turn.all[sunday % 5], waiting }, (before, after) => {
     for index, her in after.riders {
-      expect her.speed > 0 or is_near_a_stop(after.road.spots[index].along, waiting)
+      expect her.speed > 0 or is_near_a_stop(after, index, waiting)
     }
 
     for group in before.groups() {

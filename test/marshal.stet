@@ -6,8 +6,8 @@ import /src/effort
 import /src/habits { Habits }
 import /src/orders { Pair }
 import /src/ride { Ride }
-import /src/road { Spot }
 import /src/waiting
+import ./roadside { is_on_a_hill }
 
 // `stayed` has those who are still in the line that she left.
 data Chase { seconds: Size = 0, stayed: List<Size> = [] }
@@ -78,9 +78,9 @@ fn Marshal.watch_chasers(edit self, group: [Size], before: Ride, after: Ride) {
 // All of a group carry its spell, so that a change of leader doesn't end it.
 fn Marshal.watch_leader(edit self, group: [Size], before: Ride, after: Ride, agreed: Habits) {
   leader = group.first_where(index => after.roles[index].is_in_line()) else return
-  (her, here) = (after.riders[leader], after.road.spots[leader])
-  is_at_a_wheel = after.road.spots.has(Spot { ..here, along: here.along + 2 * meter })
-  minds_a_friend = agreed.orders.friend_of(leader) is not none and not is_at_a_wheel
+  her = after.riders[leader]
+  minds_a_friend =
+    agreed.orders.friend_of(leader) is not none and not roadside.is_at_a_wheel(after, leader)
   var spell = group.map(index => @held_for[index]).max() else 0
   if 2 * her.speed >= wanted_speed(group, leader, before, after, agreed) {
     spell = 0
@@ -109,35 +109,26 @@ fn wanted_speed(group: [Size], leader: Size, before: Ride, after: Ride, agreed: 
 }
 
 fn Marshal.watch_pairs(edit self, before: Ride, after: Ride, pairs: [Pair]) {
-  spots = before.road.spots
-  is_climbing = spots.map(spot => is_on_a_hill(spot.along))
   for index, her in before.riders {
-    @has_tired[index] = is_climbing[index] and (@has_tired[index] or her.percent_left() < 25)
+    @has_tired[index] =
+      is_on_a_hill(before, index) and (@has_tired[index] or her.percent_left() < 25)
   }
 
   earlier = replace(edit @delays, Map())
   for pair in pairs {
     Pair { helper, friend } = pair
-    is_due = is_climbing[helper]
-      and is_climbing[friend]
+    is_due = is_on_a_hill(before, helper)
+      and is_on_a_hill(before, friend)
       and not @has_tired[helper]
       and before.riders[friend].percent_left() < 50
       and after.roles[friend] is not :chasing_horse
-      and before.groups().any(group => group.has(helper) and group.has(friend))
-    is_beside = (after.road.spots[helper].lane - after.road.spots[friend].lane).abs() == 1
-      and (spots[helper].along - spots[friend].along).abs() < 2 * meter
-    if is_due and not is_beside {
+      and roadside.is_with(before, helper, friend)
+    if is_due and not roadside.is_alongside(before, after, pair) {
       delay = (earlier.get(pair) else 0) + 1
       @delays[pair] = delay
       @push_delayed = max(@push_delayed, delay)
     }
   }
-}
-
-fn is_on_a_hill(along: Int) -> Bool {
-  [(5000, 6500), (20_000, 22_000), (31_000, 32_000)].any(
-    ((foot, top)) => foot * meter <= along < top * meter
-  )
 }
 
 fn Marshal.watch_pulling_away(edit self, before: Ride, after: Ride, agreed: Habits) {
@@ -161,7 +152,7 @@ fn counted_loss(index: Size, before: Ride, after: Ride, agreed: Habits) -> Int {
 
   (her, along) = (after.riders[index], before.road.spots[index].along)
   lost = before.riders[index].reserve - her.reserve - her.gave
-  if agreed.waiting is :at_hilltops or not is_on_a_hill(along) { return lost }
+  if agreed.waiting is :at_hilltops or not is_on_a_hill(before, index) { return lost }
 
   slope = before.weather.conditions_at(along)
   alone = effort.watts(her.member.kilograms, habits.speed_for(agreed.pace, slope), slope)

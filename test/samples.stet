@@ -1,11 +1,11 @@
 // Orders and rides for tests to try.
 import random
-import /test/marshal { Marshal }
-import /test/rides
-import ./club { Member }
-import ./habits { Habits, Turn, Waiting }
-import ./orders { Orders }
-import ./weather { Sunday }
+import /src/club { Member }
+import /src/habits { Habits, Turn, Waiting }
+import /src/orders { Orders }
+import /src/weather { Sunday }
+import ./marshal { Marshal }
+import ./rides
 
 // "AD I" has Ada help Dot, and excuses Iris.
 pub fn orders_from(initials: Str) -> Orders {
