@@ -3,7 +3,6 @@ import /test/rides
 import /test/roadside { is_at_a_wheel, is_near_a_stop, rode_in_line }
 import /test/samples
 import ./course
-import ./effort
 import ./habits { Habits }
 import ./ride { Ride }
 import ./weather { Sunday }
@@ -219,118 +218,6 @@ test "a rider keeps rolling while her wheel does, and nobody stands on the open 
       }
     }
   })
-}
-
-test "with a strong wind behind it, the club rolls out together" {
-  var today = Ride.new(weather.on(9))
-  for _ in 0..60 {
-    today.step(Habits { pace: 31 })
-    for her in today.riders {
-      expect her.speed <= effort.from_kmh(56)
-      expect her.percent_left() >= 90
-    }
-  }
-
-  expect today.groups().size == 1 and effort.to_kmh(today.riders[0].speed) == 48
-}
-
-// Checks that nobody went over 8 km/h faster than her leader, unless a horse had to do with it.
-fn expect_no_sprint(before: Ride, after: Ride) {
-  for group in before.groups() {
-    leader = rode_in_line(group, after).first() else continue
-    for index in group {
-      if after.roles[index] is :chasing_horse | :sitting_up(_) { continue }
-      expect after.riders[index].speed - after.riders[leader].speed <= effort.from_kmh(8)
-    }
-  }
-}
-
-test "up to a pace of 31, no first minute has a sprint, or takes over a tenth of a reserve" {
-  set_time_limit(120s)
-  sunday = each(1..=weather.sunday_count)
-  turn = each(Turn.fifteen_seconds, :half_minute, :two_minutes)  // The rest start as the last does.
-  for pace in 20..=31 {
-    var today = Ride.new(weather.on(sunday))
-    for _ in 0..60 {
-      before = today
-      today.step(Habits { pace, turn })
-      expect_no_sprint(before, today)
-      expect today.groups().size == 1 and today.riders.all(her => her.percent_left() >= 90)
-    }
-  }
-}
-
-// What one second at the club's pace would take from a rider's reserve, if she rode it alone.
-fn cost_of_the_pace(today: Ride, index: Size, pace: habits.Pace) -> Int {
-  member = Member.all[index]
-  open_road = today.weather.conditions_at(today.road.spots[index].along)
-  power = effort.watts(member.kilograms, habits.speed_for(pace, open_road), open_road)
-  max(power - member.cruise_watts, 0)
-}
-
-// Checks the minute after each wait, and returns how many there were.
-fn checked_waits(sundays: [Sunday], agreed: Habits) -> Int {
-  var waits = 0
-  for sunday in sundays {
-    var seconds_left = 0, allowance = List<Int>()
-    rides.watch(sunday, agreed, (before, after) => {
-      if seconds_left > 0 {
-        seconds_left -= 1
-        expect_no_sprint(before, after)
-        for index, her in after.riders {
-          if after.roles[index] is :chasing_horse { continue }
-
-          // A wait at once can end halfway up a hill, which costs what it would have anyway.
-          if agreed.waiting is :at_once {
-            allowance[index] += cost_of_the_pace(before, index, agreed.pace)
-          }
-
-          allowance[index] -= before.riders[index].reserve - her.reserve - her.gave
-          expect allowance[index] >= 0
-        }
-      }
-
-      has_joined = before.groups().size > 1 and after.groups().size == 1
-      if has_joined and before.is_waiting(before.first_rider(), agreed) {
-        waits += 1
-        seconds_left = 60
-        allowance = Member.all.map(member => member.full_reserve / 10)
-      }
-    })
-  }
-
-  waits
-}
-
-test "pulling away after a wait is as gentle as the start" {
-  set_time_limit(120s)
-  agreed = Habits { pace: each(30, 31), waiting: each(habits.Waiting.at_hilltops, :at_once) }
-  expect checked_waits(List.filled_by(weather.sunday_count, week => week + 1), agreed) >= 10
-}
-
-test "with orders, pulling away is as gentle, apart from what a push costs" {
-  set_time_limit(120s)
-  given = samples.orders_from(each("AD", "LK BG HF D", "JL B G"))
-  (turn, waiting) = each(
-    (Turn.ten_minutes, habits.Waiting.at_hilltops),
-    (:one_minute, :at_hilltops),
-    (:two_minutes, :at_once),
-  )
-  expect checked_waits([1, 3, 6, 9], Habits { pace: 31, turn, waiting, orders: given }) > 0
-}
-
-test "with orders that leave a weak rider in the wind, the start is as gentle" {
-  given = samples.orders_from(each("AD", "KI", "IL", "AC", "AD HK CI", "A B C D E F G H"))
-  turn = each(Turn.fifteen_seconds, :half_minute, :two_minutes)
-  for sunday in 1..=weather.sunday_count {
-    var today = Ride.new(weather.on(sunday))
-    for _ in 0..60 {
-      before = today
-      today.step(Habits { pace: 31, turn, orders: given })
-      expect_no_sprint(before, today)
-      expect today.groups().size == 1 and today.riders.all(her => her.percent_left() >= 90)
-    }
-  }
 }
 
 test "a rider who is excused never leads a line that has somebody in it who isn't" {

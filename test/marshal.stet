@@ -24,6 +24,8 @@ pub type Marshal {
   pub readonly push_delayed: Size = 0,
   // The most that pulling away cost anybody, as a percentage of her full reserve, rounded up.
   pub readonly worst_loss: Int = 0,
+  // How many waits have ended with the club whole.
+  pub readonly waits: Size = 0,
   minutes: List<Minute> = [Minute { ends_at: 60 }],
   delays: Map<Pair, Size> = Map(),
   // The rest have an item for each member.
@@ -43,6 +45,11 @@ pub fn Marshal.watch(edit self, before: Ride, after: Ride, agreed: Habits) {
 
   @watch_pairs(before, after, agreed.orders.pairs)
   @watch_pulling_away(before, after, agreed)
+}
+
+// Whether this second, which it has yet to watch, is in the minute after the start or a wait.
+pub fn Marshal.is_pulling_away(self, second: Size) -> Bool {
+  @minutes.any(minute => second <= minute.ends_at)
 }
 
 // Returns a limit that the ride has broken, if it has.
@@ -142,6 +149,7 @@ fn Marshal.watch_pulling_away(edit self, before: Ride, after: Ride, agreed: Habi
 
   has_joined = before.groups().size > 1 and after.groups().size == 1
   if has_joined and before.is_waiting(before.first_rider(), agreed) {
+    @waits += 1
     @minutes.push(Minute { ends_at: after.seconds + 60 })
   }
 }

@@ -19,7 +19,7 @@ pub fn play(
     if today.seconds >= 4 * 3600 { panic("they're still out after four hours") }
 
     meddle(edit agreed)
-    before = today
+    before = copy today
     today.step(agreed)
     look(before, today, agreed)
   }

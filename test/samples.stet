@@ -47,7 +47,7 @@ pub fn marshaled(sunday: Sunday, start: Habits, meddle: fn(edit Habits)) -> Mars
 
 pub type Player = gives_no_orders | keeps_her_orders | changes_orders | changes_everything
 
-pub fn any_habits(given: Orders, edit rng: random.Rng) -> Habits {
+pub fn any_habits(take given: Orders, edit rng: random.Rng) -> Habits {
   Habits {
     pace: 20 + rng.below(21),
     turn: Turn.all[rng.below(6)],
