@@ -37,13 +37,12 @@ fn every_entry() -> List<Entry> {
   entries + List.filled_by(entries.size, seed => Entry { ..entries[seed], seed })
 }
 
-// Returns what went wrong in this ride, if anything did.
+// Returns what went wrong in this ride, if anything did. It has a loop of its own, since
+// `rides.play` would panic at a gridlock, and not say which ride that was.
 fn fault_in(entry: Entry) -> Text? {
   var today = Ride.new(weather.on(entry.sunday)), whole_at = 0, drifted_for = List.filled(12, 0)
   var agreed = copy entry.agreed, rng = random.new(entry.seed else 0), seen = Marshal.new()
-  if entry.seed is not none {
-    for _ in 0..=rng.below(30) { give_any_order(edit agreed.orders, edit rng) }
-  }
+  if entry.seed is not none { agreed.orders = samples.any_orders(edit rng) }
 
   while not today.is_over() {
     if today.seconds > 4 * 3600 { return "they're still out after four hours" }

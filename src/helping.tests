@@ -1,4 +1,5 @@
 // These tests watch real rides for the figures in NOTES.md, so they name none of the code's own.
+import /test/marshal { Marshal }
 import /test/rides
 import /test/roadside { is_at_a_wheel, is_on_a_hill, is_with }
 import /test/samples { orders_from }
@@ -226,20 +227,13 @@ test "in any wind, a helper comes alongside a friend who needs a push" {
 
 test "with 15 s turns, Dot never waits over 30 seconds for Ada to come alongside" {
   agreed = Habits { pace: 32, turn: :fifteen_seconds, waiting: :at_once, orders: orders_from("AD") }
-  var waited = 0, has_tired = false, pushed_on = Set<course.Leg>()
+  var seen = Marshal.new(), pushed_on = Set<course.Leg>()
   rides.watch(each(7, 1), agreed, (before, after) => {
-    has_tired = is_on_a_hill(before, ada) and (has_tired or before.riders[ada].percent_left() < 25)
-    is_due = [ada, dot].all(index => is_on_a_hill(before, index))
-      and is_with(before, ada, dot)
-      and before.riders[dot].percent_left() < 50
-      and not has_tired
-    is_beside = roadside.is_alongside(before, after, Pair { helper: ada, friend: dot })
-    waited = if is_due and not is_beside { waited + 1 } else { 0 }
-    expect waited <= 30
+    seen.watch(before, after, agreed)
     if after.riders[ada].gave > 0 { pushed_on.add(course.leg_at(before.road.spots[ada].along)) }
   })
 
-  expect pushed_on.size == 3
+  expect seen.push_delayed <= 30 and pushed_on.size == 3
 }
 
 test "on every Sunday, with any turns, the helper of a lone pair is alongside within 30 seconds" {
@@ -261,6 +255,16 @@ test "a pair that's ahead of a spent leader still gets together for a push" {
 }
 
 test "a helper who is far up the line leaves it, to get to an empty friend" {
-  start = Habits { pace: 34, turn: :ten_minutes, waiting: :at_once }
-  expect samples.searched_ride(9, start, 21_437, :changes_orders).push_delayed <= 30
+  var has_left = false
+  seen = samples.replay(:helper_far_up_the_line, (before, after, agreed) => {
+    for Pair { helper, friend } in agreed.orders.pairs {
+      is_needed = is_on_a_hill(before, friend)
+        and before.riders[friend].percent_left() == 0
+        and before.road.spots[helper].along - before.road.spots[friend].along > 6 * meter
+      leaves = before.roles[helper] is :following and after.roles[helper] is :drifting_back
+      if is_needed and leaves { has_left = true }
+    }
+  })
+
+  expect has_left and seen.push_delayed <= 30
 }

@@ -60,8 +60,24 @@ test "nobody is shut in at the paces that have many riders swing off at once" {
   expect seen.fault() == none
 }
 
+// Whether a rider who is swinging off is within 15 meters ahead of this one, in her lane.
+fn is_behind_a_drifter(today: Ride, index: Size) -> Bool {
+  here = today.road.spots[index]
+  for other, there in today.road.spots {
+    is_ahead = there.lane == here.lane and 0 < there.along - here.along <= 1500
+    if is_ahead and today.roles[other] is :drifting_back { return true }
+  }
+
+  false
+}
+
 test "a chaser doesn't sit behind a rider who is waiting to cross" {
-  seen =
-    samples.searched_ride(6, Habits { pace: 29, turn: :ten_minutes }, 83_715, :changes_everything)
-  expect seen.fault() == none
+  var has_happened = false
+  seen = samples.replay(:chaser_behind_a_drifter, (_, after, _) => {
+    for index, role in after.roles {
+      if role is :chasing_horse and is_behind_a_drifter(after, index) { has_happened = true }
+    }
+  })
+
+  expect has_happened and seen.fault() == none
 }

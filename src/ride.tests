@@ -248,6 +248,6 @@ test "the rules hold, and everybody gets home, whatever the orders and however o
 
 test "whatever the wind, habits and orders, a marshal finds no limit broken" {
   set_time_limit(120s)
-  seen = samples.any_ride(each(1..=weather.sunday_count), each(samples.Player.all))
+  seen = samples.any_ride(each(1..=weather.sunday_count), each(samples.Meddler.all))
   expect seen.fault() == none
 }
