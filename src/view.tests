@@ -2,36 +2,9 @@ import random
 import ./club
 import ./habits { Habits }
 import ./horse { Pasture }
-import ./sightings
+import ./player { Player, brisk_ride, down, hard_ride, left, right, up }
+import ./sightings { bike_of, excused, figures, marked, pairs, roster_entry }
 import ./weather { Sunday }
-
-const up = "\x1b[A"
-const down = "\x1b[B"
-const right = "\x1b[C"
-const left = "\x1b[D"
-
-// Runs the view with no terminal.
-type Player { state: App, session: ui.Session }
-
-fn Player.new(sunday: Sunday = 1, agreed: Habits = Habits {}) -> Player {
-  Player { state: App.new(sunday, agreed), session: ui.Session.new((80, 24)) }
-}
-
-fn Player.screen(edit self) -> Text {
-  @session.render((edit provider) => with ui.View = edit provider { show(edit @state) }).text()
-}
-
-fn Player.press(edit self, keys: Str) {
-  @session.send_keys(keys)
-  _ = @screen()
-}
-
-fn Player.let_beats_pass(edit self, beats: Int) {
-  for _ in 0..beats {
-    @session.advance(50ms)
-    _ = @screen()
-  }
-}
 
 test "the keys set the three habits" {
   var player = Player.new()
@@ -88,13 +61,6 @@ test "the ride waits while the terminal is too small" {
   expect player.state.ride.seconds == 0 and player.screen().contains("at least 80 by 24")
 }
 
-fn Player.ride_to(edit self, meters: Int) {
-  if @state.is_paused { @press(" ") }
-  while @state.is_moving() and @state.ride.road.spots.all(spot => spot.along < meters * 100) {
-    @state.play()
-  }
-}
-
 test "all twelve are drawn whole, in a line and in a crosswind" {
   (meters, wind) = each((1000, "tailwind"), (12_000, "crosswind from the left"))
   var player = Player.new()
@@ -102,7 +68,7 @@ test "all twelve are drawn whole, in a line and in a crosswind" {
   player.ride_to(meters)
   screen = player.screen()
   expect screen.contains(wind) and screen.contains("░")
-  for member in club.Member.all { expect screen.contains("○{member.title[..2]}○") }
+  for member in Member.all { expect screen.contains("○{member.title[..2]}○") }
 }
 
 test "the playback slows down for the horse" {
@@ -134,16 +100,10 @@ test "the roster shows that a wheel saves a lot on the flat, and little uphill" 
   expect player.screen().contains(saving)
 }
 
-// Returns the figures at the end of a rider's row in the chart.
-fn figures(screen: Str, name: Str) -> List<Text> {
-  row = screen.lines().first_where(line => line.starts_with(" {name} ")) else panic("no such row")
-  row.words().map(word => "{word}")[2..]
-}
-
 test "the chart shows what the horse cost, while the ride goes on" {
   var player = Player.new()
   player.ride_to(4600)
-  lost = 100 - player.state.ride.riders[Int(club.Member.kit)].percent_left()
+  lost = 100 - player.state.ride.riders[Int(Member.kit)].percent_left()
   player.press("c")
   expect figures(player.screen(), "Kit") == ["{lost}%", "-", "-", "-", "-"]
   expect figures(player.screen(), "Ada") == ["-", "-", "-", "-", "-"]
@@ -215,13 +175,6 @@ test "a club that crawls up a hill, waiting for nobody, isn't shown as waiting" 
   expect player.screen().contains("on the front") and not player.screen().contains("waiting")
 }
 
-// Returns the words that follow a rider's name on the roster.
-fn roster_entry(screen: Str, index: Size) -> List<Str> {
-  line = screen.lines()[17 + index % 4]
-  entry = line.cut_text(club.Member.all[index].title).1 else panic("she isn't listed")
-  entry.trim_prefix("*").words().list()
-}
-
 // Whether the club's habit gives a group a reason to hang back where it is.
 fn has_cause_to_wait(state: App, group: Group) -> Bool {
   meters = state.ride.road.spots[group[0]].along / 100
@@ -256,7 +209,7 @@ test "a spent rider who is first on the road isn't said to be dropping back" {
   var player = Player.new()
   player.press(up.repeat(12))
   player.ride_to(21_000)
-  expect player.state.ride.first_rider() == Int(club.Member.ada)
+  expect player.state.ride.first_rider() == Int(Member.ada)
   expect player.screen().contains("Ada  ······ nothing left")
 }
 
@@ -284,7 +237,7 @@ fn expected_groups(today: Ride) -> Text {
       bar.add(if today.groups().size > 7 { "] · [" } else { "] {gap / 100} m [" })
     }
 
-    bar.add(club.Member.all[index].title[..1])
+    bar.add(Member.all[index].title[..1])
   }
 
   bar + "]"
@@ -348,8 +301,6 @@ test "in a club that waits for nobody, no rider stands still or is shown as wait
   if sunday == 1 { expect player.screen().contains("the rain beat you") }
 }
 
-const hard_ride = Habits { pace: 34, waiting: :at_hilltops }
-
 test "the screen stays with Dot, who is alone, when somebody far ahead chases Major" {
   var player = Player.new(1, hard_ride)
   player.ride_to(17_500)
@@ -358,13 +309,6 @@ test "the screen stays with Dot, who is alone, when somebody far ahead chases Ma
 
   player.ride_to(19_300)
   expect player.screen().contains("○Do○")
-}
-
-fn bike_of(index: Size) -> Text { "○{club.Member.all[index].title[..2]}○" }
-
-// Returns the riders whose names are marked in the roster.
-fn marked(screen: Str) -> List<Size> {
-  club.Member.all.filter(member => screen.contains("▸{member.title}")).map(member => Int(member))
 }
 
 // Returns who NOTES.md says is marked after a press of Tab.
@@ -401,15 +345,6 @@ test "whenever Tab is pressed, the screen shows the rider that it picked, or els
     expect marked(screen).size <= 1 and marked(screen).first() == mark
     player.state.play()
   }
-}
-
-// Rides up Chapel Hill, presses Tab until the last group is shown, and returns its last rider.
-fn Player.look_back_on_the_hill(edit self) -> Size {
-  @ride_to(5500)
-  expect @state.ride.groups().size > 1 and marked(@screen()) == []
-
-  @press("\t".repeat(@state.ride.groups().size - 1))
-  @state.ride.last_rider()
 }
 
 test "a dropped rider stays marked and on the screen through every split and reunion" {
@@ -491,14 +426,6 @@ test "no speed is shown once the ride is over" {
   expect player.screen().lines()[4].trim() == "The cafe"
 }
 
-// Returns the last screen of a ride.
-fn Player.finish(edit self) -> Text {
-  @ride_to(40_000)
-  @screen()
-}
-
-const brisk_ride = Habits { pace: 31, waiting: :at_hilltops }
-
 test "a narrow win that empties Dot earns one star, and the verdict names both that were missed" {
   var player = Player.new(1, brisk_ride)
   screen = player.finish()
@@ -564,18 +491,6 @@ test "a capital picks nobody on the route or the chart" {
   expect player.state.marked is none
 }
 
-// Starts on the road screen, paused before the start, and presses these keys.
-fn Player.ordering(keys: Str, agreed: Habits = brisk_ride) -> Player {
-  var player = Player.new(1, agreed)
-  player.press("?{keys}")
-  player
-}
-
-// Returns the riders whose names are starred in the roster.
-fn excused(screen: Str) -> List<Member> {
-  Member.all.filter(member => screen.contains("{member.title}*"))
-}
-
 test "s excuses the marked rider, or ends that" {
   var player = Player.ordering("Is")
   expect marked(player.screen()) == [Int(Member.iris)] and excused(player.screen()) == [:iris]
@@ -597,9 +512,6 @@ test "with all twelve excused, the ride is the same as with none" {
   expect excused(idle.screen()) == Member.all
   expect idle.finish() == busy.finish() and idle.state.ride == busy.state.ride
 }
-
-// Returns the pairs that the roster lists.
-fn pairs(screen: Str) -> Text { screen.lines()[21].cut_text("A-L pick").0.trim() }
 
 test "h and a capital make a pair, who are excused until h on either ends it" {
   var player = Player.ordering("DsDAh")
@@ -674,9 +586,6 @@ test "a rider who is made a helper gives up her chase" {
   expect player.screen().count("racing horse!") == 3
   expect roster_entry(player.screen(), Int(Member.kit))[1] != "racing"
 }
-
-// Returns what the roster says that a rider is doing, by its first word.
-fn Player.doing(edit self, member: Member) -> Text { roster_entry(@screen(), Int(member))[1] }
 
 test "Ada goes back for Dot on Beacon Hill, keeps rolling, and tows her home" {
   (ada, dot) = (Int(Member.ada), Int(Member.dot))
@@ -798,13 +707,6 @@ test "a galloping horse is whole on every Sunday, at any playback speed and size
       player.press(" ")
     }
   }
-}
-
-fn Player.at_second(sunday: Sunday, second: Int, agreed: Habits = brisk_ride) -> Player {
-  var player = Player.new(sunday, agreed)
-  player.press(" ")
-  for _ in 0..second { player.state.play() }
-  player
 }
 
 test "a sign points to the first rider only while the horse keeps her out of the picture" {
