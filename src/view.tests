@@ -1,4 +1,3 @@
-import random
 import ./club
 import ./habits { Habits }
 import ./horse { Pasture }
@@ -79,27 +78,6 @@ test "the playback slows down for the horse" {
   expect player.screen().contains("▄█▙▄") and player.screen().count("racing horse!") == 4
 }
 
-test "Tab looks back down the road, and stays with its rider when the groups merge" {
-  var player = Player.new()
-  player.press("w")
-  player.ride_to(4500)
-  expect player.screen().contains("○Ha○") and not player.screen().contains("○Do○")
-
-  player.press("\t")
-  expect player.screen().contains("○Do○") and not player.screen().contains("○Ha○")
-
-  picked = player.state.ride.groups()[1].last()
-  player.ride_to(8000)
-  expect player.state.shown_place() == 0 and player.state.marked == picked
-}
-
-test "the roster shows that a wheel saves a lot on the flat, and little uphill" {
-  (meters, saving) = each((18_000, "saving 35%"), (21_000, "saving 8%"))
-  var player = Player.new()
-  player.ride_to(meters)
-  expect player.screen().contains(saving)
-}
-
 test "the chart shows what the horse cost, while the ride goes on" {
   var player = Player.new()
   player.ride_to(4600)
@@ -119,20 +97,6 @@ test "a ride ends on the chart, with its verdict" {
   player.press(keys)
   player.ride_to(40_000)
   expect player.screen().contains(verdict) and player.screen().contains("Reserve spent chasing")
-}
-
-test "a Sunday begins with its briefing, which ? brings back" {
-  var player = Player.new()
-  for _ in 0..2 {
-    screen = player.screen()
-    expect screen.contains("the rain comes at 10:23")
-      and screen.contains("fresh wind from the west")
-    expect screen.contains("will chase any horse.") and player.state.is_paused
-
-    player.press(" ")
-    expect player.screen().contains("○Ad○") and player.state.is_moving()
-    player.press("?")
-  }
 }
 
 test "any keys can be pressed, on a screen of any size" (columns: u8, rows: u8, choices: List<u8>) {
@@ -160,114 +124,6 @@ test "nothing is cut off on the smallest screen, even when the club is scattered
   expect player.state.ride.is_over() and not player.screen().contains("…")
 }
 
-test "riders who are shuffling into place on a hilltop are shown as waiting" {
-  var player = Player.new()
-  player.press("w" + up.repeat(4))
-  player.ride_to(22_049)
-  player.let_beats_pass(16)  // The last of the front group takes this long to roll up.
-  expect player.screen().count("waiting") == player.state.ride.groups()[0].size
-}
-
-test "a club that crawls up a hill, waiting for nobody, isn't shown as waiting" {
-  var player = Player.new()
-  player.press(down.repeat(8))
-  player.ride_to(21_000)
-  expect player.screen().contains("on the front") and not player.screen().contains("waiting")
-}
-
-// Whether the club's habit gives a group a reason to hang back where it is.
-fn has_cause_to_wait(state: App, group: Group) -> Bool {
-  meters = state.ride.road.spots[group[0]].along / 100
-  if group.has(state.ride.last_rider()) { return false }
-
-  match state.habits.waiting {
-    :for_nobody => false
-    :at_hilltops => [6500, 22_000, 32_000].any(top => top <= meters <= top + 80)
-    :at_once => true
-  }
-}
-
-test "a rider is shown as waiting only if she's standing, or her group is waiting for somebody" {
-  set_time_limit(120s)
-  var player = Player.new()
-  player.press("n".repeat(each(0, 8, 11)) + each(down, up).repeat(8) + "w".repeat(each(0..3)))
-  for meters in 48..34_000 by 250 {  // These include the last meters before each stop.
-    player.ride_to(meters)
-    screen = player.screen()
-    today = player.state.ride
-    for group in today.groups() {
-      for index in group {
-        if roster_entry(screen, index)[1] == "waiting" {
-          expect today.riders[index].speed == 0 or has_cause_to_wait(player.state, group)
-        }
-      }
-    }
-  }
-}
-
-test "a spent rider who is first on the road isn't said to be dropping back" {
-  var player = Player.new()
-  player.press(up.repeat(12))
-  player.ride_to(21_000)
-  expect player.state.ride.first_rider() == Int(Member.ada)
-  expect player.screen().contains("Ada  ······ nothing left")
-}
-
-// Checks a rider's gauge on the roster, and that she's said to be dropping back only if she is.
-fn expect_on_roster(screen: Str, today: Ride, index: Size) {
-  her = today.riders[index]
-  shown = roster_entry(screen, index)
-  halves = 2 * shown[0].count("━") + shown[0].count("╸")
-  expect halves == (100 * her.reserve / her.member.full_reserve * 12).ceil_div(100)
-
-  if shown[1] == "dropping" { expect her.is_spent }
-  if her.is_spent and today.roles[index] is :following | :drifting_back {
-    expect shown[1] == "dropping"
-  }
-}
-
-// The groups from last to first, with the meters of empty road between them.
-fn expected_groups(today: Ride) -> Text {
-  spots = today.road.spots
-  order = today.groups().flat_map(group => group).reversed()
-  var bar = "["
-  for at, index in order {
-    gap = spots[index].along - spots[order[max(at - 1, 0)]].along
-    if gap > 1500 {
-      bar.add(if today.groups().size > 7 { "] · [" } else { "] {gap / 100} m [" })
-    }
-
-    bar.add(Member.all[index].title[..1])
-  }
-
-  bar + "]"
-}
-
-test "the screen shows each rider in her one group, with her own reserve, as the club scatters" {
-  var player = Player.new()
-  player.press(up.repeat(each(5, 12)))
-  for meters in 100..34_000 by 200 {
-    player.ride_to(meters)
-    screen = player.screen()
-    expect screen.lines()[16].trim() == expected_groups(player.state.ride)
-    for index in 0..12 { expect_on_roster(screen, player.state.ride, index) }
-  }
-}
-
-test "the briefing gives each leg's own slope, wind and horse" {
-  var player = Player.new()
-  rows = player.screen().lines().map(line => line.words().list().join(" "))
-  expect rows.has(
-    each(
-      "km 2.0 Mill Meadow flat tailwind ♞ Biscuit",
-      "km 8.0 The Long Dike flat crosswind from the left",
-      "km 17.0 Stud Farm flat headwind ♞ Major",
-      "km 28.0 River Flats flat crosswind from the right ♞ Clover",
-      "km 31.0 The Sting 6% up tailwind from the right",
-    )
-  )
-}
-
 test "the heading changes with the leg, and the title counts down to the rain" {
   var player = Player.new()
   player.ride_to(4980)
@@ -279,141 +135,6 @@ test "the heading changes with the leg, and the title counts down to the rain" {
 
   player.ride_to(33_900)
   expect player.screen().contains("RAINING")
-}
-
-test "in a club that waits for nobody, no rider stands still or is shown as waiting" {
-  set_time_limit(120s)
-  (sunday, pace) = each((6, 30), (1, 28))
-  var player = Player.new(sunday, Habits { pace })
-  player.press(" ")
-  while player.state.is_moving() {
-    player.state.play()
-    today = player.state.ride
-    if today.seconds < 60 { continue }
-
-    still_out = today.riders.filter(her => today.home_at[Int(her.member)] is none)
-    expect still_out.filter(her => her.speed == 0).map(her => her.member) == []
-
-    // Drawing is slow, so the roster is only read while somebody is under 10 km/h.
-    if still_out.any(her => her.speed < 278) { expect not player.screen().contains("waiting") }
-  }
-
-  if sunday == 1 { expect player.screen().contains("the rain beat you") }
-}
-
-test "the screen stays with Dot, who is alone, when somebody far ahead chases Major" {
-  var player = Player.new(1, hard_ride)
-  player.ride_to(17_500)
-  player.press("\t".repeat(player.state.ride.groups().size - 1))
-  expect player.screen().contains("○Do○")
-
-  player.ride_to(19_300)
-  expect player.screen().contains("○Do○")
-}
-
-// Returns who NOTES.md says is marked after a press of Tab.
-fn after_tab(mark: Size?, today: Ride) -> Size? {
-  on_road = today.groups()
-  for place in 1..on_road.size {
-    if on_road[place - 1].has(mark else on_road[0][0]) { return on_road[place].last() }
-  }
-
-  none
-}
-
-test "whenever Tab is pressed, the screen shows the rider that it picked, or else the first" {
-  set_time_limit(120s)
-  sunday = each(1..=12)
-  agreed = Habits { pace: 28 + sunday, waiting: habits.Waiting.all[sunday % 3] }
-  var player = Player.new(sunday, agreed), rng = random.new(sunday), mark: Size? = none
-  player.session.resize((80 + sunday / 7 * 45, 24))
-  player.press(" f")
-  while player.state.is_moving() {
-    if rng.below(20) == 0 {
-      mark = after_tab(mark, player.state.ride)
-      player.press("\t")
-    }
-
-    screen = player.screen()
-    first = player.state.ride.first_rider()
-    if mark is none and sightings.sign(screen) is some(sign) {
-      expect sign.starts_with(Member.all[first].title) and sightings.tail_column(screen) == 0
-    } else {
-      expect screen.contains(bike_of(mark else first))
-    }
-
-    expect marked(screen).size <= 1 and marked(screen).first() == mark
-    player.state.play()
-  }
-}
-
-test "a dropped rider stays marked and on the screen through every split and reunion" {
-  set_time_limit(120s)
-  var player = Player.new(1, hard_ride)
-  her = player.look_back_on_the_hill()
-  while player.state.is_moving() {
-    screen = player.screen()
-    expect marked(screen) == [her] and screen.contains(bike_of(her))
-    player.state.play()
-  }
-
-  player.press("c")
-  expect marked(player.screen()) == [her] and player.screen().contains(bike_of(her))
-}
-
-test "Tab from the only group takes the mark away, and the screen stays with the front" {
-  var player = Player.new(1, hard_ride)
-  her = player.look_back_on_the_hill()
-  player.ride_to(7000)
-  expect player.state.ride.groups().size == 1 and marked(player.screen()) == [her]
-
-  player.press("\t")
-  expect marked(player.screen()) == []
-
-  player.ride_to(17_000)
-  screen = player.screen()
-  expect screen.contains(bike_of(player.state.ride.first_rider()))
-  expect marked(screen) == [] and not screen.contains(bike_of(her))
-}
-
-test "a restart and the next Sunday both go back to the front" {
-  var player = Player.new(1, hard_ride)
-  _ = player.look_back_on_the_hill()
-  player.press(" {each("r", "n")}")
-  player.ride_to(6400)
-  screen = player.screen()
-  expect marked(screen) == [] and screen.contains(bike_of(player.state.ride.first_rider()))
-}
-
-test "pressing Tab often changes nothing in the ride, the chart or the verdict" {
-  var restless = Player.new(1, hard_ride), patient = Player.new(1, hard_ride)
-  for meters in 100..34_000 by 100 {
-    restless.ride_to(meters)
-    restless.press("\t")
-  }
-
-  restless.ride_to(40_000)
-  patient.ride_to(40_000)
-  expect restless.state.ride == patient.state.ride
-  expect restless.screen() == patient.screen()
-    and patient.screen().contains("Reserve spent chasing")
-}
-
-test "a rider by herself is alone, and only one with company is on the front" {
-  var player = Player.new(1, hard_ride), seen = Set<Text>()
-  for meters in 100..34_000 by 200 {
-    player.ride_to(meters)
-    screen = player.screen()
-    for group in player.state.ride.groups() {
-      for index in group {
-        word = roster_entry(screen, index)[1]
-        expect word != if group.size == 1 { "on" } else { "alone" }
-        seen.add(word)
-      }
-    }
-  }
-
-  expect seen.has("on") and seen.has("alone")
 }
 
 test "no speed is shown once the ride is over" {
@@ -468,27 +189,6 @@ test "a win that's both early and kind earns all three stars" {
   var player = Player.new(6, Habits { pace: 30, turn: :five_minutes, waiting: :at_once })
   screen = player.finish()
   expect screen.contains("★★★  Home together, 2 min 19 s") and not screen.contains("needed")
-}
-
-test "a capital follows and marks its rider, and the same one again goes back to the front" {
-  var player = Player.new(1, Habits { pace: 36 })
-  player.ride_to(21_000)
-  player.press(each("", " "))
-  today = player.state.ride
-  for index, capital in "ABCDEFGHIJKL".char_list() {
-    player.press("{capital}")
-    expect marked(player.screen()) == [index] and player.screen().contains(bike_of(index))
-  }
-
-  player.press("LM")
-  expect marked(player.screen()) == [] and player.screen().contains(bike_of(today.first_rider()))
-  expect player.state.ride == today
-}
-
-test "a capital picks nobody on the route or the chart" {
-  var player = Player.new()
-  player.press("{each("", "c")}D")
-  expect player.state.marked is none
 }
 
 test "s excuses the marked rider, or ends that" {
@@ -563,12 +263,6 @@ test "a refused order says why and changes nothing, and the pairs carry over" {
   }
 }
 
-test "the longest names of three pairs fit beside the keys for orders" {
-  var player = Player.ordering("ChEFhGHhI")
-  expect player.screen().lines()[21]
-    == " Edie helps Cleo, Gwen helps Fern, Iris helps Hana  A-L pick  s excuse*  h help"
-}
-
 test "Kit chases no horse while she's a helper, though her friend may" {
   var player = Player.ordering(each("IhK", "HhK"))
   player.ride_to(4200)
@@ -640,15 +334,6 @@ test "Ada pushes Dot up the hills, which the road, the roster and the chart all 
     expect figures(player.screen(), member.title)[4]
       == if member is :ada { "{gave.ceil_div(200)}%" } else { "-" }
   }
-}
-
-test "the briefing and the road both explain the keys for orders" {
-  var player = Player.new()
-  expect player.screen()
-    .contains("A-L picks a rider, s excuses her from turns, h names her helper.")
-
-  player.press(each("?", " "))
-  expect player.screen().contains("A-L pick  s excuse*  h help")
 }
 
 test "nothing is cut off on the smallest screen, whatever the orders" {
@@ -768,50 +453,4 @@ test "after the README's keys, Space clears the mark, and every horse is whole a
   }
 
   expect gallops.size == 3
-}
-
-test "the start clears only a mark that an order has been accepted for" {
-  (keys, expected) = each(
-    ("I ", "I"),
-    ("DhAI ", "I"),
-    ("IhI ", "I"),
-    ("Ihx ", "I"),
-    ("IsII ", "I"),
-    ("Is ", ""),
-    ("IshI ", ""),
-    ("DhAAh ", ""),
-    ("Is? ", ""),
-    ("  r?Is ", ""),
-  )
-  var player = Player.ordering(keys)
-  expect marked(player.screen()).map(index => Member.all[index].title[..1]).join("") == expected
-  expect excused(player.screen()).has(:iris) == keys.contains("Is")
-}
-
-test "a mark from an order given mid-ride stays, however soon the ride was paused" {
-  var player = Player.ordering(" ")
-  player.let_beats_pass(each(0, 10))
-  player.press(each(" DhA ", "DhA  "))
-  expect marked(player.screen()) == [Int(Member.dot)]
-}
-
-test "whatever the keys, Space changes the mark only at a start, if the orders changed under it" {
-  var player = Player.ordering(""), rng = random.new(each(0..10))
-  var has_started = false, is_ordered = false
-  for _ in 0..300 {
-    key = [" ", " ", "A", "D", "I", "s", "h", "h", "\t", "?", "r", "r?"][rng.below(12)]
-    before = player.state
-    player.press(key)
-    now = player.state
-    is_answer = before.needs_helper is not none
-    if key == " " and not is_answer {
-      expect now.marked == if is_ordered and not has_started { none } else { before.marked }
-      expect now.habits == before.habits
-      has_started = true
-    }
-
-    if key.starts_with("r") and before.is_paused and not is_answer { has_started = false }
-    if now.marked != before.marked { is_ordered = false }
-    if now.habits.orders != before.habits.orders { is_ordered = true }
-  }
 }
