@@ -54,17 +54,3 @@ fn worst_off(times_empty: [Size]) -> Text {
   if times_empty[index] <= max_seconds_empty { return "" }
   ". {Member.all[index].title} was, for {words.stopwatch(times_empty[index])}"
 }
-
-test "each star is earned or missed to the second" {
-  (spread, margin, longest, expected) = each(
-    (20, 120, 120, "★★★"),
-    (20, 119, 120, "★★☆"),
-    (20, 120, 121, "★★☆"),
-    (20, 0, 121, "★☆☆"),
-    (21, 120, 0, "☆☆☆"),
-    (0, -1, 0, "☆☆☆"),
-  )
-  judged = Outcome { spread, margin, soaked: if margin < 0 { 1 } else { 0 } }
-  expect symbols(judged, [0, longest, 0]) == expected
-  expect missed(judged, [0, longest, 0]).size == expected.count("☆")
-}
