@@ -2,6 +2,7 @@ import /test/rides
 import ./habits { Habits }
 import ./horse { Pasture }
 import ./orders { Orders }
+import ./player { Player }
 import ./weather
 
 // Passes `hear` the ride before and after each of its seconds, and whatever was said of that
@@ -41,6 +42,27 @@ test "at a hard pace, a chaser beats the horse and another is dropped on the hil
   said = remarks_to(6400, Habits { pace: 31 })
   expect said.has("Hana beats Biscuit to the end of the field!")
   expect said.has("Kit has nothing left, and loses the wheel.")
+}
+
+test "a new leg is announced with the time, and any crosswind" {
+  var player = Player.at_second(1, 997, Habits {})
+  expect player.screen().contains("9:16  Onto The Long Dike, with the wind across the road.")
+}
+
+test "the rain takes the place of a horse that bolts in the same second" {
+  var said = Map<Int, Text>(), bolted_at = 0
+  listen(10, Habits { pace: 27 }, 40_000, (before, after, heard) => {
+    if heard is some(line) { said[after.seconds] = line }
+
+    clover = Int(Pasture.river_flats)
+    if after.horses[clover].is_galloping() and not before.horses[clover].is_galloping() {
+      bolted_at = after.seconds
+    }
+  })
+
+  expect bolted_at == 4981 and said.get(4981) == "Here comes the rain."
+  expect said.get(4982) == "Bea, Hana, June and Kit can't resist racing Clover!"
+  expect not said.values().any(line => line.starts_with("Clover the horse"))
 }
 
 test "a horse that's beaten by less than a second isn't said to have won" {

@@ -82,6 +82,25 @@ test "pulling away after a wait is as gentle as the start" {
   expect checked_waits(List.filled_by(weather.sunday_count, week => week + 1), agreed) >= 10
 }
 
+test "on the flat, Iris eases off once a wait has cost her 10%, until its minute is over" {
+  iris = Int(Member.iris)
+  var had = 0, kmh = List<Int>()
+  rides.watch(13, Habits { pace: 31, turn: :ten_minutes, waiting: :at_once }, (before, after) => {
+    her = after.riders[iris]
+    if after.seconds == 3453 {
+      expect before.groups().size > 1 and after.groups().size == 1
+      expect after.roles[iris] is :leading(_)
+      expect course.leg_at(after.road.spots[iris].along) == :high_moor
+      had = her.reserve
+    }
+
+    if after.seconds is 3509..=3513 { expect had - her.reserve == 1300 }
+    if after.seconds is 3508..=3516 { kmh.push(effort.to_kmh(her.speed)) }
+  })
+
+  expect kmh == [38, 37, 35, 35, 35, 35, 36, 37, 38]
+}
+
 test "with orders, pulling away is as gentle, apart from what a push costs" {
   set_time_limit(120s)
   given = samples.orders_from(each("AD", "LK BG HF D", "JL B G"))

@@ -54,6 +54,20 @@ test "time to spare and a kind ride each earn a star" {
   if sunday == 4 { expect player.state.logbook.times_empty().max() == 52 }
 }
 
+test "Dot isn't empty while she holds the pace, so 140 seconds under 1% don't cost a star" {
+  var player = Player.new(6, Habits { pace: 30, turn: :one_minute, waiting: :at_once }), seconds = 0
+  player.press(" ")
+  while player.state.is_moving() {
+    player.state.play()
+    if player.state.ride.riders[Int(Member.dot)].percent_left() == 0 { seconds += 1 }
+  }
+
+  screen = player.screen()
+  expect seconds == 140 and figures(screen, "Dot")[3] == "1:22"
+  expect screen.contains("★★☆") and screen.count("A star needed") == 1
+  expect screen.contains("A star needed a win with at least 2 min to spare.")
+}
+
 test "a win that's both early and kind earns all three stars" {
   var player = Player.new(6, Habits { pace: 30, turn: :five_minutes, waiting: :at_once })
   screen = player.finish()
@@ -64,5 +78,8 @@ test "the README's way earns all three stars on Sunday 1" {
   var player = Player.new()
   player.press("{up}{up}{right}{right}ww?DhAIhK")
   expect player.state.habits.pace == 30 and player.screen().contains("Turns of 10 min")
-  expect player.finish().contains("★★★  Home together")
+
+  screen = player.finish()
+  expect screen.contains("★★★  Home together, 2 min 22 s before the rain.")
+  expect figures(screen, "Ada")[4] == "61%" and figures(screen, "Kit")[4] == "-"
 }

@@ -3,6 +3,7 @@ import /test/rides
 import /test/roadside { is_at_a_wheel, is_near_a_stop, rode_in_line }
 import /test/samples
 import ./course
+import ./effort
 import ./habits { Habits }
 import ./ride { Ride }
 import ./weather { Sunday }
@@ -251,6 +252,18 @@ test "a tired leader does her turn if all who are fresher are excused" {
   }
 
   expect today.seconds - 1 == 600
+}
+
+test "fresh riders who are excused stay behind a leader who has nothing left" {
+  agreed = Habits { pace: 33, turn: :half_minute, orders: samples.orders_from("A B F I J K") }
+  var today = Ride.new(weather.on(3))
+  for _ in 0..3000 { today.step(agreed) }
+
+  (dot, iris, kit) = (Int(Member.dot), Int(Member.iris), Int(Member.kit))
+  expect today.groups().any(group => group.sorted() == [dot, iris, kit])
+  expect today.roles[dot] is :leading(_) and effort.to_kmh(today.riders[dot].speed) == 11
+  expect today.roles[iris] is :following and today.roles[kit] is :following
+  expect [dot, iris, kit].map(index => today.riders[index].percent_left()) == [0, 99, 94]
 }
 
 test "the line keeps moving when many swing off at once, or a rider is boxed in beside the leader" {

@@ -1,8 +1,7 @@
 // The keys that run a ride, and the layout of the screen.
-import ./club
 import ./habits { Habits }
-import ./player { Player, brisk_ride, down, hard_ride, left, right, up }
-import ./sightings { bike_of, excused, figures, marked, pairs, roster_entry }
+import ./player { Player, down, left, right, up }
+import ./sightings { figures, roster_entry }
 
 test "the keys set the three habits" {
   var player = Player.new()
@@ -30,6 +29,14 @@ test "Space starts and pauses the ride, and f speeds it up" {
   }
 
   expect player.screen().contains("on the front") and player.screen().contains("saving")
+}
+
+test "the title bar shows the playback speed, which doesn't carry over to the next ride" {
+  var player = Player.new()
+  for (keys, shown) in [(" ", "▸▸"), ("f", "▸▸▸"), (" ", "paused"), (each("r ", "n "), "▸▸")] {
+    player.press(keys)
+    expect player.screen().lines()[0].contains(" {shown} · 9:00")
+  }
 }
 
 test "a ride is only thrown away once it's paused, and the habits are kept" {
@@ -105,6 +112,21 @@ test "a ride ends on the chart, with its verdict" {
   player.press(keys)
   player.ride_to(40_000)
   expect player.screen().contains(verdict) and player.screen().contains("Reserve spent chasing")
+}
+
+test "once a ride is over, everybody is home at the cafe, and Space changes nothing" {
+  var player = Player.new()
+  verdict = player.finish()
+  expect verdict.lines()[0].contains("home · 10:29 · RAINING")
+  expect verdict.contains("the rain beat you by 6 min 17 s.")
+
+  player.press("c")
+  screen = player.screen()
+  expect screen.contains("CAFE")
+  for index in 0..12 { expect roster_entry(screen, index)[1] == "home" }
+
+  player.press(" ")
+  expect player.screen() == screen
 }
 
 test "no speed is shown once the ride is over" {

@@ -27,6 +27,12 @@ test "a rider by herself is alone, and only one with company is on the front" {
   expect seen.has("on") and seen.has("alone")
 }
 
+test "the four who raced Biscuit are shown as sitting up afterward" {
+  var player = Player.at_second(1, 450, Habits {})
+  expect Member.all.filter(member => player.doing(member) == "sitting")
+    == [:bea, :hana, :june, :kit]
+}
+
 test "a spent rider who is first on the road isn't said to be dropping back" {
   var player = Player.new()
   player.press(up.repeat(12))
