@@ -92,7 +92,7 @@ pub fn App.shown_group(self) -> Group {
 // Which group is on the screen, counting from the front.
 pub fn App.shown_place(self) -> Size {
   index = @marked else return 0
-  @ride.groups().find_where(group => group.has(index)) else panic("everybody has a group")
+  groups.place_of(@ride.groups(), index)
 }
 
 // Marks the last rider of the next group down the road, or goes back to the front after the last.

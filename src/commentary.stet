@@ -89,7 +89,7 @@ fn Commentary.about_legs(edit self, was: [Group], now: [Group], riders: [Rider])
   // A spent rider at the head of a new group is the one who let the gap open.
   for group in now[1..] {
     her = riders[group[0]]
-    earlier = was.first_where(each => each.has(group[0])) else panic("everybody has a group")
+    earlier = was[groups.place_of(was, group[0])]
     is_new_gap = now.size > was.size and not group.has(earlier[0])
     if is_new_gap and her.is_spent and not @dropped.has(her.member) {
       @dropped.push(her.member)

@@ -61,3 +61,8 @@ pub fn split(spots: [Spot]) -> List<Group> {
 
   groups
 }
+
+// Returns which of the groups on the road a rider is in, counting from the front.
+pub fn place_of(on_road: [Group], rider: Size) -> Size {
+  on_road.find_where(group => group.has(rider)) else panic("everybody has a group")
+}

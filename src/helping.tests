@@ -11,8 +11,7 @@ import ./weather { Sunday }
 
 // Returns the riders in a rider's own line, from its front.
 fn line_with(index: Size, before: Ride, after: Ride) -> List<Size> {
-  group = before.groups().first_where(each => each.has(index)) else panic("she has no group")
-  group.filter(other => after.roles[other].is_in_line())
+  roadside.rode_in_line(before.group_of(index), after)
 }
 
 test "wherever they start, a helper rides just ahead of her friend, and shelters her" {

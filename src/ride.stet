@@ -74,6 +74,11 @@ pub fn Ride.groups(self) -> List<Group> {
   groups.split(@road.spots)
 }
 
+pub fn Ride.group_of(self, index: Size) -> Group {
+  on_road = @groups()
+  on_road[groups.place_of(on_road, index)]
+}
+
 pub fn Ride.first_rider(self) -> Size {
   @road.spots.find_max_by(spot => spot.along) else panic("the road is never empty")
 }
@@ -88,8 +93,7 @@ pub fn Ride.speed_of(self, group: Group) -> Size {
 
 // Whether a rider's group is holding back from its pace.
 pub fn Ride.is_waiting(self, index: Size, agreed: Habits) -> Bool {
-  group = @groups().first_where(each => each.has(index)) else panic("everybody has a group")
-  @plan(group, agreed).is_waiting()
+  @plan(@group_of(index), agreed).is_waiting()
 }
 
 // Whether a rider had too little left to hold the pace in the second since `before`. A friend whose
@@ -496,7 +500,7 @@ fn Ride.pedal_all(edit self, on_road: [Group], plans: [Plan], offers: [Push]) {
       if order[..at].has(other) { takes_her_push(old self, self, other, offers[other]) }
     }
 
-    place = on_road.find_where(group => group.has(index)) else panic("everybody has a group")
+    place = groups.place_of(on_road, index)
     prove not order[..at].has(index)
     prove every other in order[..at] { spots[other].along >= spots[index].along }
     spec earlier = self

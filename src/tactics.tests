@@ -57,8 +57,7 @@ test "a turn at the front lasts as long as the habit says" {
 fn drifted_off(today: Ride, index: Size) -> Int {
   if today.roles[index] is not :drifting_back { return 0 }
 
-  group = today.groups().first_where(each => each.has(index)) else panic("she has no group")
-  gaps = group
+  gaps = today.group_of(index)
     .filter(other => today.roles[other] is :leading(_) | :following)
     .map(other => today.road.spots[other].along - today.road.spots[index].along)
   gaps.filter(gap => gap >= 0).min() else 0

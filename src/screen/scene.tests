@@ -77,22 +77,21 @@ test "a marked rider is drawn whole, though her group is too long for the screen
   }
 }
 
-fn group_of(today: Ride, marked: Size?) -> Group {
-  index = marked else today.first_rider()
-  today.groups().first_where(group => group.has(index)) else panic("everybody has a group")
+fn shown_group(today: Ride, marked: Size?) -> Group {
+  today.group_of(marked else today.first_rider())
 }
 
 // The smallest terminal leaves ten rows for the road.
 fn shown(today: Ride, marked: Size? = none, columns: Size = 80) -> Frame {
   var frame = Frame.new((columns, 10))
-  draw(edit frame, today, group_of(today, marked), marked)
+  draw(edit frame, today, shown_group(today, marked), marked)
   frame
 }
 
 // Draws the road `shift` columns on from where the camera would be with no horse.
 fn shifted(today: Ride, shift: Int, marked: Size? = none, columns: Size = 80) -> Frame {
   var frame = Frame.new((columns, 10))
-  group = group_of(today, marked)
+  group = shown_group(today, marked)
   usual = Camera.following(group, marked, today.road.spots, frame)
   draw_from(edit frame, Camera { ..usual, left_edge: usual.left_edge + 50 * shift }, today, group)
   frame
@@ -127,7 +126,7 @@ test "the picture never moves in a ride whose horses are whole anyway" {
 // Finds the shortest move that shows both the horse and the marked rider, if any does. It looks at
 // a drawing of three screens of road, and tries each stretch of it in turn.
 fn shortest_move(today: Ride, marked: Size, columns: Size) -> Int? {
-  group = group_of(today, marked)
+  group = shown_group(today, marked)
   usual = Camera.following(group, marked, today.road.spots, Frame.new((columns, 10)))
   var wide = Frame.new((3 * columns, 10))
   draw_from(edit wide, Camera { ..usual, left_edge: usual.left_edge - 50 * columns }, today, group)
