@@ -6,6 +6,16 @@ import ./rider { Push, Rider }
 import ./road { Spot }
 import ./tactics { Role }
 
+// A helper who has been passed by her friend goes ahead again with this percentage of her reserve.
+const resumes_with = 10
+
+// A rider who has this percentage of her reserve does the work, and spares a helper the tow.
+const works_with = 50
+
+// A follower keeps half her leader's speed, which is hardly slower than an empty friend climbs. So
+// from further ahead than this, a helper would take too long to reach her within the line.
+const max_lead = 3 * road.bike_length
+
 // Returns the pairs that ride as one in this group.
 pub fn together(given: Orders, group: Group, roles: [Role], riders: [Rider]) -> List<Pair> {
   given.pairs.filter(pair => is_together(pair, group, roles, riders))
@@ -24,7 +34,7 @@ fn is_together(pair: Pair, group: Group, roles: [Role], riders: [Rider]) -> Bool
     return not (helper.is_spent and is_outdone)
   }
 
-  not helper.is_spent and (helper.percent_left() >= tactics.cuts_turn_below or not is_outdone)
+  not helper.is_spent and (helper.percent_left() >= resumes_with or not is_outdone)
 }
 
 // Brings a helper to just ahead of her friend. Nobody moves up a line, so whichever of them is too
@@ -33,26 +43,20 @@ pub fn close_up(edit roles: [Role], pair: Pair, group: Group) {
   helper_at = group.find(pair.helper) else panic("they're in this group")
   friend_at = group.find(pair.friend) else panic("they're in this group")
   if friend_at < helper_at {
-    if roles[pair.friend].is_in_line() { rejoin(edit roles[pair.helper]) }
+    if roles[pair.friend].is_in_line() { roles[pair.helper].rejoin() }
     roles[pair.friend] = :drifting_back
   } else if group[helper_at + 1..friend_at].any(other => roles[other].is_in_line()) {
     roles[pair.helper] = :drifting_back
   } else if roles[pair.helper].is_in_line() or roles[pair.friend].is_in_line() {
-    rejoin(edit roles[pair.helper])
-    rejoin(edit roles[pair.friend])
+    roles[pair.helper].rejoin()
+    roles[pair.friend].rejoin()
   }
 }
 
-// A follower keeps half her leader's speed, so a helper who is well ahead leaves the line to push.
+// A helper who is well ahead leaves the line to push.
 pub fn drop_back_to_push(edit roles: [Role], pair: Pair, spots: [Spot]) {
   lead = spots[pair.helper].along - spots[pair.friend].along
-  if roles[pair.helper] is :following and lead > 3 * road.bike_length {
-    roles[pair.helper] = :drifting_back
-  }
-}
-
-fn rejoin(edit role: Role) {
-  if role is :drifting_back { role = :following }
+  if roles[pair.helper] is :following and lead > max_lead { roles[pair.helper] = :drifting_back }
 }
 
 // Her helper holds back for a friend who has nothing left, so the two let fresher riders by. Other
@@ -76,9 +80,7 @@ pub fn consider_friend(role: Role, dropped: Size?) -> Role {
 
 // Whether a group that's behind is for a helper to tow, since nobody else is fit to do the work.
 pub fn needs_tow(group: Group, riders: [Rider], given: Orders) -> Bool {
-  group.all(
-    index => given.is_excused(index) or riders[index].percent_left() < tactics.skips_turn_below
-  )
+  group.all(index => given.is_excused(index) or riders[index].percent_left() < works_with)
 }
 
 // A pair that's riding as one, or is due a push. `limit` is the most speed that the friend can pay

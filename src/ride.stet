@@ -1,5 +1,6 @@
 // One Sunday's ride, a second at a time.
 import ./air
+import ./chasing
 import ./club { Member }
 import ./course
 import ./effort
@@ -15,6 +16,7 @@ import ./rain
 import ./rider { Push, Rider }
 import ./road { Road, Spot }
 import ./tactics { Plan, Role }
+import ./turns
 import ./waiting
 import ./weather { Weather }
 
@@ -230,12 +232,12 @@ fn Ride.choose_roles(edit self, group: Group, agreed: Habits) {
   for index in group {
     is_helper = agreed.orders.friend_of(index) is not none
     is_tempted = not is_helper and @horses.any(each => each.tempts(@road.spots[index].along))
-    role = tactics.consider_horse(@roles[index], @riders[index], is_tempted, has_line)
+    role = chasing.consider_horse(@roles[index], @riders[index], is_tempted, has_line)
     @roles[index] = helping.consider_friend(role, @dropped_friend(index, group, agreed.orders))
   }
 
   is_behind = @has_line_beyond(@road.spots[group[0]].along)
-  tactics.rotate(edit @roles, group, @road.spots, @riders, agreed.turn, agreed.orders, is_behind)
+  turns.rotate(edit @roles, group, @road.spots, @riders, agreed, is_behind)
   for pair in agreed.orders.pairs {
     if @is_push_due(pair, group) { helping.drop_back_to_push(edit @roles, pair, @road.spots) }
   }

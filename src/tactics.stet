@@ -1,6 +1,7 @@
 // What the riders of one group try to do. These are only wishes: the road and each rider's legs
 // decide what happens, so nothing here can break their rules.
 import ./air { Wind }
+import ./chasing
 import ./club { Member }
 import ./groups { Group }
 import ./habits { Turn }
@@ -11,11 +12,6 @@ import ./passing { Way }
 import ./rider { Rider }
 import ./road { Lane, Spot }
 import ./waiting { Stop }
-
-// With less than these percentages of her reserve, a rider leaves the front to somebody fresher.
-// She'll readily skip a turn, but once she has begun one, pride keeps her there.
-pub const skips_turn_below = 50
-pub const cuts_turn_below = 10
 
 // A rider is fresher than another if she has this many more percentage points left.
 const fresher_margin = 10
@@ -30,16 +26,10 @@ const unhindered_percent = 60
 // How much slower than the leader a rider goes on her way to the back.
 const drift_speed = 110
 
-// How fast a group rides to get back to the one in front, as a percentage of the pace.
+// A group that's behind rides at this percentage of the pace, while its leader has `pursues_with`
+// percent of her reserve.
 const pursuit_percent = 108
-
-// A chase, and the sheepish wait for the others that follows it, as percentages of the pace.
-const chase_percent = 145
-const sit_up_percent = 60
-const max_sit_up_seconds = 180
-
-// However slow the pace is, a chaser goes this much faster until she's past the line.
-const passing_margin = 300
+const pursues_with = 50
 
 // `seconds` is how long she had held the role before this second.
 pub type Role =
@@ -56,186 +46,29 @@ pub fn Role.is_in_line(self) -> Bool { self is :following | :leading(_) | :towin
 // Whether she's neither in the line nor on her way back to it.
 pub fn Role.is_away(self) -> Bool { self is :chasing_horse | :sitting_up(_) | :going_back(_) }
 
+pub fn Role.rejoin(edit self) {
+  if self is :drifting_back { self = :following }
+}
+
 pub fn is_fresher(her: Rider, than: Rider) -> Bool {
   her.percent_left() >= than.percent_left() + fresher_margin
 }
 
-// The percentage of her reserve that a member won't spend on a horse.
-spec fn held_back(member: Member) -> Int {
-  match member {
-    :hana | :kit => 5
-    :bea | :june => 35
-    else => 100
-  }
-}
-
-// Returns a rider's role once she has decided what to do about a horse.
-pub fn consider_horse(role: Role, her: Rider, is_tempted: Bool, has_line: Bool) -> Role {
-  spec floor = held_back(her.member)
-
-  // She needs ten points above her floor to start a chase, and then goes on until she's down to it.
-  claim (result is :chasing_horse)
-    == (is_tempted
-      and if role is :chasing_horse {
-        her.percent_left() > floor
-      } else {
-        her.percent_left() >= floor + 10
-      })
-
-  claim if result is :chasing_horse { her.member is :bea | :hana | :june | :kit }
-
-  // Afterward she sits up, until the others come or three minutes have passed.
-  claim if role is :chasing_horse { result is :chasing_horse | :sitting_up(0) }
-  claim if result is :sitting_up(seconds) { seconds < 180 }
-  claim if role is :sitting_up(seconds) and result is not :chasing_horse {
-    if has_line or seconds + 1 >= 180 {
-      result is :drifting_back
-    } else {
-      result is :sitting_up(next) and next == seconds + 1
-    }
-  }
-
-  to_spare = her.percent_left() - her.member.temper.gives_up_at
-  match role {
-    :chasing_horse => if is_tempted and to_spare > 0 { role } else { :sitting_up(0) }
-    _ if is_tempted and to_spare >= fresher_margin => :chasing_horse
-    :sitting_up(seconds) if has_line or seconds + 1 >= max_sit_up_seconds => :drifting_back
-    :sitting_up(seconds) => :sitting_up(seconds + 1)
-    :following | :leading(_) | :drifting_back | :going_back(_) | :towing => role
-  }
-}
-
-// Sends to the back any rider whose turn is over or who can't hold the wheel, lets those who have
-// got there rejoin the line, and times the leader's turn. A helper and her friend go together.
-pub fn rotate(
-  edit roles: [Role],
-  group: Group,
-  spots: [Spot],
-  riders: [Rider],
-  turn: Turn,
-  given: Orders,
-  is_behind: Bool,
-) {
-  pairs = helping.together(given, group, roles, riders)
-  is_towed = is_behind and not pairs.is_empty() and helping.needs_tow(group, riders, given)
-  towers = pairs.filter(_ => is_towed).map(pair => pair.helper)
-  for place, index in reverse group {
-    pair = pairs.first_where(each => each.has(index))
-    behind = group[place + 1..].filter(other => roles[other].is_in_line() and pair?.friend != other)
-    if behind.is_empty() {
-      if roles[index] is :drifting_back { roles[index] = :following }
-      continue
-    }
-
-    is_done = if pair is some(both) and both.friend == index {
-      helping.lets_by(both, roles, behind, riders, given)
-    } else if roles[index] is not :leading(_) or not is_under_orders(group, given) {
-      swings_off(riders[index], roles[index], behind.map(other => riders[other]), turn)
-    } else if is_turn_up(roles[index], turn) {
-      // If those who swung off earlier hadn't passed the next leader, she might have only just
-      // rejoined, and each time that happened the line would slow.
-      next = behind.first_where(other => is_willing(other, given, towers)) else index
-      next_at = group.find(next) else panic("she's in this group")
-      group[..next_at].all(other => roles[other] is not :drifting_back)
-    } else {
-      // A rider who is excused would only hand the front straight back to one who isn't.
-      reliefs = behind.filter(other => given.is_excused(index) or is_willing(other, given, towers))
-      swings_off(riders[index], roles[index], reliefs.map(other => riders[other]), turn)
-    }
-
-    if not is_done { continue }
-
-    roles[index] = :drifting_back
-    if pair is some(both) {
-      (roles[both.helper], roles[both.friend]) = (:drifting_back, :drifting_back)
-    }
-  }
-
-  fill_gaps(edit roles, group, spots, riders)
-  for pair in pairs { helping.close_up(edit roles, pair, group) }
-  line = line_of(group, roles)
-  for index in line[..first_to_lead(line, given, towers)] { roles[index] = :drifting_back }
-  for place, index in line_of(group, roles) {
-    roles[index] = match roles[index] {
-      _ if place > 0 => :following
-      _ if towers.has(index) => :towing
-      :leading(seconds) => :leading(if riders[index].speed > 0 { seconds + 1 } else { seconds })
-      else => :leading(0)
-    }
-  }
-}
-
-fn is_turn_up(role: Role, turn: Turn) -> Bool {
-  role is :leading(seconds) and seconds + 1 >= turn.seconds
-}
-
 // Whether orders change who leads in a group, which they don't if all are simply excused. If so,
 // many can swing off at once, and they have to take more care of a leader who is behind them.
-pub fn is_under_orders(group: Group, given: Orders) -> Bool {
+pub fn is_under_orders(group: [Size], given: Orders) -> Bool {
   group.any(
     index => given.is_paired(index) or given.is_excused(index) != given.is_excused(group[0])
   )
 }
 
-// Returns the place of the rider who is to lead a line. All those ahead of her swing off.
-fn first_to_lead(line: [Size], given: Orders, towers: [Size]) -> Size {
-  // Only riders who are excused give way. One leads only to tow, or if the whole line is excused.
-  claim every index in line[..result] { given.is_excused(index) }
-  claim if line.any(index => not given.is_excused(index)) {
-    not given.is_excused(line[result]) or towers.has(line[result])
-  } else {
-    result == 0
-  }
-
-  if line.all(index => given.is_excused(index)) { return 0 }
-  line.find_where(index => is_willing(index, given, towers)) else panic("somebody isn't excused")
-}
-
-fn is_willing(index: Size, given: Orders, towers: [Size]) -> Bool {
-  not given.is_excused(index) or towers.has(index)
-}
-
-// The back of the line may be getting dropped, so a rider who can still ride drifts no further
-// than the wake of those ahead reaches.
-fn fill_gaps(edit roles: [Role], group: Group, spots: [Spot], riders: [Rider]) {
-  for place, index in group {
-    if roles[index] is not :drifting_back { continue }
-
-    wheel = group[..place].last_where(other => roles[other].is_in_line()) else continue
-    is_adrift = spots[wheel].along - spots[index].along > air.wake_length
-    if is_adrift and riders[index].percent_left() >= cuts_turn_below { roles[index] = :following }
-  }
-}
-
-fn swings_off(her: Rider, role: Role, behind: [Rider], turn: Turn) -> Bool {
-  spec has_fresher = any other in behind { other.percent_left() >= her.percent_left() + 10 }
-
-  // A leader does her whole turn, unless she's tired and somebody behind is fresher.
-  claim if role is :leading(seconds) {
-    result
-      == (seconds + 1 >= turn.seconds
-        or (has_fresher and seconds == 0 and her.percent_left() < 50)
-        or (has_fresher and her.percent_left() < 10))
-  }
-
-  has_relief = behind.any(other => is_fresher(other, her))
-  match role {
-    :leading(seconds) => {
-      tired_below = if seconds == 0 { skips_turn_below } else { cuts_turn_below }
-      is_turn_up(role, turn) or (her.percent_left() < tired_below and has_relief)
-    }
-    :following | :towing => her.is_spent and has_relief
-    :drifting_back | :chasing_horse | :sitting_up(_) | :going_back(_) => false
-  }
-}
-
-fn line_of(group: Group, roles: [Role]) -> List<Size> {
+pub fn line_of(group: [Size], roles: [Role]) -> List<Size> {
   group.filter(index => roles[index].is_in_line())
 }
 
 // A group that has been left behind presses on, as long as its leader is fit to take a turn.
 pub fn group_pace(agreed_speed: Size, leader: Rider, is_behind: Bool) -> Size {
-  is_pursuing = is_behind and leader.percent_left() >= skips_turn_below
+  is_pursuing = is_behind and leader.percent_left() >= pursues_with
   if is_pursuing { agreed_speed * pursuit_percent / 100 } else { agreed_speed }
 }
 
@@ -469,7 +302,7 @@ fn Plan.speed_in_role(self, index: Size, role: Role, spots: [Spot], riders: [Rid
     :following => @following_speed(@place_of(index), spots, riders)
     :drifting_back => @drifting_speed(index, spots, riders)
     :chasing_horse => @chasing_speed(spots[index], spots)
-    :sitting_up(_) => min(@pace * sit_up_percent / 100, @speed)
+    :sitting_up(_) => min(chasing.sitting_up_speed(@pace), @speed)
     :going_back(friend) => @going_back_speed(index, riders[friend], spots, riders)
   }
 }
@@ -547,9 +380,8 @@ fn Plan.meeting_out_of_line(
 }
 
 fn Plan.chasing_speed(self, here: Spot, spots: [Spot]) -> Size {
-  racing = @pace * chase_percent / 100
   is_passing = @line.first() is some(leader) and passing.has_yet_to_pass(here, spots[leader])
-  if is_passing { max(racing, @pace + passing_margin) } else { racing }
+  chasing.speed(@pace, is_passing)
 }
 
 // She leaves a line as any rider does, and only eases off further once she's out of its way.
