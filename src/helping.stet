@@ -2,9 +2,10 @@
 import ./effort { Conditions }
 import ./groups { Group }
 import ./orders { Orders, Pair }
+import ./paceline { Line }
 import ./rider { Push, Rider }
-import ./road { Spot }
-import ./tactics { Role }
+import ./road { Lane, Spot }
+import ./tactics { Bunch, Role }
 
 // A helper who has been passed by her friend goes ahead again with this percentage of her reserve.
 const resumes_with = 10
@@ -15,6 +16,9 @@ const works_with = 50
 // A follower keeps half her leader's speed, which is hardly slower than an empty friend climbs. So
 // from further ahead than this, a helper would take too long to reach her within the line.
 const max_lead = 3 * road.bike_length
+
+// A rider who slows for her partner would hold up anybody who is less than this far behind her.
+const room_to_wait = 3 * road.bike_length
 
 // Returns the pairs that ride as one in this group.
 pub fn together(given: Orders, group: Group, roles: [Role], riders: [Rider]) -> List<Pair> {
@@ -96,4 +100,90 @@ pub fn Escort.place_in(self, line: [Size]) -> Size? {
 pub fn speed_limit(friend: Rider, offer: Push, open_road: Conditions) -> Size {
   met = Conditions { ..open_road, shelter: friend.shelter }
   effort.affordable_speed(friend.member, friend.reserve + offer, effort.flat_out, met)
+}
+
+// Returns as much of `wanted` as a rider in the line can take without leaving her friend behind.
+pub fn minding_friend(
+  place: Size,
+  wanted: Size,
+  escorts: [Escort],
+  line: Line,
+  spots: [Spot],
+) -> Size {
+  escort = escorts.first_where(each => each.place_in(line.order) == place) else return wanted
+
+  // Easing off is no use to a friend who is stuck behind somebody else.
+  friend = spots[escort.pair.friend]
+  is_blocked = spots.has(Spot { ..friend, along: friend.along + road.bike_length })
+  slack = if is_blocked { 0 } else { line.slack(place + 1, spots) }
+  min(wanted, paceline.speed_to_be_caught(escort.limit, slack))
+}
+
+// Returns a rider's pair, if it's due a push.
+pub fn push_for(index: Size, escorts: [Escort]) -> Escort? {
+  escorts.first_where(each => each.wants_to_push and each.pair.has(index))
+}
+
+// The friend has the more sheltered of the two spare lanes, unless the pair would have to cross.
+pub fn pushing_lane(index: Size, pair: Pair, line: Line, spots: [Spot]) -> Lane {
+  edge = paceline.spare_lane(line.felt, 0)
+  is_swapped = not line.order.any(other => pair.has(other))
+    and (spots[pair.helper].lane - edge).abs() < (spots[pair.friend].lane - edge).abs()
+  outside = if is_swapped { pair.helper } else { pair.friend }
+  if index == outside { edge } else { paceline.spare_lane(line.felt, 1) }
+}
+
+// Returns the speed that brings a rider alongside her partner for a push, and keeps her there. A
+// leader keeps her speed, and her friend comes up to her. `lane` is the one that she's making for.
+pub fn Escort.meeting_speed(
+  self,
+  index: Size,
+  wanted: Size,
+  lane: Lane,
+  line: Line,
+  bunch: Bunch,
+) -> Int {
+  match bunch.roles[index] {
+    :following => @meeting_in_line(index, wanted, line, bunch)
+    :drifting_back | :sitting_up(_) => @meeting_out_of_line(index, wanted, lane, line, bunch)
+    :leading(_) | :towing | :chasing_horse | :going_back(_) => wanted
+  }
+}
+
+fn Escort.meeting_in_line(self, index: Size, wanted: Size, line: Line, bunch: Bunch) -> Int {
+  place = @place_in(line.order) else return wanted
+  closing = min(line.slack(place + 1, bunch.spots) / 2, paceline.max_catch_up)
+  if closing <= 0 { return wanted }
+  if index == @pair.helper { return wanted - closing }
+  max(wanted, bunch.riders[@pair.helper].speed + closing)
+}
+
+fn Escort.meeting_out_of_line(
+  self,
+  index: Size,
+  wanted: Size,
+  lane: Lane,
+  line: Line,
+  bunch: Bunch,
+) -> Int {
+  Bunch { spots, riders, .. } = bunch
+  partner = @pair.partner_of(index)
+  (here, there) = (spots[index], spots[partner])
+  gap = (here.along - there.along).abs()
+  (is_level, closing) = (gap < road.bike_length, (gap - paceline.pushing_gap) / 2)
+
+  // If they're neck and neck, the one who moves second keeps to the other's speed.
+  if (here.along, partner) < (there.along, index) {
+    matched = riders[partner].speed + closing
+    return if is_level { matched } else { max(matched, wanted) }
+  }
+
+  if is_level { return min(wanted, @limit) }
+
+  // She only waits where that doesn't hold up her partner, or the line.
+  is_in_the_way = here.lane != lane
+    or (line.order + [partner]).any(
+      other => spots[other].lane == here.lane and 0 < here.along - spots[other].along < room_to_wait
+    )
+  if is_in_the_way { wanted } else { min(riders[partner].speed - closing, wanted) }
 }

@@ -101,6 +101,33 @@ pub fn formation(
   places
 }
 
+// `order` has the leader and then those who follow her, and `formation` has a spot for each. A
+// group can have nobody in its line, as when all of them are chasing a horse.
+pub data Line { order: List<Size>, formation: List<Spot>, felt: Wind }
+
+pub fn Line.leader(self) -> Size? { @order.first() }
+
+pub fn Line.place_of(self, index: Size) -> Size {
+  @order.find(index) else panic("she's in her group's line")
+}
+
+// The lane that a rider makes for, unless she has a right of way to another.
+pub fn Line.usual_lane(self, index: Size) -> Lane {
+  place = @order.find(index) else return return_lane(@felt)
+  @formation[place].lane
+}
+
+// How far a follower is behind her place.
+pub fn Line.slack(self, place: Size, spots: [Spot]) -> Int {
+  (here, wheel) = (spots[@order[place]], spots[@order[place - 1]])
+  (target, wheel_target) = (@formation[place], @formation[place - 1])
+
+  // She stays a whole bike back until both are in their lanes, since they may have to cross.
+  is_formed = here.lane == target.lane and wheel.lane == wheel_target.lane
+  gap = if is_formed { wheel_target.along - target.along } else { wheel_gap }
+  wheel.along - gap - here.along
+}
+
 // Returns as much of `wanted` as a line can reach in one second.
 pub fn gathering_speed(leader_speed: Size, wanted: Size) -> Size {
   min(wanted, leader_speed + leader_acceleration)

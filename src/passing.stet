@@ -1,24 +1,64 @@
 // How a rider finds a way through others. Like the rest of the tactics, these are only wishes.
-import ./groups
+import ./groups { Group }
+import ./paceline { Line }
 import ./rider { Rider }
 import ./road { Lane, Spot, bike_length }
+import ./tactics { Bunch }
 
 // A rider who has the right of way to a lane. If she `overtakes`, she would sooner get past
 // somebody who is alongside than drop in behind her.
 pub data Way { rider: Size, lane: Lane, overtakes: Bool }
 
 // Whether a rider at `here` has yet to get a whole bike ahead of one at `other`.
-pub fn has_yet_to_pass(here: Spot, other: Spot) -> Bool { here.along < other.along + bike_length }
+fn has_yet_to_pass(here: Spot, other: Spot) -> Bool { here.along < other.along + bike_length }
 
-pub fn is_just_ahead(other: Spot, here: Spot) -> Bool {
-  0 < other.along - here.along <= groups.max_gap
-}
+fn is_just_ahead(other: Spot, here: Spot) -> Bool { 0 < other.along - here.along <= groups.max_gap }
 
 pub fn next_lane(here: Spot, goal: Lane) -> Lane { here.lane + (goal - here.lane).sign() }
 
+// Whether a rider is chasing a horse, and has yet to get past her line's leader.
+pub fn is_passing(index: Size, leader: Size?, bunch: Bunch) -> Bool {
+  bunch.roles[index] is :chasing_horse
+    and leader is some(other)
+    and has_yet_to_pass(bunch.spots[index], bunch.spots[other])
+}
+
+// A chaser avoids the lanes that the others are making for, and any that a slower rider has yet to
+// leave.
+pub fn chasing_lane(index: Size, group: Group, line: Line, bunch: Bunch) -> Lane {
+  Bunch { roles, spots, .. } = bunch
+  here = spots[index]
+  to_pass = group.filter(
+    other => roles[other] is not :chasing_horse and has_yet_to_pass(here, spots[other])
+  )
+  slowed = to_pass.filter(other => not roles[other].is_in_line()).map(other => spots[other].lane)
+  clearest_lane(here, to_pass.map(other => line.usual_lane(other)) + slowed, spots)
+}
+
+// Those who are ahead of their leader ride on until she's clear, but one with nothing left can't.
+// Returns the lane in which to pass her, if she would hold the leader under `unhindered`.
+pub fn way_round(unhindered: Size, group: Group, line: Line, bunch: Bunch) -> Lane? {
+  Bunch { spots, riders, .. } = bunch
+  here = spots[try line.leader()]
+  blocked = group
+    .filter(other => is_just_ahead(spots[other], here) and riders[other].percent_left() == 0)
+    .filter(other => riders[other].speed < unhindered)
+    .map(other => spots[other].lane)
+  if not blocked.has(here.lane) and not blocked.has(next_lane(here, line.formation[0].lane)) {
+    return none
+  }
+
+  clearest_lane(here, blocked + [paceline.return_lane(line.felt)], spots)
+}
+
+pub fn is_in_leaders_way(index: Size, line: Line, spots: [Spot]) -> Bool {
+  leader = line.leader() else return false
+  spots[leader].lane == spots[index].lane and spots[leader].along < spots[index].along
+}
+
 // Returns the lane that's easiest to get to, of those that aren't `taken`. If there are several,
 // it's the nearest of those that have the fewest riders just ahead.
-pub fn clearest_lane(here: Spot, taken: [Lane], spots: [Spot]) -> Lane {
+fn clearest_lane(here: Spot, taken: [Lane], spots: [Spot]) -> Lane {
   just_ahead = spots.filter(spot => is_just_ahead(spot, here))
   lanes: List<Lane> = List.filled_by(road.lane_count, lane => lane)
   lanes.min_by(lane => {
@@ -48,16 +88,10 @@ pub fn blocks(other: Spot, here: Spot, lane: Int) -> Bool {
 // Returns as much of `wanted` as lets every way be taken, and at least `slowest`. Of a rider who is
 // changing lanes and one in her next lane, it's always the one behind who eases off, so no two wait
 // for each other.
-pub fn merging_speed(
-  index: Size,
-  wanted: Size,
-  slowest: Size,
-  ways: [Way],
-  spots: [Spot],
-  riders: [Rider],
-) -> Size {
+pub fn merging_speed(index: Size, wanted: Size, slowest: Size, ways: [Way], bunch: Bunch) -> Size {
   claim slowest <= result <= max(wanted, slowest)
 
+  Bunch { spots, riders, .. } = bunch
   here = spots[index]
   var speed = wanted
   for way in ways {

@@ -1,5 +1,6 @@
 // These tests watch real rides for the figures in NOTES.md, so they name none of the code's own.
 import /test/samples
+import ./air { Wind }
 import ./club { Member }
 import ./course
 import ./effort
@@ -7,6 +8,7 @@ import ./habits { Habits, Turn }
 import ./horse { Pasture }
 import ./logbook { Logbook }
 import ./ride { Ride }
+import ./tactics { Role }
 import ./weather
 
 test "in a strong crosswind, all four get past the fans after Major, and it costs each of them" {
@@ -80,4 +82,19 @@ test "a chaser doesn't sit behind a rider who is waiting to cross" {
   })
 
   expect has_happened and seen.fault() == none
+}
+
+test "a chaser leaves a lane that's only blocked by a rider who is swinging off" {
+  felt = Wind { head: 800, left: 500 }
+  line = Line { order: [0, 1, 2], formation: paceline.formation(3, felt), felt }
+  roles: List<Role> = [:leading(9), :following, :following, :drifting_back, :chasing_horse]
+
+  // The line is making for lanes 1 to 3, but its last rider is still in lane 4.
+  spots = [(0, 1), (-100, 2), (-200, 4), (-300, 5), (-600, 5)].map(((along, lane)) => Spot {
+    along,
+    lane,
+  })
+
+  riders = Member.all[..5].map(member => Rider.new(member))
+  expect chasing_lane(4, [0, 1, 2, 3, 4], line, Bunch { roles, spots, riders }) == 4
 }

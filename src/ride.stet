@@ -15,7 +15,7 @@ import ./pushing
 import ./rain
 import ./rider { Push, Rider }
 import ./road { Road, Spot }
-import ./tactics { Plan, Role }
+import ./tactics { Bunch, Plan, Role }
 import ./turns
 import ./waiting
 import ./weather { Weather }
@@ -227,6 +227,8 @@ pub fn Ride.step(edit self, agreed: Habits) {
   @time_arrivals()
 }
 
+fn Ride.bunch(self) -> Bunch { Bunch { roles: @roles, spots: @road.spots, riders: @riders } }
+
 fn Ride.choose_roles(edit self, group: Group, agreed: Habits) {
   has_line = group.any(index => @roles[index].is_in_line())
   for index in group {
@@ -276,10 +278,7 @@ fn Ride.plan(self, group: Group, agreed: Habits) -> Plan {
   speed = waiting.group_speed(pace, front, straggler_speed, agreed.waiting)
   stop = waiting.next_stop(front, group.has(last), agreed.waiting)
   escorts = @escorts(group, agreed.orders)
-  Plan.new(
-    group, @roles, @road.spots, @riders, pace, speed, top_speed, stop, open_road.wind, escorts,
-    agreed.orders,
-  )
+  Plan.new(group, @bunch(), pace, speed, top_speed, stop, open_road.wind, escorts, agreed.orders)
 }
 
 // The most speed at which a group can pull away without costing any of its riders too much.
@@ -535,7 +534,7 @@ fn Ride.pedal(edit self, index: Size, plan: Plan, spots: [Spot], offer: Push) {
         and @riders[other] == (old self).riders[other])
   }
 
-  wanted = plan.speed_for(index, @roles[index], spots, @riders)
+  wanted = plan.speed_for(index, Bunch { roles: @roles, spots, riders: @riders })
   @riders[index].pedal(edit @road, spots, @weather.conditions_at(spots[index].along), wanted, offer)
   prove Int(@riders[index].member) == index
 }
