@@ -10,12 +10,13 @@ import ./helping { Escort }
 import ./horse { Horse, Pasture }
 import ./orders { Orders, Pair }
 import ./outcome { Outcome }
+import ./plan { Pacing, Plan, group_pace }
 import ./pulling_away { PullingAway }
 import ./pushing
 import ./rain
 import ./rider { Push, Rider }
 import ./road { Road, Spot }
-import ./tactics { Bunch, Plan, Role }
+import ./tactics { Bunch, Role }
 import ./turns
 import ./waiting
 import ./weather { Weather }
@@ -256,11 +257,8 @@ fn Ride.plan(self, group: Group, agreed: Habits) -> Plan {
   leader = group.first_where(index => @roles[index].is_in_line()) else group[0]
   front = @road.spots[leader].along
   open_road = @weather.conditions_at(front)
-  var pace = tactics.group_pace(
-    habits.speed_for(agreed.pace, open_road),
-    @riders[leader],
-    @has_line_beyond(front),
-  )
+  var pace =
+    group_pace(habits.speed_for(agreed.pace, open_road), @riders[leader], @has_line_beyond(front))
 
   var top_speed = effort.flat_out
   if @pulling_away.is_gentle(agreed.pace) {
@@ -277,8 +275,8 @@ fn Ride.plan(self, group: Group, agreed: Habits) -> Plan {
   straggler_speed: Size? = if group.has(last) { none } else { @riders[last].speed }
   speed = waiting.group_speed(pace, front, straggler_speed, agreed.waiting)
   stop = waiting.next_stop(front, group.has(last), agreed.waiting)
-  escorts = @escorts(group, agreed.orders)
-  Plan.new(group, @bunch(), pace, speed, top_speed, stop, open_road.wind, escorts, agreed.orders)
+  pacing = Pacing { pace, speed, top_speed, stop }
+  Plan.new(group, pacing, open_road.wind, @escorts(group, agreed.orders), agreed.orders, @bunch())
 }
 
 // The most speed at which a group can pull away without costing any of its riders too much.

@@ -1,3 +1,6 @@
+import /test/rides
+import ./habits { Habits }
+
 const lay_by = course.hilltops[0] + parking_length
 
 test "the last group waits for nobody" {
@@ -14,4 +17,37 @@ test "each habit waits in its own way" {
 
 test "every group stops once it's home" {
   expect group_speed(800, course.length + parking_length, 500, each(Waiting.all)) == 0
+}
+
+test "a club that waits at hilltops leaves none of the three until it's whole" {
+  (sunday, pace) = each((1, 33), (7, 34), (13, 40))
+  var whole_at = 0, tops_left = List<Int>()
+  rides.watch(
+    sunday,
+    Habits { pace, turn: :half_minute, waiting: :at_hilltops },
+    (before, after) => {
+      leader =
+        before.groups()[0].first_where(index => after.roles[index] is :leading(_)) else return
+      meters = after.road.spots[leader].along / course.meter
+      if after.groups().size == 1 { whole_at = meters }
+      for top in [6500, 22_000, 32_000] {
+        if meters > top + 80 and not tops_left.has(top) {
+          expect whole_at >= top
+          tops_left.push(top)
+        }
+      }
+    },
+  )
+
+  expect tops_left.size == 3
+}
+
+test "Ada, who gets there first, stays at the hilltop or the cafe as the others come in" {
+  (waiting, stop) = each((habits.Waiting.at_hilltops, 6550), (:for_nobody, 34_050))
+  rides.watch(14, Habits { pace: 38, turn: :half_minute, waiting }, (_, after) => {
+    meters = after.road.spots.map(spot => spot.along / course.meter)
+    if meters.any(along => along < stop - 50) and after.groups().size > 1 {
+      expect meters[0] <= stop
+    }
+  })
 }

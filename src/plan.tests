@@ -1,8 +1,9 @@
 // These tests watch real rides for the figures in NOTES.md, so they name none of the code's own.
 import /test/rides
 import /test/roadside { is_at_a_wheel, is_near_a_stop, rode_in_line }
+import ./club { Member }
 import ./course
-import ./habits { Habits }
+import ./habits { Habits, Turn }
 import ./ride { Ride }
 import ./weather { Sunday }
 
@@ -44,39 +45,6 @@ test "a leader finds the pace in six seconds, adds 8% when she's behind, and wai
 
       wanted = leading_speed(before, after, index, agreed, led_for[index])
       expect her.speed == min(wanted, had_speed + 30)
-    }
-  })
-}
-
-test "a club that waits at hilltops leaves none of the three until it's whole" {
-  (sunday, pace) = each((1, 33), (7, 34), (13, 40))
-  var whole_at = 0, tops_left = List<Int>()
-  rides.watch(
-    sunday,
-    Habits { pace, turn: :half_minute, waiting: :at_hilltops },
-    (before, after) => {
-      leader =
-        before.groups()[0].first_where(index => after.roles[index] is :leading(_)) else return
-      meters = after.road.spots[leader].along / course.meter
-      if after.groups().size == 1 { whole_at = meters }
-      for top in [6500, 22_000, 32_000] {
-        if meters > top + 80 and not tops_left.has(top) {
-          expect whole_at >= top
-          tops_left.push(top)
-        }
-      }
-    },
-  )
-
-  expect tops_left.size == 3
-}
-
-test "Ada, who gets there first, stays at the hilltop or the cafe as the others come in" {
-  (waiting, stop) = each((habits.Waiting.at_hilltops, 6550), (:for_nobody, 34_050))
-  rides.watch(14, Habits { pace: 38, turn: :half_minute, waiting }, (_, after) => {
-    meters = after.road.spots.map(spot => spot.along / course.meter)
-    if meters.any(along => along < stop - 50) and after.groups().size > 1 {
-      expect meters[0] <= stop
     }
   })
 }
