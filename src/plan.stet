@@ -9,8 +9,8 @@ import ./orders { Orders }
 import ./paceline { Line }
 import ./passing { Way }
 import ./rider { Rider }
-import ./road { Lane, Spot }
-import ./tactics { Bunch, Role }
+import ./road { Lane }
+import ./tactics { Bunch }
 import ./waiting { Stop }
 
 part speeds
