@@ -11,7 +11,7 @@ import ./horse { Horse, Pasture }
 import ./orders { Orders, Pair }
 import ./outcome { Outcome }
 import ./plan { Pacing, Plan, group_pace }
-import ./pulling_away { PullingAway }
+import ./pulling_away { PullingAway, Restraint }
 import ./pushing
 import ./rain
 import ./rider { Push, Rider }
@@ -219,7 +219,8 @@ pub fn Ride.step(edit self, agreed: Habits) {
   @steer_all(on_road, plans)
   @pedal_and_push(on_road, plans, agreed.orders)
   @note_tiring()
-  if @pulling_away.is_gentle(agreed.pace) { @charge_pulling_away(had, agreed) }
+  ridden = Bunch { roles: @roles, spots: @road.spots, riders: @riders }
+  @pulling_away.charge(had, agreed, @weather, ridden)
   @pulling_away.note(plans.any(plan => plan.is_waiting()))
 
   front = @road.spots[@first_rider()].along
@@ -257,19 +258,10 @@ fn Ride.plan(self, group: Group, agreed: Habits) -> Plan {
   leader = group.first_where(index => @roles[index].is_in_line()) else group[0]
   front = @road.spots[leader].along
   open_road = @weather.conditions_at(front)
-  var pace =
-    group_pace(habits.speed_for(agreed.pace, open_road), @riders[leader], @has_line_beyond(front))
-
-  var top_speed = effort.flat_out
-  if @pulling_away.is_gentle(agreed.pace) {
-    top_speed = @gentle_speed(group, agreed)
-    if tactics.is_under_orders(group, agreed.orders) and not course.leg_at(front).is_hill() {
-      with_the_line = group.filter(index => not @roles[index].is_away())
-      pace = @pulling_away.eased_speed(pace, with_the_line.map(index => @riders[index]))
-    }
-
-    pace = min(pace, top_speed)
-  }
+  agreed_speed = habits.speed_for(agreed.pace, open_road)
+  usual = group_pace(agreed_speed, @riders[leader], @has_line_beyond(front))
+  Restraint { pace, top_speed } =
+    @pulling_away.restrain(usual, group, front, agreed, @weather, @bunch())
 
   last = @last_rider()
   straggler_speed: Size? = if group.has(last) { none } else { @riders[last].speed }
@@ -277,39 +269,6 @@ fn Ride.plan(self, group: Group, agreed: Habits) -> Plan {
   stop = waiting.next_stop(front, group.has(last), agreed.waiting)
   pacing = Pacing { pace, speed, top_speed, stop }
   Plan.new(group, pacing, open_road.wind, @escorts(group, agreed.orders), agreed.orders, @bunch())
-}
-
-// The most speed at which a group can pull away without costing any of its riders too much.
-fn Ride.gentle_speed(self, group: Group, agreed: Habits) -> Size {
-  var speed = effort.flat_out
-  for index in group {
-    if @roles[index] is :chasing_horse { continue }
-
-    (member, along) = (@riders[index].member, @road.spots[index].along)
-    uncounted = @cost_of_hill(member, along, agreed)
-    speed = min(speed, @pulling_away.top_speed(member, uncounted, @weather.conditions_at(along)))
-  }
-
-  speed
-}
-
-// A wait can end halfway up a hill. This is what a second there would have cost her anyway.
-fn Ride.cost_of_hill(self, member: Member, along: Int, agreed: Habits) -> Size {
-  if agreed.waiting is :at_hilltops or not course.leg_at(along).is_hill() { return 0 }
-
-  slope = @weather.conditions_at(along)
-  alone = effort.watts(member.kilograms, habits.speed_for(agreed.pace, slope), slope)
-  max(alone - member.cruise_watts, 0)
-}
-
-// Neither a horse nor a push counts toward what pulling away costs.
-fn Ride.charge_pulling_away(edit self, had: [Rider], agreed: Habits) {
-  for index, her in @riders {
-    if @roles[index] is :chasing_horse { continue }
-
-    uncounted = her.gave + @cost_of_hill(her.member, @road.spots[index].along - her.speed, agreed)
-    @pulling_away.charge(her.member, had[index].reserve - her.reserve - uncounted)
-  }
 }
 
 // A pair that's sitting up doesn't ride as one, but it still gets together for a push.
