@@ -89,7 +89,7 @@ pub fn needs_tow(group: Group, riders: [Rider], given: Orders) -> Bool {
 
 // A pair that's riding as one, or is due a push. `limit` is the most speed that the friend can pay
 // for.
-pub data Escort { pair: Pair, limit: Size, wants_to_push: Bool }
+pub data Escort { pair: Pair, limit: Size, is_push_due: Bool }
 
 // Returns the helper's place in a line, if her friend is next.
 pub fn Escort.place_in(self, line: [Size]) -> Size? {
@@ -121,7 +121,7 @@ pub fn minding_friend(
 
 // Returns a rider's pair, if it's due a push.
 pub fn push_for(index: Size, escorts: [Escort]) -> Escort? {
-  escorts.first_where(each => each.wants_to_push and each.pair.has(index))
+  escorts.first_where(each => each.is_push_due and each.pair.has(index))
 }
 
 // The friend has the more sheltered of the two spare lanes, unless the pair would have to cross.

@@ -10,7 +10,7 @@ import ./tactics { Bunch, line_of }
 pub fn form_line(group: Group, felt: Wind, escorts: [Escort], bunch: Bunch) -> Line {
   order = line_of(group, bunch.roles)
   helpers = escorts.filter_map(each => each.place_in(order))
-  pushers = escorts.filter(each => each.wants_to_push).filter_map(each => each.place_in(order))
+  pushers = escorts.filter(each => each.is_push_due).filter_map(each => each.place_in(order))
   spare_lanes = lanes_to_spare(group, order, escorts, bunch)
   formation = paceline.formation(order.size, felt, helpers, pushers, spare_lanes)
   Line { order, formation, felt }
@@ -21,7 +21,7 @@ pub fn form_line(group: Group, felt: Wind, escorts: [Escort], bunch: Bunch) -> L
 fn lanes_to_spare(group: Group, order: [Size], escorts: [Escort], bunch: Bunch) -> Size {
   for each in escorts {
     is_in_line = order.has(each.pair.helper) and order.has(each.pair.friend)
-    if each.wants_to_push and not is_in_line { return 2 }
+    if each.is_push_due and not is_in_line { return 2 }
   }
 
   if group.any(index => passing.is_passing(index, order.first(), bunch)) { 1 } else { 0 }
@@ -44,7 +44,7 @@ pub fn way_for(
     clear
   } else if not role.is_in_line() and helping.push_for(index, escorts) is some(escort) {
     helping.pushing_lane(index, escort.pair, line, bunch.spots)
-  } else if escorts.any(each => each.wants_to_push) {
+  } else if escorts.any(each => each.is_push_due) {
     line.usual_lane(index)
   } else {
     return none

@@ -74,7 +74,7 @@ fn beside(helper: Spot, felt: Wind, spare_lanes: Size) -> Spot {
 
 // Returns a place for each rider in a line, measured from its leader. Riders aim for these lanes,
 // and not for the lee of wherever their wheel happens to be, which could box that rider in.
-// `helpers` has the places of those whose friends are next, and `pushers` of those who want to
+// `helpers` has the places of those whose friends are next, and `pushers` of those who are due to
 // push. The line leaves `spare_lanes` clear at the leeward edge of the road.
 pub fn formation(
   rider_count: Size,

@@ -243,7 +243,9 @@ fn Ride.choose_roles(edit self, group: Group, agreed: Habits) {
   is_behind = @has_line_beyond(@road.spots[group[0]].along)
   turns.rotate(edit @roles, group, @road.spots, @riders, agreed, is_behind)
   for pair in agreed.orders.pairs {
-    if @is_push_due(pair, group) { helping.drop_back_to_push(edit @roles, pair, @road.spots) }
+    if pushing.is_due(pair, group, @worn_out, @bunch()) {
+      helping.drop_back_to_push(edit @roles, pair, @road.spots)
+    }
   }
 }
 
@@ -274,38 +276,20 @@ fn Ride.plan(self, group: Group, agreed: Habits) -> Plan {
 // A pair that's sitting up doesn't ride as one, but it still gets together for a push.
 fn Ride.escorts(self, group: Group, given: Orders) -> List<Escort> {
   together = helping.together(given, group, @roles, @riders)
-  given.pairs
-    .filter(pair => together.has(pair) or @is_push_due(pair, group))
-    .map(pair => @escort(pair))
+  given.pairs.filter_map(pair => {
+    is_push_due = pushing.is_due(pair, group, @worn_out, @bunch())
+    if not (together.has(pair) or is_push_due) { return none }
+
+    open_road = @weather.conditions_at(@road.spots[pair.friend].along)
+    limit = helping.speed_limit(@riders[pair.friend], @joules_offered(pair), open_road)
+    Escort { pair, limit, is_push_due }
+  })
 }
 
-fn Ride.is_push_due(self, pair: Pair, group: Group) -> Bool {
-  group.has(pair.helper)
-    and group.has(pair.friend)
-    and @roles[pair.friend] is not :chasing_horse
-    and @wants_to_push(pair)
-}
-
-fn Ride.escort(self, pair: Pair) -> Escort {
-  open_road = @weather.conditions_at(@road.spots[pair.friend].along)
-  limit = helping.speed_limit(@riders[pair.friend], @offer(pair), open_road)
-  Escort { pair, limit, wants_to_push: @wants_to_push(pair) }
-}
-
-fn Ride.wants_to_push(self, pair: Pair) -> Bool {
-  pushing.needs_a_push(@riders[pair.friend], @road.spots[pair.friend])
-    and pushing.can_push(@riders[pair.helper], @road.spots[pair.helper], @worn_out[pair.helper])
-}
-
-// The most that a helper takes over from her friend, if they set off from where they are.
-fn Ride.offer(self, pair: Pair) -> Push {
+fn Ride.joules_offered(self, pair: Pair) -> Push {
   claim result == if is_a_push(self, self, pair) { 50 } else { 0 }
 
-  here = @road.spots[pair.helper]
-  is_pushing = pushing.is_within_reach(here, @road.spots[pair.friend])
-    and @wants_to_push(pair)
-    and @riders[pair.helper].has_a_push_to_give(@weather.conditions_at(here.along))
-  if is_pushing { rider.max_push } else { 0 }
+  pushing.joules_offered(pair, @worn_out, @weather, @bunch())
 }
 
 // Those who have gone after a horse don't count, since they'll come back by themselves.
@@ -373,7 +357,7 @@ fn Ride.offers(self, given: Orders) -> List<Push> {
   }
 
   var offers: List<Push> = List.filled(club.size, 0)
-  for pair in given.pairs { offers[pair.friend] = @offer(pair) }
+  for pair in given.pairs { offers[pair.friend] = @joules_offered(pair) }
   offers
 }
 
