@@ -74,6 +74,14 @@ test "a win that's both early and kind earns all three stars" {
   expect screen.contains("★★★  Home together, 2 min 19 s") and not screen.contains("needed")
 }
 
+test "the README's first Sunday is lost, and then won" {
+  var player = Player.new()
+  expect player.finish().contains("☆☆☆  Home together, but the rain beat you by 6 min 17 s.")
+
+  player.press("r{up}{up}w")
+  expect player.finish().contains("★☆☆  Home together, 1 min 25 s before the rain.")
+}
+
 test "the README's way earns all three stars on Sunday 1" {
   var player = Player.new()
   player.press("{up}{up}{right}{right}ww?DhAIhK")
