@@ -15,8 +15,8 @@ const crossing_percent = 90
 // So that the two don't slow each other to a halt, she keeps this percentage of her usual speed.
 const letting_by_percent = 25
 
-// Nobody may stand on the open road, so however much room she has to make, a rider keeps this
-// percentage of her group's speed.
+// Nobody may stand on the open road, so a rider who is making room keeps this percentage of her
+// group's speed. A follower goes by her wheel instead.
 const rolling_percent = 20
 
 // The speed of whoever has this place in the line, or 0 if nobody does.
@@ -67,7 +67,7 @@ pub fn Plan.speed_for(self, index: Size, bunch: Bunch) -> Size {
 
   // Nobody who has left the line, and is ahead of its leader in her lane, holds her under half her
   // group's speed, unless she can gain her full 0.3 m/s or is spent.
-  claim if @line.leader() is some(leader) and not role.is_in_line() and not reaches_stop {
+  claim if @line.order.first() is some(leader) and not role.is_in_line() and not reaches_stop {
     if bunch.spots.get(leader) is some(there)
         and there.lane == here.lane
         and there.along < here.along {
