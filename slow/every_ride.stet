@@ -1,6 +1,6 @@
 // Rides every Sunday with every set of fixed habits, since a gridlock may show in only a few.
 // Then it rides each of them again with orders, which in half of the rides keep changing.
-// It takes about ten minutes on four cores: stet run slow/every_ride.stet
+// It takes 10 to 20 minutes on four cores: stet run slow/every_ride.stet
 import cores
 import random
 import /src/course { meter }
